@@ -1,0 +1,19 @@
+# Notes
+
+## Open questions
+- **What if the budget runs out before the search knows whether a trace follows the procedure?**
+  SPEC.md lets a budget spoil the lowest cost, but not "costs zero exactly when it follows". No known
+  method settles that quickly for every procedure. So `align` then fails with `Undecided`, and never
+  gives a cost to a trace that may be faultless. The other reading is to search on past the budget.
+- **May a skipped or an extra step be free?** No, since a trace could then cost zero without following
+  the procedure. Make the step optional, or leave the event out of the trace.
+- **Is a part used if an alignment only skips it?** No. Somebody has to have done one of its steps.
+
+## Rules that must always hold
+1. The observed side of my alignment is my trace: nothing is dropped, added or moved.
+2. The model side is a run that my procedure allows, from its start to its end.
+3. The cost is the sum of my prices for the skipped and extra steps that I'm shown.
+4. No legal run is cheaper, unless I'm told that the search ran out of budget.
+5. My trace costs zero if it follows the procedure, and only then.
+6. A report counts each deviation in its alignments once, and calls a part unused exactly when they
+   match no event to it.
