@@ -1,0 +1,118 @@
+// A procedure as a flat table, which is the form that the searches use.
+//
+// Nodes are numbered in the order that they're written, each before its children. So the root is 0,
+// and the nodes inside any part have consecutive numbers.
+import ./costs { Costs }
+import ./parts { Part }
+
+pub type NodeId = Size
+
+// A step name's position in Tree.names.
+pub type NameId = Size
+
+pub const root: NodeId = 0
+
+pub type Kind = step(NameId) | sequence | choice | parallel | repeat
+
+pub data Node {
+  kind: Kind,
+  parent: NodeId?,
+  children: List<NodeId> = [],
+  end: NodeId = 0,  // The first node after this part.
+}
+
+// What the searches know about a step name.
+pub data Name { skip_cost: Int, extra_cost: Int, steps: List<NodeId> = [] }
+
+pub type Tree {
+  pub readonly nodes: List<Node> = [],
+  pub readonly names: Map<Text, Name> = Map(),
+
+  // For each node, the cost of its cheapest run when every step is skipped.
+  pub readonly skip_costs: List<Int> = [],
+}
+
+// A choice among no parts can't be carried out. The path has the position of each part that leads
+// to it, from the top and counted from 0.
+pub data EmptyChoice { path: List<Int> }
+
+pub EmptyChoice is Shown {
+  fn text(self) -> Text { "the choice at {@path} has nothing to choose from" }
+}
+
+pub fn Tree.new(part: Part, costs: Costs) -> Tree fails EmptyChoice {
+  var tree = Tree {}
+  tree.add(part, none, costs)
+  if tree.nodes.find_where(node => node.kind is :choice and node.children.is_empty()) is some(id) {
+    fail EmptyChoice { path: tree.path_to(id) }
+  }
+
+  tree.skip_costs = tree.cheapest_runs(name => name.skip_cost)
+  tree
+}
+
+fn Tree.add(edit self, part: Part, parent: NodeId?, costs: Costs) {
+  id = @nodes.size
+  kind: Kind = match part {
+    :step(name) => :step(@add_step(id, name, costs))
+    :sequence(_) => :sequence
+    :choice(_) => :choice
+    :parallel(_) => :parallel
+    :repeat(_, _) => :repeat
+  }
+
+  @nodes.push(Node { kind, parent })
+  if parent is some(above) { @nodes[above].children.push(id) }
+  match part {
+    :step(_) => {}
+    :sequence(parts) | :choice(parts) | :parallel(parts) => for child in parts {
+      @add(child, id, costs)
+    }
+    :repeat(body, redo) => {
+      @add(body, id, costs)
+      @add(redo, id, costs)
+    }
+  }
+
+  @nodes[id].end = @nodes.size
+}
+
+fn Tree.add_step(edit self, id: NodeId, text: Str, costs: Costs) -> NameId {
+  new_name = Name { skip_cost: costs.of_skipping(text), extra_cost: costs.of_extra(text) }
+  name = @names.position_or_insert(text, new_name)
+  @names.value_at(name).steps.push(id)
+  name
+}
+
+// Returns the cost of each node's cheapest run, given what each step costs.
+pub fn Tree.cheapest_runs(self, cost_of: fn(Name) -> Int) -> List<Int> {
+  var totals = List.filled(@nodes.size, 0)
+  for id, node in reverse @nodes {
+    totals[id] = match node.kind {
+      :step(name) => cost_of(@name(name))
+      :sequence | :parallel => node.children.sum(child => totals[child])
+      :choice => node.children.map(child => totals[child]).min() else panic("no choice is empty")
+      :repeat => totals[node.children[0]]
+    }
+  }
+
+  totals
+}
+
+pub fn Tree.name(self, name: NameId) -> read Name { @names.value_at(name) }
+
+// Returns the position, among a node's children, of the one that is or holds `inner`.
+pub fn Tree.position_toward(self, id: NodeId, inner: NodeId) -> Int {
+  @nodes[id].children.partition_point(child => child <= inner) - 1
+}
+
+// Returns the position of each part that leads from the root to a node.
+pub fn Tree.path_to(self, id: NodeId) -> List<Int> {
+  var path = List<Int>(), at = id
+  while @nodes[at].parent is some(parent) {
+    path.push(@position_toward(parent, at))
+    at = parent
+  }
+
+  path.reversed()
+}
