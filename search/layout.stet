@@ -23,6 +23,7 @@ pub spec fn names_of(run: [Planned]) -> [Text] { run.map(step => step.name) }
 
 // Returns the cheapest run of a part that includes the picks. The part is node `id` of the tree.
 // The picks have to be in order, except between the branches of a parallel part.
+// allow(deep-input): it goes only as deep as the procedure's parts are nested.
 pub fn run_of(part: Part, tree: Tree, id: NodeId, picks: [Pick]) -> List<Planned> {
   claim allows(part, names_of(result))
   claim terminates
