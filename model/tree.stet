@@ -30,6 +30,9 @@ pub type Tree {
 
   // For each node, the cost of its cheapest run when every step is skipped.
   pub readonly skip_costs: List<Int> = [],
+
+  // For each node, the cost of skipping whatever has to come before it.
+  pub readonly lead_costs: List<Int> = [],
 }
 
 // A choice among no parts can't be carried out. The path has the position of each part that leads
@@ -48,6 +51,7 @@ pub fn Tree.new(part: Part, costs: Costs) -> Tree fails EmptyChoice {
   }
 
   tree.skip_costs = tree.cheapest_runs(name => name.skip_cost)
+  tree.lead_costs = tree.leads()
   tree
 }
 
@@ -99,11 +103,29 @@ pub fn Tree.cheapest_runs(self, cost_of: fn(Name) -> Int) -> List<Int> {
   totals
 }
 
+fn Tree.leads(self) -> List<Int> {
+  var leads = List.filled(@nodes.size, 0)
+  for id, node in @nodes {
+    var lead = leads[id]
+    for child in node.children {
+      leads[child] = lead
+      if node.kind is :sequence | :repeat { lead += @skip_costs[child] }
+    }
+  }
+
+  leads
+}
+
 pub fn Tree.name(self, name: NameId) -> read Name { @names.value_at(name) }
 
 // Returns the position, among a node's children, of the one that is or holds `inner`.
 pub fn Tree.position_toward(self, id: NodeId, inner: NodeId) -> Int {
   @nodes[id].children.partition_point(child => child <= inner) - 1
+}
+
+// Returns the child of a node that is or holds `inner`.
+pub fn Tree.child_toward(self, id: NodeId, inner: NodeId) -> NodeId {
+  @nodes[id].children[@position_toward(id, inner)]
 }
 
 // Returns the position of each part that leads from the root to a node.

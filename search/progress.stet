@@ -1,0 +1,110 @@
+// How far a run has got, and how it can go on.
+//
+// Steps are only skipped when they stand in the way of a match, or at the very end. Putting a skip
+// off never changes its cost, and it spares the search from trying skips in every order.
+import ../model/tree as trees { NodeId, Tree }
+
+// The latest matched step in each parallel branch that has begun, sorted. Outside a parallel part
+// that's a single step, and at the start it's none. A part has begun if it holds one of these.
+pub data Progress { latest: List<NodeId> = [] }
+
+// A way to reach a step: what it skips, and the repeat that it goes around, if any.
+pub data Advance { progress: Progress, cost: Int, again: NodeId? = none }
+
+// Returns the latest steps that are inside a part.
+pub fn Progress.inside(self, tree: Tree, id: NodeId) -> [NodeId] {
+  (first, end) = @span_of(tree, id)
+  @latest[first..end]
+}
+
+fn Progress.span_of(self, tree: Tree, id: NodeId) -> (Int, Int) {
+  end = tree.nodes[id].end
+  (@latest.partition_point(step => step < id), @latest.partition_point(step => step < end))
+}
+
+// Returns the child that's under way in a sequence, a choice or a repeat, if that has begun.
+pub fn Progress.current_child(self, tree: Tree, id: NodeId) -> NodeId? {
+  tree.child_toward(id, try @inside(tree, id).first())
+}
+
+// Returns the cost of skipping what's left of a part.
+pub fn Progress.cost_to_finish(self, tree: Tree, id: NodeId) -> Int {
+  node = tree.nodes[id]
+  first = @inside(tree, id).first() else return tree.skip_costs[id]
+  if node.kind is :step(_) { return 0 }
+
+  current = tree.child_toward(id, first)
+  match node.kind {
+    :step(_) | :choice => @cost_to_finish(tree, current)
+    :sequence => @cost_to_finish(tree, current) + lead_past(tree, id) - lead_past(tree, current)
+    :parallel => node.children.sum(branch => @cost_to_finish(tree, branch))
+    :repeat => {
+      body = node.children[0]
+      @cost_to_finish(tree, current) + if current == body { 0 } else { tree.skip_costs[body] }
+    }
+  }
+}
+
+// The cost of skipping a part and all that has to come before it.
+fn lead_past(tree: Tree, id: NodeId) -> Int { tree.lead_costs[id] + tree.skip_costs[id] }
+
+// Returns each way in which a step can be the next one that's matched.
+pub fn Progress.advances_to(self, tree: Tree, step: NodeId) -> List<Advance> {
+  if @latest.is_empty() {
+    return [Advance { progress: Progress { latest: [step] }, cost: tree.lead_costs[step] }]
+  }
+
+  var advances = List<Advance>(), child = step
+  while tree.nodes[child].parent is some(parent) {
+    if not @inside(tree, child).is_empty() {
+      if tree.nodes[parent].kind is :repeat { advances.push(@go_around(tree, parent, child, step)) }
+    } else if @move_across(tree, parent, child, step) is some(advance) {
+      advances.push(advance)
+    }
+
+    child = parent
+  }
+
+  advances
+}
+
+// Reaches a step in a child of a repeat that's under way, by finishing that child, skipping the
+// other one and starting it afresh.
+fn Progress.go_around(self, tree: Tree, repeat: NodeId, child: NodeId, step: NodeId) -> Advance {
+  other = tree.nodes[repeat].children[1 - tree.position_toward(repeat, child)]
+  lead = tree.lead_costs[step] - tree.lead_costs[child]
+  cost = @cost_to_finish(tree, child) + tree.skip_costs[other] + lead
+  Advance { progress: @replacing(tree, child, step), cost, again: repeat }
+}
+
+// Reaches a step in a child that hasn't begun, from a sibling that has, if the parent allows that.
+fn Progress.move_across(self, tree: Tree, parent: NodeId, child: NodeId, step: NodeId) -> Advance? {
+  current = try @current_child(tree, parent)
+  lead = tree.lead_costs[step] - tree.lead_costs[child]
+  match tree.nodes[parent].kind {
+    :step(_) | :choice => none
+    :parallel => Advance { progress: @replacing(tree, child, step), cost: lead }
+    :sequence => {
+      if child < current { return none }
+      between = tree.lead_costs[child] - lead_past(tree, current)
+      cost = @cost_to_finish(tree, current) + between + lead
+      Advance { progress: @replacing(tree, parent, step), cost }
+    }
+    :repeat => Advance {
+      progress: @replacing(tree, parent, step),
+      cost: @cost_to_finish(tree, current) + lead,
+      again: if child < current { parent } else { none },
+    }
+  }
+}
+
+// Returns the progress in which `step` is the only latest step inside a part.
+fn Progress.replacing(self, tree: Tree, id: NodeId, step: NodeId) -> Progress {
+  (first, end) = @span_of(tree, id)
+  var latest = List<NodeId>()
+  latest.reserve(@latest.size + 1)
+  latest.extend(@latest[..first])
+  latest.push(step)
+  latest.extend(@latest[end..])
+  Progress { latest }
+}
