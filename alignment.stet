@@ -11,6 +11,24 @@ pub type Move =
   | skipped(Step)  // Only the run has it.
   | extra(Text)    // Only the trace has it.
 
+// How the search ended. If it ran out of budget, a cheaper alignment may exist, but none that costs
+// less than the number that it gives.
+pub type Search = cheapest | out_of_budget(Int)
+
+pub data Alignment { moves: List<Move>, cost: Int, search: Search }
+
+// Whether the trace follows the procedure. This is exact even if the search ran out of budget.
+pub fn Alignment.follows(self) -> Bool { @cost == 0 }
+
+// The budget ran out before it was known whether the trace follows the procedure.
+pub data Undecided { budget: Size }
+
+pub Undecided is Shown {
+  fn text(self) -> Text {
+    "a budget of {@budget} wasn't enough to tell whether the trace follows the procedure"
+  }
+}
+
 // Returns the move's event in the trace, if it has one.
 pub fn Move.observed(self) -> Text? {
   match self {
@@ -39,6 +57,25 @@ pub fn Move.cost(self, costs: Costs) -> Int {
 pub spec fn observed_side(moves: [Move]) -> [Text] { moves.filter_map(move => move.observed()) }
 
 pub spec fn model_side(moves: [Move]) -> [Text] { moves.filter_map(move => move.expected()) }
+
+pub spec fn price_of(move: Move, costs: Costs) -> Int {
+  match move {
+    :matched(_) => 0
+    :skipped(step) => costs.skip_by_name.get(step.name) else costs.skip
+    :extra(name) => costs.extra_by_name.get(name) else costs.extra
+  }
+}
+
+// A move that costs nothing is a match, so moves that cost nothing have the same two sides.
+pub fn total_cost(moves: [Move], costs: Costs) -> Int {
+  claim result == moves.sum(move => price_of(move, costs))
+  claim result >= 0 and (result == 0) == moves.all(move => move is :matched(_))
+  claim if result == 0 { observed_side(moves) == model_side(moves) }
+
+  var total = 0
+  for move in moves { total += move.cost(costs) }
+  total
+}
 
 // Lays a run beside a trace. Each event that the run doesn't match becomes an extra move.
 pub fn side_by_side(trace: [Text], run: [Planned]) -> List<Move> {

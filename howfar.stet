@@ -3,9 +3,13 @@
 
 pub module
 
+import ./alignment as alignments { model_side, observed_side, price_of }
 import ./model/costs as pricing
+import ./model/legal { allows }
 import ./model/parts
 import ./model/tree as trees { Tree }
+import ./search/layout
+import ./search/search
 
 // One of :step(name), :sequence(parts), :choice(parts), :parallel(parts) and :repeat(body, redo).
 pub type Part = parts.Part
@@ -13,6 +17,14 @@ pub type Part = parts.Part
 pub type Cost = pricing.Cost
 pub type Costs = pricing.Costs
 pub type EmptyChoice = trees.EmptyChoice
+pub type Alignment = alignments.Alignment
+pub type Move = alignments.Move
+pub type Step = alignments.Step
+pub type Search = alignments.Search
+pub type Undecided = alignments.Undecided
+
+// The work that's allowed for one trace, unless the caller says otherwise. It takes about a second.
+pub const default_budget: Size = 100_000_000
 
 // A sequence of single steps.
 pub fn steps(names: [Text]) -> Part { :sequence(names.map(name => Part.step(name))) }
@@ -32,4 +44,35 @@ pub type Procedure { pub readonly part: Part, pub readonly costs: Costs, tree: T
 pub fn Procedure.new(take part: Part, take costs: Costs = Costs {}) -> Procedure fails EmptyChoice {
   tree = Tree.new(part, costs)
   Procedure { part, costs, tree }
+}
+
+// Finds the legal run that's closest to a trace, and lays the two side by side.
+//
+// The budget counts work and not time, so the same call always gives the same answer. If it runs
+// out, the result is the best alignment so far, and its `search` says so. But a trace is never
+// given a cost while it might still follow the procedure. The call fails instead.
+pub fn Procedure.align(self, trace: [Text], budget: Size = default_budget) -> Alignment
+    fails Undecided {
+  claim if succeeds { observed_side(result.moves) == trace }
+  claim if succeeds { allows(@part, model_side(result.moves)) }
+  claim if succeeds {
+    result.cost == result.moves.sum(move => price_of(move, @costs))
+  }
+
+  // A trace that breaks the procedure never passes for free.
+  claim if succeeds and not allows(@part, trace) { result.cost > 0 }
+
+  answer = search.cheapest(@tree, @costs, trace, budget)
+  if answer.floor == 0 and answer.best.cost > 0 { fail Undecided { budget } }
+
+  run = layout.run_of(@part, @tree, trees.root, answer.best.picks)
+  moves = alignments.side_by_side(trace, run)
+  cost = alignments.total_cost(moves, @costs)
+  if cost != answer.best.cost or cost < answer.floor { panic("the search mispriced an alignment") }
+
+  Alignment {
+    moves,
+    cost,
+    search: if cost == answer.floor { :cheapest } else { :out_of_budget(answer.floor) },
+  }
 }

@@ -1,0 +1,47 @@
+// What the searches have in common.
+import ../model/tree { NameId }
+import ./layout { Pick }
+
+// An event that has the name of some step, with its position in the trace. The searches never see
+// the other events, which are extra in any alignment.
+pub data Event { position: Size, name: NameId }
+
+// The picks of an alignment, and its cost.
+pub data Solution { picks: List<Pick>, cost: Int }
+
+// The work that a search may still do. The charges are set so that a unit takes about the same time
+// wherever it's spent.
+pub data Budget { left: Int }
+
+pub data OutOfBudget {}
+
+pub fn Budget.spend(edit self, work: Int) fails OutOfBudget {
+  if work > @left { fail OutOfBudget {} }
+  @left -= work
+}
+
+// Many lists that share their beginnings, such as the histories of a search's states.
+pub type Trails<T: Plain> { links: List<Link<T>> }
+
+type Link<T: Plain> { before: Trail, item: T }
+
+// One list in a Trails, or none for the empty list.
+pub type Trail = Size?
+
+pub fn Trails.new() -> Trails<T> { Trails { links: [] } }
+
+// Returns a trail that's one item longer.
+pub fn Trails.extend(edit self, before: Trail, item: T) -> Trail {
+  @links.push(Link { before, item })
+  @links.size - 1
+}
+
+pub fn Trails.items(self, trail: Trail) -> List<T> {
+  var items = List<T>(), rest = trail
+  while rest is some(at) {
+    items.push(@links[at].item)
+    rest = @links[at].before
+  }
+
+  items.reversed()
+}

@@ -1,0 +1,51 @@
+// Decides which searches to run, until an alignment is known to be the cheapest or the budget is
+// gone.
+import ../model/costs { Costs }
+import ../model/tree { Tree }
+import ./basics { Budget, Event, OutOfBudget, Solution }
+import ./beam
+
+// The best alignment that was found, and a cost that no alignment is below.
+pub data Answer { best: Solution, floor: Int }
+
+const first_width = 16
+
+pub fn cheapest(tree: Tree, costs: Costs, trace: [Text], budget: Size) -> Answer {
+  var events = List<Event>(), unknown_cost = 0
+  for position, text in trace {
+    if tree.names.position(text) is some(name) {
+      events.push(Event { position, name })
+    } else {
+      unknown_cost += costs.of_extra(text)
+    }
+  }
+
+  var answer = first_answer(tree, events), work = Budget { left: budget }
+  answer.widen(tree, events, edit work) catch OutOfBudget(_) {}  // The answer so far still stands.
+  answer.best.cost += unknown_cost
+  answer.floor += unknown_cost
+  answer
+}
+
+// One narrow pass is free of the budget, so that there's always an alignment to show.
+fn first_answer(tree: Tree, events: [Event]) -> Answer {
+  var unlimited = Budget { left: Int.max_value() }
+  outcome = beam.search(tree, events, first_width, Int.max_value(), edit unlimited) catch _ {
+    panic("no search lives to spend 2^63 units")
+  }
+
+  Answer { best: outcome.best else panic("any progress can be finished"), floor: outcome.floor }
+}
+
+fn Answer.is_settled(self) -> Bool { @floor == @best.cost }
+
+// Tries ever wider beams. One that's wide enough loses nothing, and so settles the answer.
+fn Answer.widen(edit self, tree: Tree, events: [Event], edit budget: Budget) fails OutOfBudget {
+  var width = first_width
+  while not @is_settled() {
+    width *= 4
+    outcome = beam.search(tree, events, width, @best.cost, edit budget)
+    if outcome.best is some(better) { @best = better }
+    @floor = max(@floor, outcome.floor)
+  }
+}
