@@ -28,6 +28,7 @@ pub fn Progress.current_child(self, tree: Tree, id: NodeId) -> NodeId? {
 }
 
 // Returns the cost of skipping what's left of a part.
+// allow(may-not-terminate): each call is for a child of the part before.
 pub fn Progress.cost_to_finish(self, tree: Tree, id: NodeId) -> Int {
   node = tree.nodes[id]
   first = @inside(tree, id).first() else return tree.skip_costs[id]

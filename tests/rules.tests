@@ -1,0 +1,98 @@
+// Checks the rules in NOTES.md against the plain version.
+import howfar { Alignment, Costs, Part, Procedure, Undecided, nothing }
+import ./helpers { chain, events }
+import ./plain
+import ./samples { sample }
+
+fn check_rules(part: Part, costs: Costs, trace: [Text], alignment: Alignment) {
+  var observed = List<Text>(), run = List<Text>(), cost = 0
+  for move in alignment.moves {
+    match move {
+      :matched(step) => {
+        observed.push(step.name)
+        run.push(step.name)
+      }
+      :skipped(step) => {
+        run.push(step.name)
+        cost += plain.skip_price(costs, step.name)
+      }
+      :extra(name) => {
+        observed.push(name)
+        cost += plain.extra_price(costs, name)
+      }
+    }
+  }
+
+  expect observed == trace and plain.is_legal(part, run) and alignment.cost == cost
+  expect alignment.follows() == plain.is_legal(part, trace)
+
+  lowest = plain.lowest_cost(part, costs, trace)
+  match alignment.search {
+    :cheapest => expect cost == lowest
+    :out_of_budget(floor) => expect 0 < floor <= lowest <= cost and floor < cost
+  }
+}
+
+fn check_cheapest(part: Part, costs: Costs, trace: [Text]) {
+  alignment = Procedure.new(part, costs).align(trace)
+  expect alignment.search == :cheapest
+  check_rules(part, costs, trace, alignment)
+}
+
+fn combined(first: Part, second: Part) -> List<Part> {
+  [
+    :sequence([first, second]),
+    :choice([first, second]),
+    :parallel([first, second]),
+    :repeat(first, second),
+  ]
+}
+
+test "every procedure of three leaves, with every trace of up to four events" {
+  set_time_limit(120s)
+  var traces: List<List<Text>> = [[]]
+  for at in 0..15 {
+    for name in events("a b") { traces.push(traces[at] + [name]) }
+  }
+
+  leaves: List<Part> = [:step("a"), :step("b"), nothing()]
+  pair = combined(leaves[each(0..3)], leaves[each(0..3)])[each(0..4)]
+  costs = Costs { skip: 2, extra: 3, skip_by_name: Map.of_pairs([("b", 5)]) }
+  for part in leaves.flat_map(leaf => combined(pair, leaf) + combined(leaf, pair)) {
+    for trace in traces { check_cheapest(part, costs, trace) }
+  }
+}
+
+test "random procedures get the cheapest alignment" {
+  set_time_limit(120s)
+  names = each(2, 5, 1000)
+  for seed in 0..150 {
+    drawn = sample(seed, 2 + seed % 7, names)
+    check_cheapest(drawn.part, drawn.costs, drawn.trace)
+    expect Procedure.new(drawn.part, drawn.costs).align(drawn.run).cost == 0
+  }
+}
+
+test "the rules hold wherever the budget runs out" {
+  set_time_limit(120s)
+  part: Part = :parallel([chain("a b c"), chain("b d a"), chain("e f"), chain("c g"), chain("h i")])
+  procedure = Procedure.new(part)
+  trace = events("i g f c b a d b h e c a")
+  var cut_short = 0
+  for power in 0..12 {
+    alignment = procedure.align(trace, 4.pow(power) - 1)
+    check_rules(part, Costs {}, trace, alignment)
+    if alignment.search is :out_of_budget(_) { cut_short += 1 }
+  }
+
+  expect 0 < cut_short < 12
+}
+
+test "a trace that may follow the procedure is never given a cost" {
+  // Only the trace's second half shows which branches its first half began.
+  procedure = Procedure.new(:parallel(List.filled_by(8, i => chain("open close{i}"))))
+  trace = events("open open open open close7 close6 close5 close4")
+    + events("open open open open close0 close1 close2 close3")
+  expect procedure.align(trace, 0) fails Undecided { budget: 0 }
+  expect procedure.align(trace).follows()
+}

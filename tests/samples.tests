@@ -1,0 +1,93 @@
+// Random procedures, and traces that more or less follow them.
+import howfar { Costs, Part }
+import random { Rng }
+
+pub data Sample { part: Part, costs: Costs, run: List<Text>, trace: List<Text> }
+
+// The procedure has about `size` steps. The fewer `names` there are, the more steps share one.
+pub fn sample(seed: Int, size: Int, names: Int) -> Sample {
+  var rng = random.new(seed), costs = Costs {}
+  if rng.chance(0.7) {
+    for name in 0..names {
+      costs.skip_by_name["s{name}"] = rng.between(1, 6)
+      costs.extra_by_name["s{name}"] = rng.between(1, 6)
+    }
+  }
+
+  part = any_part(edit rng, size, names)
+  run = any_run(edit rng, part)
+  trace = damaged(edit rng, run, rng.below(6))
+  Sample { part, costs, run, trace }
+}
+
+fn any_part(edit rng: Rng, size: Int, names: Int) -> Part {
+  if size == 0 { return :sequence([]) }
+  if size == 1 and rng.chance(0.85) { return :step("s{rng.below(names)}") }
+
+  var sizes = List.filled(rng.between(2, 4), 0), parts = List<Part>()
+  for _ in 0..size { sizes[rng.below(sizes.size)] += 1 }
+  for inner in sizes { parts.push(any_part(edit rng, inner, names)) }
+  if rng.chance(0.15) { parts[1] = parts[0] }
+  match rng.below(7) {
+    0 | 1 => :sequence(parts)
+    2 => :choice(parts)
+    3 => :repeat(parts[0], parts[1])
+    4 => :repeat(:parallel(parts[1..]), parts[0])
+    else => :parallel(parts)
+  }
+}
+
+pub fn any_run(edit rng: Rng, part: Part) -> List<Text> {
+  var run = List<Text>()
+  match part {
+    :step(name) => run.push(name)
+    :sequence(parts) => for inner in parts { run.append(any_run(edit rng, inner)) }
+    :choice(parts) => run = any_run(edit rng, parts[rng.below(parts.size)])
+    :parallel(parts) => for branch in parts {
+      other = any_run(edit rng, branch)
+      run = shuffled_together(edit rng, run, other)
+    }
+    :repeat(body, redo) => {
+      run = any_run(edit rng, body)
+      while rng.chance(0.35) {
+        run.append(any_run(edit rng, redo))
+        run.append(any_run(edit rng, body))
+      }
+    }
+  }
+
+  run
+}
+
+fn shuffled_together(edit rng: Rng, left: [Text], right: [Text]) -> List<Text> {
+  var run = List<Text>(), i = 0, j = 0
+  while run.size < left.size + right.size {
+    if rng.below(left.size + right.size - run.size) < left.size - i {
+      run.push(left[i])
+      i += 1
+    } else {
+      run.push(right[j])
+      j += 1
+    }
+  }
+
+  run
+}
+
+// Each fault loses an event, moves one, repeats one or adds one that the procedure doesn't have.
+pub fn damaged(edit rng: Rng, run: [Text], faults: Int) -> List<Text> {
+  var trace = copy run
+  for _ in 0..faults {
+    kind = rng.below(7)
+    if kind == 0 or trace.is_empty() {
+      trace.insert(rng.below(trace.size + 1), "unknown")
+      continue
+    }
+
+    at = rng.below(trace.size)
+    event = if kind <= 4 { trace.remove(at) } else { copy trace[at] }
+    if kind >= 3 { trace.insert(rng.below(trace.size + 1), event) }
+  }
+
+  trace
+}
