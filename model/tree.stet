@@ -22,7 +22,12 @@ pub data Node {
 }
 
 // What the searches know about a step name.
-pub data Name { skip_cost: Int, extra_cost: Int, steps: List<NodeId> = [] }
+pub data Name {
+  skip_cost: Int,
+  extra_cost: Int,
+  steps: List<NodeId> = [],
+  is_contested: Bool = false,  // Two branches of one parallel part have a step of this name.
+}
 
 pub type Tree {
   pub readonly nodes: List<Node> = [],
@@ -50,7 +55,8 @@ pub fn Tree.new(part: Part, costs: Costs) -> Tree fails EmptyChoice {
     fail EmptyChoice { path: tree.path_to(id) }
   }
 
-  tree.skip_costs = tree.cheapest_runs(name => name.skip_cost)
+  tree.mark_contested()
+  tree.skip_costs = tree.cheapest_runs(name => tree.name(name).skip_cost)
   tree.lead_costs = tree.leads()
   tree
 }
@@ -88,12 +94,31 @@ fn Tree.add_step(edit self, id: NodeId, text: Str, costs: Costs) -> NameId {
   name
 }
 
+// Whether two steps are in different branches of a parallel part.
+fn Tree.are_parallel(self, earlier: NodeId, later: NodeId) -> Bool {
+  var around = later
+  while around > earlier {
+    around = @nodes[around].parent else panic("the root comes first")
+  }
+
+  @nodes[around].kind is :parallel
+}
+
+// If any two of a name's steps are parallel, then two that are next to each other in its list are.
+fn Tree.mark_contested(edit self) {
+  for name in 0..@names.size {
+    steps = @name(name).steps
+    is_contested = any at in 1..steps.size { @are_parallel(steps[at - 1], steps[at]) }
+    @names.value_at(name).is_contested = is_contested
+  }
+}
+
 // Returns the cost of each node's cheapest run, given what each step costs.
-pub fn Tree.cheapest_runs(self, cost_of: fn(Name) -> Int) -> List<Int> {
+pub fn Tree.cheapest_runs(self, cost_of: fn(NameId) -> Int) -> List<Int> {
   var totals = List.filled(@nodes.size, 0)
   for id, node in reverse @nodes {
     totals[id] = match node.kind {
-      :step(name) => cost_of(@name(name))
+      :step(name) => cost_of(name)
       :sequence | :parallel => node.children.sum(child => totals[child])
       :choice => node.children.map(child => totals[child]).min() else panic("no choice is empty")
       :repeat => totals[node.children[0]]

@@ -7,3 +7,10 @@ test "nodes are numbered as they're written, and know their cheapest run" {
   expect tree.names["a"].steps == [2, 5]
   expect tree.path_to(5) == [1, 0]
 }
+
+test "a name is contested if two parallel branches have it" {
+  twice: Part = :sequence([:step("a"), :step("a"), :step("b")])
+  part: Part = :sequence([:parallel([twice, :step("c"), :choice([:step("b")])]), :step("c")])
+  tree = Tree.new(part, Costs {})
+  expect tree.names.filter(((_, name) => name.is_contested)).keys() == ["b"]
+}

@@ -9,6 +9,9 @@ pub data Event { position: Size, name: NameId }
 // The picks of an alignment, and its cost.
 pub data Solution { picks: List<Pick>, cost: Int }
 
+// The best alignment that a search found, if any, and a cost that no alignment is below.
+pub data Outcome { best: Solution?, floor: Int }
+
 // The work that a search may still do. The charges are set so that a unit takes about the same time
 // wherever it's spent.
 pub data Budget { left: Int }

@@ -4,12 +4,9 @@
 // There can be exponentially many of those, so it keeps only the `width` most promising. That can
 // lose the best alignment, but it's known that none of those that were lost beats the `floor`.
 import ../model/tree as trees { NodeId, Tree }
-import ./basics { Budget, Event, OutOfBudget, Solution, Trail, Trails }
+import ./basics { Budget, Event, OutOfBudget, Outcome, Solution, Trail, Trails }
 import ./layout { Pick }
 import ./progress { Progress }
-
-// The best alignment that was found under the ceiling, and a cost that no alignment is below.
-pub data Outcome { best: Solution?, floor: Int }
 
 // The latest match is only added to the trail if the candidate is kept, since most aren't.
 data Candidate { cost: Int, trail: Trail = none, matched: NodeId? = none, again: NodeId? = none }

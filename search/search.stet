@@ -2,8 +2,9 @@
 // gone.
 import ../model/costs { Costs }
 import ../model/tree { Tree }
-import ./basics { Budget, Event, OutOfBudget, Solution }
+import ./basics { Budget, Event, OutOfBudget, Outcome, Solution }
 import ./beam
+import ./branches
 
 // The best alignment that was found, and a cost that no alignment is below.
 pub data Answer { best: Solution, floor: Int }
@@ -21,6 +22,7 @@ pub fn cheapest(tree: Tree, costs: Costs, trace: [Text], budget: Size) -> Answer
   }
 
   var answer = first_answer(tree, events), work = Budget { left: budget }
+  if not answer.is_settled() { answer.split_branches(tree, events, edit work) }
   answer.widen(tree, events, edit work) catch OutOfBudget(_) {}  // The answer so far still stands.
   answer.best.cost += unknown_cost
   answer.floor += unknown_cost
@@ -39,13 +41,28 @@ fn first_answer(tree: Tree, events: [Event]) -> Answer {
 
 fn Answer.is_settled(self) -> Bool { @floor == @best.cost }
 
+// This gets only half of the budget, since a beam can be the quicker way through a very long trace.
+fn Answer.split_branches(edit self, tree: Tree, events: [Event], edit budget: Budget) {
+  share = budget.left / 2
+  var allowance = Budget { left: share }
+  outcome = branches.search(tree, events, edit allowance) catch _ {
+    Outcome { best: none, floor: 0 }
+  }
+
+  budget.left -= share - allowance.left
+  @learn(outcome)
+}
+
 // Tries ever wider beams. One that's wide enough loses nothing, and so settles the answer.
 fn Answer.widen(edit self, tree: Tree, events: [Event], edit budget: Budget) fails OutOfBudget {
   var width = first_width
   while not @is_settled() {
     width *= 4
-    outcome = beam.search(tree, events, width, @best.cost, edit budget)
-    if outcome.best is some(better) { @best = better }
-    @floor = max(@floor, outcome.floor)
+    @learn(beam.search(tree, events, width, @best.cost, edit budget))
   }
+}
+
+fn Answer.learn(edit self, take outcome: Outcome) {
+  @floor = max(@floor, outcome.floor)
+  if outcome.best is some(found) and found.cost < @best.cost { @best = found }
 }

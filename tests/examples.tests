@@ -62,3 +62,10 @@ test "a move says which of two steps with one name it means" {
   expect alignment.moves[0] == :skipped(howfar.Step { name: "a", number: 1 })
   expect alignment.moves[2] == :matched(howfar.Step { name: "a", number: 3 })
 }
+
+test "forty branches with a fault in each are settled within the default budget" {
+  part: Part = :parallel(List.filled_by(40, i => chain("a{i} b{i} c{i} d{i} e{i}")))
+  trace = events("a c b d e").flat_map(name => List.filled_by(40, i => "{name}{i}"))
+  alignment = Procedure.new(part).align(trace)
+  expect alignment.search == :cheapest and alignment.cost == 80
+}
