@@ -6,27 +6,37 @@
 import ../model/tree as trees { NodeId, Tree }
 import ./basics { Budget, Event, OutOfBudget, Outcome, Solution, Trail, Trails }
 import ./layout { Pick }
+import ./outlook { Outlook }
 import ./progress { Progress }
 
-// The latest match is only added to the trail if the candidate is kept, since most aren't.
-data Candidate { cost: Int, trail: Trail = none, matched: NodeId? = none, again: NodeId? = none }
+pub data Options {
+  width: Size,
+  ceiling: Int = Int.max_value(),  // Only an alignment that costs less than this is wanted.
+  looks_ahead: Bool = false,  // This judges candidates better, but walks the procedure for each.
+}
+
+data Candidate {
+  cost: Int,
+  cost_ahead: Int = 0,  // The rest of the trace will add at least this much.
+  trail: Trail = none,
+
+  // The latest match is only added to the trail if the candidate is kept, since most aren't.
+  matched: NodeId? = none,
+  again: NodeId? = none,
+}
+
+fn Candidate.floor(self) -> Int { @cost + @cost_ahead }
 
 type Layer = Map<Progress, Candidate>
 
-type Beam { width: Size, ceiling: Int, floor: Int, trails: Trails<Pick> }
+type Beam { options: Options, floor: Int, outlook: Outlook, trails: Trails<Pick> = Trails.new() }
 
 // The charge for making a progress and looking it up, apart from what depends on its size.
 const work_per_candidate = 16
 
-// Looks for an alignment that costs less than `ceiling`.
-pub fn search(
-  tree: Tree,
-  events: [Event],
-  width: Size,
-  ceiling: Int,
-  edit budget: Budget,
-) -> Outcome fails OutOfBudget {
-  var beam = Beam { width, ceiling, floor: ceiling, trails: Trails.new() }
+pub fn search(tree: Tree, events: [Event], options: Options, edit budget: Budget) -> Outcome
+    fails OutOfBudget {
+  var beam = Beam { options, floor: options.ceiling, outlook: Outlook.new(tree, events) }
   var layer = [(Progress {}, Candidate { cost: 0 })].list()
   for event in events {
     var next = Layer()
@@ -35,7 +45,8 @@ pub fn search(
     }
 
     layer = next.into_list()
-    if layer.size > width { beam.narrow(edit layer) }
+    beam.outlook.pass(event)
+    if layer.size > options.width { beam.narrow(tree, edit layer, edit budget) }
     for edit entry in layer { beam.record_match(edit entry.1, event) }
   }
 
@@ -72,15 +83,26 @@ fn Beam.expand(
 }
 
 fn Beam.offer(self, edit layer: Layer, take progress: Progress, candidate: Candidate) {
-  if candidate.cost >= @ceiling { return }
+  if candidate.cost >= @options.ceiling { return }
   if layer.get(progress) is some(known) and known.cost <= candidate.cost { return }
   layer.put(progress, candidate)
 }
 
-fn Beam.narrow(edit self, edit layer: List<(Progress, Candidate)>) {
-  layer.sort_by_int(((_, candidate)) => candidate.cost)
-  @floor = min(@floor, layer[@width].1.cost)
-  layer.truncate(@width)
+// Keeps the most promising candidates, and lowers the floor to cover the others.
+fn Beam.narrow(edit self, tree: Tree, edit layer: List<(Progress, Candidate)>, edit budget: Budget)
+    fails OutOfBudget {
+  if @options.looks_ahead {
+    for edit entry in layer {
+      budget.spend(tree.nodes.size)
+      entry.1.cost_ahead = @outlook.floor(tree, entry.0)
+    }
+
+    layer.retain(((_, candidate)) => candidate.floor() < @options.ceiling)
+  }
+
+  layer.sort_by_int(((_, candidate)) => candidate.floor())
+  if layer.get(@options.width) is some((_, best_lost)) { @floor = min(@floor, best_lost.floor()) }
+  layer.truncate(@options.width)
 }
 
 fn Beam.record_match(edit self, edit candidate: Candidate, event: Event) {
@@ -94,7 +116,7 @@ fn Beam.record_match(edit self, edit candidate: Candidate, event: Event) {
 
 fn Beam.finish(self, tree: Tree, layer: [(Progress, Candidate)], edit budget: Budget) -> Outcome
     fails OutOfBudget {
-  var lowest = @ceiling, winner: Candidate? = none
+  var lowest = @options.ceiling, winner: Candidate? = none
   for (progress, candidate) in layer {
     budget.spend(work_per_candidate + progress.latest.size)
     cost = candidate.cost + progress.cost_to_finish(tree, trees.root)

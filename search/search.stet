@@ -32,7 +32,7 @@ pub fn cheapest(tree: Tree, costs: Costs, trace: [Text], budget: Size) -> Answer
 // One narrow pass is free of the budget, so that there's always an alignment to show.
 fn first_answer(tree: Tree, events: [Event]) -> Answer {
   var unlimited = Budget { left: Int.max_value() }
-  outcome = beam.search(tree, events, first_width, Int.max_value(), edit unlimited) catch _ {
+  outcome = beam.search(tree, events, beam.Options { width: first_width }, edit unlimited) catch _ {
     panic("no search lives to spend 2^63 units")
   }
 
@@ -54,11 +54,21 @@ fn Answer.split_branches(edit self, tree: Tree, events: [Event], edit budget: Bu
 }
 
 // Tries ever wider beams. One that's wide enough loses nothing, and so settles the answer.
+//
+// Looking ahead saves a great deal on some procedures, and only takes time on others, such as one
+// that's all inside a repeat. So the beams take turns, and those that don't look ahead are wider.
 fn Answer.widen(edit self, tree: Tree, events: [Event], edit budget: Budget) fails OutOfBudget {
-  var width = first_width
+  var width = first_width, looks_ahead = false
   while not @is_settled() {
-    width *= 4
-    @learn(beam.search(tree, events, width, @best.cost, edit budget))
+    options = beam.Options {
+      width: if looks_ahead { width } else { 4 * width },
+      ceiling: @best.cost,
+      looks_ahead,
+    }
+
+    @learn(beam.search(tree, events, options, edit budget))
+    if looks_ahead { width *= 4 }
+    looks_ahead = not looks_ahead
   }
 }
 

@@ -69,3 +69,12 @@ test "forty branches with a fault in each are settled within the default budget"
   alignment = Procedure.new(part).align(trace)
   expect alignment.search == :cheapest and alignment.cost == 80
 }
+
+test "branches that share a name are settled quickly if steps are only missing" {
+  part: Part = :parallel(List.filled_by(30, i => chain("a{i} notify b{i}")))
+  trace = List
+    .filled_by(30, i => i)
+    .flat_map(i => events(if i % 2 == 0 { "a{i} notify b{i}" } else { "a{i} b{i}" }))
+  alignment = Procedure.new(part).align(trace, 10_000_000)
+  expect alignment.search == :cheapest and alignment.cost == 15
+}

@@ -47,16 +47,29 @@ test "splitting branches is exact if no name is contested, and otherwise gives a
 test "a beam of any width gives a true floor, and a wide one is exact" {
   set_time_limit(120s)
   names = each(3, 12, 1000)
+  looks_ahead = each(false, true)
   for seed in 0..300 {
     case = case_of(seed, names)
     var budget = Budget { left: Int.max_value() }
     for width in 1..=4 {
       for ceiling in [case.lowest + 1, Int.max_value()] {
-        case.check(beam.search(case.tree, case.events, width, ceiling, edit budget))
+        case.check(
+          beam.search(
+            case.tree,
+            case.events,
+            beam.Options { width, ceiling, looks_ahead },
+            edit budget,
+          )
+        )
       }
     }
 
-    wide = beam.search(case.tree, case.events, 1_000_000, Int.max_value(), edit budget)
+    wide = beam.search(
+      case.tree,
+      case.events,
+      beam.Options { width: 1_000_000, looks_ahead },
+      edit budget,
+    )
     case.check(wide)
     expect wide.floor == case.lowest and wide.best?.cost == case.lowest
   }
