@@ -18,7 +18,8 @@ pub data Node {
   kind: Kind,
   parent: NodeId?,
   children: List<NodeId> = [],
-  end: NodeId = 0,  // The first node after this part.
+  end: NodeId = 0,       // The first node after this part.
+  twin: NodeId? = none,  // For a parallel branch, the nearest earlier one that's exactly like it.
 }
 
 // What the searches know about a step name.
@@ -85,6 +86,15 @@ fn Tree.add(edit self, part: Part, parent: NodeId?, costs: Costs) {
   }
 
   @nodes[id].end = @nodes.size
+  if part is :parallel(branches) { @pair_twins(id, branches) }
+}
+
+fn Tree.pair_twins(edit self, id: NodeId, branches: [Part]) {
+  var latest = Map<Part, NodeId>()
+  for at, branch in branches {
+    child = @nodes[id].children[at]
+    @nodes[child].twin = latest.put(branch, child)
+  }
 }
 
 fn Tree.add_step(edit self, id: NodeId, text: Str, costs: Costs) -> NameId {

@@ -34,6 +34,9 @@ type Beam { options: Options, floor: Int, outlook: Outlook, trails: Trails<Pick>
 // The charge for making a progress and looking it up, apart from what depends on its size.
 const work_per_candidate = 16
 
+// The charge for finding out whether a step can come next.
+const work_per_step = 6
+
 pub fn search(tree: Tree, events: [Event], options: Options, edit budget: Budget) -> Outcome
     fails OutOfBudget {
   var beam = Beam { options, floor: options.ceiling, outlook: Outlook.new(tree, events) }
@@ -65,9 +68,10 @@ fn Beam.expand(
 ) fails OutOfBudget {
   name = tree.name(event.name)
   work = work_per_candidate + progress.latest.size
+  budget.spend(work + work_per_step * name.steps.size)
   for step in name.steps {
     advances = progress.advances_to(tree, step)
-    budget.spend(work * (1 + advances.size))
+    budget.spend(work * advances.size)
     for advance in take advances {
       cost = from.cost + advance.cost
       @offer(edit next, take advance.progress, Candidate {

@@ -49,24 +49,45 @@ pub fn Progress.cost_to_finish(self, tree: Tree, id: NodeId) -> Int {
 // The cost of skipping a part and all that has to come before it.
 fn lead_past(tree: Tree, id: NodeId) -> Int { tree.lead_costs[id] + tree.skip_costs[id] }
 
-// Returns each way in which a step can be the next one that's matched.
+// Returns each way in which a step can be the next one that's matched, unless a twin can stand in.
 pub fn Progress.advances_to(self, tree: Tree, step: NodeId) -> List<Advance> {
-  if @latest.is_empty() {
-    return [Advance { progress: Progress { latest: [step] }, cost: tree.lead_costs[step] }]
-  }
-
-  var advances = List<Advance>(), child = step
+  // Each advance starts `child` afresh, and there the first of any twins may as well go first.
+  var advances = List<Advance>(), child = step, is_first_twin = true
   while tree.nodes[child].parent is some(parent) {
-    if not @inside(tree, child).is_empty() {
-      if tree.nodes[parent].kind is :repeat { advances.push(@go_around(tree, parent, child, step)) }
-    } else if @move_across(tree, parent, child, step) is some(advance) {
+    if @is_level_with_twin(tree, child) { return [] }
+    if is_first_twin and @advance_into(tree, parent, child, step) is some(advance) {
       advances.push(advance)
     }
 
+    if tree.nodes[child].twin is not none { is_first_twin = false }
     child = parent
   }
 
+  if @latest.is_empty() {
+    advances.push(Advance { progress: Progress { latest: [step] }, cost: tree.lead_costs[step] })
+  }
+
   advances
+}
+
+fn Progress.advance_into(
+  self,
+  tree: Tree,
+  parent: NodeId,
+  child: NodeId,
+  step: NodeId,
+) -> Advance? {
+  if @inside(tree, child).is_empty() { return @move_across(tree, parent, child, step) }
+  if tree.nodes[parent].kind is :repeat { @go_around(tree, parent, child, step) } else { none }
+}
+
+// If two branches are alike and have got equally far, it makes no difference which goes on. Letting
+// only the first do so spares the search from trying each of them in each role.
+fn Progress.is_level_with_twin(self, tree: Tree, branch: NodeId) -> Bool {
+  twin = tree.nodes[branch].twin else return false
+  own = @inside(tree, branch)
+  other = @inside(tree, twin)
+  own.size == other.size and every at, step in own { step - branch == other[at] - twin }
 }
 
 // Reaches a step in a child of a repeat that's under way, by finishing that child, skipping the

@@ -78,3 +78,10 @@ test "branches that share a name are settled quickly if steps are only missing" 
   alignment = Procedure.new(part).align(trace, 10_000_000)
   expect alignment.search == :cheapest and alignment.cost == 15
 }
+
+test "branches that are alike aren't tried in every role" {
+  procedure = Procedure.new(:parallel(List.filled(30, chain("read sign"))))
+  trace = events("read ".repeat(15) + "sign ".repeat(16) + "read ".repeat(15) + "sign ".repeat(14))
+  alignment = procedure.align(trace, 10_000_000)
+  expect alignment.search == :cheapest and alignment.cost == 2
+}
