@@ -1,4 +1,5 @@
 // A trace and a legal run, side by side.
+import unicode
 import ./model/costs { Costs }
 import ./search/layout { Planned }
 
@@ -19,6 +20,32 @@ pub data Alignment { moves: List<Move>, cost: Int, search: Search }
 
 // Whether the trace follows the procedure. This is exact even if the search ran out of budget.
 pub fn Alignment.follows(self) -> Bool { @cost == 0 }
+
+// Prints the trace and the run in two columns, with the events numbered from 1, and then the cost.
+pub Alignment is Shown {
+  fn text(self) -> Text {
+    var rows: List<List<Text>> = [["#", "trace", "procedure"]], events = 0
+    for move in @moves {
+      if move is not :skipped(_) { events += 1 }
+      rows.push(match move {
+        :matched(step) => ["{events}", step.name, step.name]
+        :skipped(step) => ["", "-", step.name, "skipped"]
+        :extra(name) => ["{events}", name, "-", "extra"]
+      })
+    }
+
+    unicode.format_table(rows, [:right]) + @conclusion()
+  }
+}
+
+fn Alignment.conclusion(self) -> Text {
+  match @search {
+    :cheapest if @follows() => "Cost 0: the trace follows the procedure."
+    :cheapest => "Cost {@cost}, which is the lowest possible."
+    :out_of_budget(floor) =>
+      "Cost {@cost}. The search ran out of budget, and the lowest is at least {floor}."
+  }
+}
 
 // The budget ran out before it was known whether the trace follows the procedure.
 pub data Undecided { budget: Size }
