@@ -8,6 +8,7 @@ import ./model/costs as pricing
 import ./model/legal { allows }
 import ./model/parts
 import ./model/tree as trees { Tree }
+import ./report as reports { Tally }
 import ./search/layout
 import ./search/search
 
@@ -22,6 +23,11 @@ pub type Move = alignments.Move
 pub type Step = alignments.Step
 pub type Search = alignments.Search
 pub type Undecided = alignments.Undecided
+pub type Report = reports.Report
+pub type TraceCost = reports.TraceCost
+pub type Deviation = reports.Deviation
+pub type DeviationKind = reports.DeviationKind
+pub type Unused = reports.Unused
 
 // The work that's allowed for one trace, unless the caller says otherwise. It takes about a second.
 pub const default_budget: Size = 100_000_000
@@ -76,3 +82,28 @@ pub fn Procedure.align(self, trace: [Text], budget: Size = default_budget) -> Al
     search: if cost == answer.floor { :cheapest } else { :out_of_budget(answer.floor) },
   }
 }
+
+// Aligns each trace, and reports the most common deviations and the parts that nobody used. Each
+// trace gets the whole budget, and equal traces are only aligned once.
+pub fn Procedure.report(self, traces: [List<Text>], budget: Size = default_budget) -> Report {
+  var copies = Map<[Text], List<Size>>()
+  for at, trace in traces { copies.get_or_insert(trace, []).push(at) }
+
+  var tally = Tally.new(), costs = List.filled(traces.size, TraceCost.undecided)
+  for trace, positions in copies {
+    alignment = @align(trace, budget) catch Undecided(_) { continue }
+    tally.add(alignment, positions.size, @costs)
+    for at in positions {
+      costs[at] = match alignment.search {
+        :cheapest => :exactly(alignment.cost)
+        :out_of_budget(_) => :at_most(alignment.cost)
+      }
+    }
+  }
+
+  Report { costs, deviations: tally.ranked_deviations(), unused: tally.unused_parts(@part, @tree) }
+}
+
+// Returns the position of each part that leads to a step of this procedure, from the top and
+// counted from 0. That tells apart the steps that share a name.
+pub fn Procedure.path_to(self, step: Step) -> List<Int> { @tree.path_to(step.number) }

@@ -23,3 +23,18 @@ pub Part is Shown {
 }
 
 fn listed(parts: [Part]) -> Text { parts.map(part => part.text()).join(", ") }
+
+// Returns the part that a path leads to. The path has to lead to one.
+// allow(deep-input): it goes only as deep as the parts are nested.
+pub fn part_at(part: Part, path: [Int]) -> Part {
+  [position, ..] = path else return part
+  match part {
+    :step(_) => panic("a step has no parts")
+    :sequence(parts) | :choice(parts) | :parallel(parts) => part_at(parts[position], path[1..])
+    :repeat(body, redo) => if position == 0 {
+      part_at(body, path[1..])
+    } else {
+      part_at(redo, path[1..])
+    }
+  }
+}

@@ -58,9 +58,11 @@ test "the costs decide which explanation wins" {
 }
 
 test "a move says which of two steps with one name it means" {
-  alignment = Procedure.new(chain("a b a")).align(events("b a"))
+  procedure = Procedure.new(chain("a b a"))
+  alignment = procedure.align(events("b a"))
   expect alignment.moves[0] == :skipped(howfar.Step { name: "a", number: 1 })
   expect alignment.moves[2] == :matched(howfar.Step { name: "a", number: 3 })
+  expect alignment.moves[2] is :matched(step) and procedure.path_to(step) == [2]
 }
 
 test "forty branches with a fault in each are settled within the default budget" {

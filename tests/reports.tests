@@ -1,0 +1,114 @@
+import howfar { Costs, Part, Procedure, Unused, nothing, optional }
+import random
+import ./helpers { chain, events }
+import ./samples { any_run, damaged, sample }
+
+fn orders() -> Procedure {
+  delivery: Part = :choice([:step("post"), chain("call collect")])
+  part: Part = :sequence([:step("check"), :repeat(:step("pack"), :step("unpack")), delivery])
+  Procedure.new(part, Costs { skip: 2, extra: 3 })
+}
+
+test "a report ranks deviations by how many traces have them" {
+  lines = ["check pack post", "pack post", "check chat chat chat pack post", "pack post"]
+  report = orders().report(lines.map(line => events(line)))
+  expect report.costs == [:exactly(0), :exactly(2), :exactly(9), :exactly(2)]
+  expect "{report}" == """
+    Traces that follow the procedure: 1 of 4
+
+    deviation      traces  times  cost
+    skipped check       2      2     4
+    extra chat          1      3     9
+
+    Nobody used:
+      unpack at [1, 1]
+      sequence(call, collect) at [2, 1]
+    """
+}
+
+test "a step that's only ever skipped is unused" {
+  report = orders().report([events("check pack unpack pack collect")])
+  expect report.unused == [
+    Unused { part: :step("post"), path: [2, 0] },
+    Unused { part: :step("call"), path: [2, 1, 0] },
+  ]
+}
+
+test "a name that's used in one place can be unused in another" {
+  procedure = Procedure.new(:sequence([:step("a"), :step("b"), optional(:step("a")), nothing()]))
+  expect procedure.report([events("a b")]).unused
+    == [Unused { part: optional(:step("a")), path: [2] }]
+}
+
+test "with no traces, the whole procedure is unused" {
+  report = orders().report([])
+  expect report.deviations.is_empty()
+    and report.unused == [Unused { part: orders().part, path: [] }]
+}
+
+test "a report says which traces the budget didn't settle" {
+  procedure = Procedure.new(:parallel(List.filled_by(8, i => chain("open close{i}"))))
+  fitting = events("open open open open close7 close6 close5 close4")
+    + events("open open open open close0 close1 close2 close3")
+  report = procedure.report([fitting, fitting + events("chat")], 0)
+  expect report.costs is [:undecided, :at_most(_)]
+  expect report.deviations.all(deviation => deviation.traces == 1)
+  expect "{report}".lines()[..3] == [
+    "Traces that follow the procedure: 0 of 2",
+    "Out of budget, so their deviations may be overstated: 1",
+    "Undecided, and left out below: 1",
+  ]
+}
+
+// Returns the path of each step of a part.
+fn step_paths(part: Part, path: [Int]) -> List<List<Int>> {
+  children: List<Part> = match part {
+    :step(_) => return [copy path]
+    :sequence(parts) | :choice(parts) | :parallel(parts) => parts
+    :repeat(body, redo) => [body, redo]
+  }
+
+  var paths = List<List<Int>>()
+  for at, child in children { paths.append(step_paths(child, path + [at])) }
+  paths
+}
+
+fn is_under(path: [Int], outer: [Int]) -> Bool { path.first_items(outer.size) == outer }
+
+test "a report agrees with its traces' alignments" (seed: u32, count: u8) {
+  drawn = sample(seed, 8, 6)
+  procedure = Procedure.new(drawn.part, drawn.costs)
+  var rng = random.new(seed), traces = List<List<Text>>()
+  for at in 0..count % 6 {
+    run = any_run(edit rng, drawn.part).first_items(12).list()
+    trace = damaged(edit rng, run, at)
+    for _ in 0..=at % 2 { traces.push(trace) }
+  }
+
+  report = procedure.report(traces)
+  alignments = traces.map(trace => procedure.align(trace))
+  expect report.costs.map(cost => if cost is :exactly(n) { n } else { -1 })
+    == alignments.map(one => one.cost)
+  expect report.deviations.sum(deviation => deviation.cost) == alignments.sum(one => one.cost)
+  expect report.deviations.map(deviation => -deviation.traces).is_sorted()
+  for deviation in report.deviations {
+    counts = alignments.map(one => one.moves.count(move => match deviation.kind {
+      :skipped => move is :skipped(step) and step.name == deviation.name
+      :extra => move == :extra(deviation.name)
+    }))
+
+    expect deviation.times == counts.sum() and deviation.traces == counts.count(n => n > 0)
+  }
+
+  moves = alignments.flat_map(one => one.moves)
+  used =
+    moves.filter_map(move => if move is :matched(step) { procedure.path_to(step) } else { none })
+  for path in step_paths(drawn.part, []) {
+    expect report.unused.count(unused => is_under(path, unused.path)) == Int(not used.has(path))
+  }
+
+  for unused in report.unused {
+    if unused.path.is_empty() { continue }
+    expect used.any(path => is_under(path, unused.path[..unused.path.size - 1]))
+  }
+}
