@@ -112,6 +112,7 @@ fn Solver.cue_index(self, lane: NodeId, position: Size) -> Size {
 }
 
 // Takes a lane through the events at the positions `start..end`.
+// allow(may-not-terminate): a sweep only starts others for the lanes inside its own.
 fn Solver.sweep(edit self, lane: NodeId, start: Size, end: Size, edit budget: Budget) -> Sweep
     fails OutOfBudget {
   points = before(@tree.nodes[lane].end) - before(lane)
@@ -243,6 +244,7 @@ fn Solver.go_on_from(self, edit sweep: Sweep, id: NodeId, path: Path) {
 }
 
 // Returns the picks of the best path through a lane, including those in its parallel parts.
+// allow(may-not-terminate): each call is for a lane inside the one before.
 fn Solver.picks_of(edit self, sweep: Sweep, edit budget: Budget) -> List<Pick> fails OutOfBudget {
   var picks = List<Pick>()
   for deed in sweep.trails.items(sweep.path_to(after(sweep.lane)).trail) {

@@ -18,6 +18,7 @@ fn notifying_branches(count: Size) -> Part {
   ])))
 }
 
+// allow(may-not-terminate): the depth counts down to 0.
 fn nested(depth: Int, name: Str) -> Part {
   if depth == 0 { return chain(name, 2) }
   inner: Part = :parallel([nested(depth - 1, "{name}l"), nested(depth - 1, "{name}r")])

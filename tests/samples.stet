@@ -20,6 +20,7 @@ pub fn sample(seed: Int, size: Int, names: Int) -> Sample {
   Sample { part, costs, run, trace }
 }
 
+// allow(may-not-terminate): the steps are soon shared out, until each part has one or none.
 fn any_part(edit rng: Rng, size: Int, names: Int) -> Part {
   if size == 0 { return :sequence([]) }
   if size == 1 and rng.chance(0.85) { return :step("s{rng.below(names)}") }
