@@ -17,3 +17,14 @@
 5. My trace costs zero if it follows the procedure, and only then.
 6. A report counts each deviation in its alignments once, and calls a part unused exactly when they
    match no event to it.
+
+## Other rules
+- Names are compared byte for byte. An event whose name no step has is an extra.
+- A cost for a name that the procedure doesn't have is accepted, so procedures can share their costs.
+- Of several equally cheap alignments, one is returned, and the same call always returns the same
+  one. A report counts only that one, so a part can be unused though it would have fitted as well.
+- Skipped steps are shown as early as they can be, and before any extra events in the same gap.
+- Deviations are grouped by kind and name, wherever in the procedure they happen. Ties in the number
+  of traces go by the number of times, then by name, and then skipped before extra.
+- A report counts equal traces separately, and includes the alignments that ran out of budget.
+- A part with no steps, such as the empty side of `optional`, is never reported as unused.

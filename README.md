@@ -1,4 +1,111 @@
 # howfar
 
-Aligns recorded event traces with a model of the intended procedure, and finds the cheapest
-explanation in skipped and extra steps.
+How far is a run from its procedure? Describe the procedure, say what a skipped or an extra step
+costs, and pass in a trace of events. This Stet package finds the closest legal run and lays the two
+side by side. Across many traces, it reports the most common deviations and the parts that nobody used.
+
+Add it with `stet add DIR local/howfar`, where DIR is this folder.
+
+```stet
+import local/howfar { Costs, Part, Procedure, optional, steps }
+
+fn main() {
+  orders: Part = :sequence([
+    :step("receive"),
+    :parallel([steps(["invoice", "payment"]), :step("pack")]),
+    optional(:step("gift_wrap")),
+    :step("ship"),
+  ])
+
+  procedure = Procedure.new(orders, Costs { skip_by_name: Map.of_pairs([("payment", 10)]) })
+  unpaid: List<Text> = ["receive", "pack", "invoice", "remind", "ship"]
+  paid: List<Text> = ["receive", "invoice", "payment", "pack", "ship"]
+  Console.print("{procedure.align(unpaid)}\n")
+  Console.print("{procedure.report([unpaid, paid])}")
+}
+```
+```text
+#  trace    procedure
+1  receive  receive
+2  pack     pack
+3  invoice  invoice
+   -        payment    skipped
+4  remind   -          extra
+5  ship     ship
+Cost 11, which is the lowest possible.
+
+Traces that follow the procedure: 1 of 2
+
+deviation        traces  times  cost
+skipped payment       1      1    10
+extra remind          1      1     1
+
+Nobody used:
+  choice(gift_wrap, nothing) at [2]
+```
+demo/main.stet is a longer example, which `stet run demo/main.stet` runs.
+
+## Procedures and costs
+
+| Part | What it allows |
+|-|-|
+| `:step(name)` | One event of that name. Several steps can share a name. |
+| `:sequence(parts)`, `steps(names)` | Each in turn. `nothing()` is an empty sequence. |
+| `:choice(parts)`, `optional(part)` | Exactly one of them. With none, `Procedure.new` fails with `EmptyChoice`. |
+| `:parallel(parts)` | All of them, interleaved in any way. |
+| `:repeat(body, redo)` | A loop: the body, and then any number of times the redo and the body. |
+| `one_or_more(part)`, `zero_or_more(part)` | The usual loops. |
+
+`Costs` has `skip` and `extra`, which are 1 by default, and `skip_by_name` and `extra_by_name` to
+override them. A cost is from 1 to 2^32 - 1, and `Cost.of(n)` checks one that comes from outside.
+
+## Results
+
+`procedure.align(trace)` returns an `Alignment`:
+- `moves` are each `:matched(step)`, `:skipped(step)` or `:extra(name)`. `procedure.path_to(step)` says
+  where a step is, as a list of positions that count from 0.
+- `cost` is their total, and `follows()` says whether it's zero.
+- `search` is `:cheapest`, or `:out_of_budget(floor)` if a cheaper alignment may exist. None costs less
+  than `floor`.
+
+`procedure.report(traces)` returns a `Report`:
+- `costs` has `:exactly(cost)`, `:at_most(cost)` or `:undecided` for each trace.
+- `deviations` are those in the most traces first, each with its `traces`, `times` and `cost`.
+- `unused` has the largest parts in which no step matched an event, each with its `path`.
+
+## The budget
+
+Both calls take a `budget` for each trace. It counts work, so answers don't depend on the machine. The
+default of 100,000,000 is up to about a second. If it runs out, you get the best alignment so far. If
+the search can't yet tell whether the trace follows the procedure, `align` fails with `Undecided`
+instead, so that a faultless trace is never blamed. Try again with a larger budget.
+
+One narrow pass is made before the budget applies, in time that's linear in the trace. The rest of the
+work is polynomial unless branches of one parallel part share a step name. Then it can be
+exponential. These times are from test/large.stet, with the default budget:
+
+| Procedure | Events | Faults | Result |
+|-|-:|-:|-|
+| 40 parallel branches of 5 steps | 214 | 40 | cheapest, in 1 ms |
+| Loops and parallel parts, nested 4 deep | 754 | 40 | cheapest, in 0.1 s |
+| A loop around 10 branches | 10,068 | 500 | cheapest, in 0.2 s |
+| A loop around 4 branches that share a name | 206 | 40 | cheapest, in 0.2 s |
+| A loop around 8 branches that share a name | 210 | 40 | cost 46 with a floor of 41, in 0.7 s |
+
+## What's proved
+
+For any procedure, costs, trace and budget, if `align` returns an alignment:
+- Its observed side is exactly the trace.
+- Its model side is a complete legal run, as model/legal.stet defines one.
+- Its cost is the sum of your prices for its skipped and extra steps.
+- It costs more than zero if the trace doesn't follow the procedure.
+
+The searches aren't proved. They only propose matches, and it's checked on every call that those are
+in order, have the right names and cost what the search said. A bug there would be a panic.
+
+## What's only tested
+
+- That `align` returns at all, that `:cheapest` and `floor` are true, and that a trace which follows
+  the procedure costs zero. These are compared with a slow, plain version, on every procedure of
+  three leaves over two names, and on thousands of random ones.
+- Reports, and all that's printed.
