@@ -110,10 +110,8 @@ pub fn side_by_side(trace: [Text], run: [Planned]) -> List<Move> {
   claim model_side(result) == layout.names_of(run)
 
   var moves = List<Move>(), next_event = 0
-  for at, planned in run {
-    invariant 0 <= next_event <= trace.size
+  for planned in run {
     invariant observed_side(moves) == trace[..next_event]
-    invariant model_side(moves) == layout.names_of(run[..at])
 
     step = Step { name: planned.name, number: planned.node }
     if planned.event is some(event) {
@@ -137,10 +135,5 @@ fn add_extras(edit moves: List<Move>, events: [Text]) {
   claim observed_side(moves) == observed_side(old moves) + events
   claim model_side(moves) == model_side(old moves)
 
-  for at, event in events {
-    invariant observed_side(moves) == observed_side(old moves) + events[..at]
-    invariant model_side(moves) == model_side(old moves)
-
-    moves.push(:extra(event))
-  }
+  for event in events { moves.push(:extra(event)) }
 }

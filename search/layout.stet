@@ -60,8 +60,6 @@ fn run_in_turn(parts: [Part], tree: Tree, id: NodeId, picks: [Pick]) -> List<Pla
   shares = share_out(tree, id, picks)
   var run = List<Planned>()
   for at, part in parts {
-    invariant legal.allows_in_turn(parts, at, names_of(run))
-
     next = run_of(part, tree, tree.nodes[id].children[at], shares[at])
     proof legal.one_more_in_turn(parts, at, names_of(run), names_of(next))
     run.append(next)
@@ -76,8 +74,6 @@ fn run_together(parts: [Part], tree: Tree, id: NodeId, picks: [Pick]) -> List<Pl
   shares = share_out(tree, id, picks)
   var run = List<Planned>()
   for at, part in parts {
-    invariant legal.allows_together(parts, at, names_of(run))
-
     run = interleave(run, run_of(part, tree, tree.nodes[id].children[at], shares[at]))
   }
 
@@ -96,6 +92,7 @@ fn run_in_rounds(body: Part, redo: Part, tree: Tree, id: NodeId, picks: [Pick]) 
 
   var run = run_of(body, tree, children[0], rounds[0][0])
   for at in 1..rounds.size {
+    // The run could stop after any round.
     invariant legal.allows_repeats(body, redo, at - 1, names_of(run))
 
     back = run_of(redo, tree, children[1], rounds[at - 1][1])
