@@ -107,5 +107,5 @@ in order, have the right names and cost what the search said. A bug there would 
 
 - That `align` returns at all, that `:cheapest` and `floor` are true, and that a trace which follows
   the procedure costs zero. These are compared with a slow, plain version, on every procedure of
-  three leaves over two names, and on thousands of random ones.
+  three leaves over two names, and on over a thousand random ones.
 - Reports, and all that's printed.

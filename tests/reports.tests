@@ -112,3 +112,10 @@ test "a report agrees with its traces' alignments" (seed: u32, count: u8) {
     expect used.any(path => is_under(path, unused.path[..unused.path.size - 1]))
   }
 }
+
+test "ties go by the number of times, then by name, and then skipped before extra" {
+  procedure = Procedure.new(chain("b c d"))
+  report = procedure.report([events("z z c d b a")])
+  ranked = report.deviations.map(deviation => "{deviation.kind.name} {deviation.name}")
+  expect ranked == ["extra z", "extra a", "skipped b", "extra b"]
+}
