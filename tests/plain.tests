@@ -18,7 +18,10 @@ fn first_steps(part: Part) -> List<(Text, Part)> {
     :step(name) => found.push((name, :sequence([])))
     :choice(parts) => for option in parts { found.append(first_steps(option)) }
     :sequence(parts) => for at, inner in parts {
-      for (name, rest) in first_steps(inner) { found.push((name, then(rest, parts[at + 1..]))) }
+      for (name, rest) in first_steps(inner) {
+        found.push((name, :sequence([rest] + parts[at + 1..])))
+      }
+
       if not can_stop(inner) { break }
     }
     :parallel(parts) => for at, branch in parts {
@@ -28,9 +31,9 @@ fn first_steps(part: Part) -> List<(Text, Part)> {
     }
     :repeat(body, redo) => {
       more: Part = :choice([:sequence([]), :sequence([redo, part])])
-      for (name, rest) in first_steps(body) { found.push((name, then(rest, [more]))) }
+      for (name, rest) in first_steps(body) { found.push((name, :sequence([rest, more]))) }
       if can_stop(body) {
-        for (name, rest) in first_steps(redo) { found.push((name, then(rest, [part]))) }
+        for (name, rest) in first_steps(redo) { found.push((name, :sequence([rest, part]))) }
       }
     }
   }
@@ -38,26 +41,56 @@ fn first_steps(part: Part) -> List<(Text, Part)> {
   found
 }
 
-// Joins parts into one flat sequence, so that going around a repeat leads back to the same value.
-fn then(first: Part, others: [Part]) -> Part {
-  :sequence(parts) = first else return :sequence([first] + others)
-  :sequence(parts + others)
+// Flattens a part and sorts its branches. Then going around a repeat leads back to the same value,
+// and n equal branches don't have 2^n states that only differ in which of them are done.
+fn tidied(part: Part) -> Part {
+  match part {
+    :step(_) => part
+    :sequence(parts) => {
+      turns = parts.flat_map(inner => turns_of(tidied(inner)))
+      if turns is [only] { only } else { :sequence(turns) }
+    }
+    :parallel(parts) => {
+      branches = parts.flat_map(inner => branches_of(tidied(inner))).sorted_by(inner => "{inner}")
+      if branches.size < 2 { branches.first() else :sequence([]) } else { :parallel(branches) }
+    }
+    :choice(parts) => :choice(Set.of(parts.map(tidied)).keys())
+    :repeat(body, redo) => :repeat(tidied(body), tidied(redo))
+  }
 }
 
-pub fn is_legal(part: Part, run: [Text]) -> Bool {
-  var remaining = Set.of([part])
-  for step in run {
-    var next = Set<Part>()
-    for before in remaining {
-      for (name, rest) in first_steps(before) {
-        if name == step { next.add(rest) }
-      }
-    }
+fn turns_of(part: Part) -> List<Part> {
+  if part is :sequence(parts) { parts } else { [part] }
+}
 
-    remaining = next
+fn branches_of(part: Part) -> List<Part> {
+  match part {
+    :parallel(parts) => parts
+    :sequence([]) => []
+    else => [part]
   }
+}
 
-  remaining.any(can_stop)
+// Numbers the parts that can remain, so that each is stored and worked out only once.
+type Remainders { moves: Map<Part, Set<(Text, Size)>?> = Map() }
+
+fn Remainders.number_of(edit self, part: Part) -> Size {
+  @moves.position_or_insert(tidied(part), none)
+}
+
+fn Remainders.is_complete(self, number: Size) -> Bool { can_stop(@moves.key_at(number)) }
+
+fn Remainders.moves_from(edit self, number: Size) -> Set<(Text, Size)> {
+  if @moves.value_at(number) is some(known) { return known }
+  found = Set.of(first_steps(@moves.key_at(number)).map(((name, rest)) => (name, @number_of(rest))))
+  @moves.value_at(number) = found
+  found
+}
+
+pub fn is_legal(part: Part, run: [Text]) -> Bool { cost_within(0, part, Costs {}, run) is not none }
+
+pub fn lowest_cost(part: Part, costs: Costs, trace: [Text]) -> Int {
+  cost_within(Int.max_value(), part, costs, trace) else panic("every procedure has a run")
 }
 
 pub fn skip_price(costs: Costs, name: Text) -> Int { costs.skip_by_name.get(name) else costs.skip }
@@ -66,38 +99,29 @@ pub fn extra_price(costs: Costs, name: Text) -> Int {
   costs.extra_by_name.get(name) else costs.extra
 }
 
-data State { cost: Int, events_used: Int, remaining: Part }
+// A cost, the number of events that are left, and the part that remains.
+type State = (Int, Size, Size)
 
-fn is_cheaper(a: State, b: State) -> Bool { a.cost < b.cost }
+fn is_cheaper(a: State, b: State) -> Bool { a < b }
 
-// This is Dijkstra's algorithm.
-pub fn lowest_cost(part: Part, costs: Costs, trace: [Text]) -> Int {
-  var queue = Heap.of([State { cost: 0, events_used: 0, remaining: part }], is_cheaper)
-  var seen = Set<(Int, Part)>()
-  while queue.pop(is_cheaper) is some(state) {
-    if seen.has((state.events_used, state.remaining)) { continue }
-    seen.add((state.events_used, state.remaining))
-    event = trace.get(state.events_used)
-    if event is none and can_stop(state.remaining) { return state.cost }
-
-    events_used = state.events_used + 1
+// Returns the lowest cost, unless it's above the limit. This is Dijkstra's algorithm.
+fn cost_within(limit: Int, part: Part, costs: Costs, trace: [Text]) -> Int? {
+  var remainders = Remainders {}, queue = Heap<State>(), seen = Set<(Size, Size)>()
+  queue.push((0, trace.size, remainders.number_of(part)), is_cheaper)
+  while queue.pop(is_cheaper) is some((cost, left, remaining)) and cost <= limit {
+    if not seen.add((left, remaining)) { continue }
+    event = trace.get(trace.size - left)
     if event is some(name) {
-      queue.push(
-        State { ..state, cost: state.cost + extra_price(costs, name), events_used },
-        is_cheaper,
-      )
+      queue.push((cost + extra_price(costs, name), left - 1, remaining), is_cheaper)
+    } else if remainders.is_complete(remaining) {
+      return cost
     }
 
-    for (name, remaining) in first_steps(state.remaining) {
-      queue.push(
-        State { ..state, cost: state.cost + skip_price(costs, name), remaining },
-        is_cheaper,
-      )
-      if event == name {
-        queue.push(State { ..state, events_used, remaining }, is_cheaper)
-      }
+    for (name, rest) in remainders.moves_from(remaining) {
+      queue.push((cost + skip_price(costs, name), left, rest), is_cheaper)
+      if event == name { queue.push((cost, left - 1, rest), is_cheaper) }
     }
   }
 
-  panic("every procedure has a run")
+  none
 }

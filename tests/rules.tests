@@ -2,7 +2,7 @@
 import howfar { Alignment, Costs, Part, Procedure, Undecided, nothing }
 import ./helpers { chain, events }
 import ./plain
-import ./samples { sample }
+import ./samples { Sample, sample }
 
 fn check_rules(part: Part, costs: Costs, trace: [Text], alignment: Alignment) {
   var observed = List<Text>(), run = List<Text>(), cost = 0
@@ -39,6 +39,11 @@ fn check_cheapest(part: Part, costs: Costs, trace: [Text]) {
   check_rules(part, costs, trace, alignment)
 }
 
+fn check_sample(drawn: Sample) {
+  check_cheapest(drawn.part, drawn.costs, drawn.trace)
+  expect Procedure.new(drawn.part, drawn.costs).align(drawn.run).cost == 0
+}
+
 fn combined(first: Part, second: Part) -> List<Part> {
   [
     :sequence([first, second]),
@@ -66,11 +71,19 @@ test "every procedure of three leaves, with every trace of up to four events" {
 test "random procedures get the cheapest alignment" {
   set_time_limit(120s)
   names = each(2, 5, 1000)
-  for seed in 0..150 {
-    drawn = sample(seed, 2 + seed % 7, names)
-    check_cheapest(drawn.part, drawn.costs, drawn.trace)
-    expect Procedure.new(drawn.part, drawn.costs).align(drawn.run).cost == 0
-  }
+  for seed in 0..150 { check_sample(sample(seed, 2 + seed % 7, names)) }
+}
+
+test "so do those from any seed" (seed: u32) {
+  set_time_limit(120s)
+  for names in [2, 12] { check_sample(sample(seed, 2 + seed % 8, names)) }
+}
+
+// Their equal branches and nested repeats give the plain version very many states.
+test "so do the most tangled ones" {
+  set_time_limit(120s)
+  (seed, names) = each((15_847, 12), (37_702, 2), (74_899, 12), (120_559, 2), (298_895, 12))
+  check_sample(sample(seed, 2 + seed % 8, names))
 }
 
 test "the rules hold wherever the budget runs out" {
