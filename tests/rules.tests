@@ -2,7 +2,7 @@
 import howfar { Alignment, Costs, Part, Procedure, Undecided, nothing }
 import ./helpers { chain, events }
 import ./plain
-import ./samples { Sample, sample }
+import ./samples { Sample, sample, wide_sample }
 
 fn check_rules(part: Part, costs: Costs, trace: [Text], alignment: Alignment) {
   var observed = List<Text>(), run = List<Text>(), cost = 0
@@ -99,6 +99,47 @@ test "the rules hold wherever the budget runs out" {
   }
 
   expect 0 < cut_short < 12
+}
+
+type Ending = undecided | cut_short | too_dear | cheapest
+
+// Raises the budget until the trace is settled, and checks each answer on the way.
+fn endings_of(drawn: Sample, trace: [Text]) -> Set<Ending> {
+  procedure = Procedure.new(drawn.part, drawn.costs)
+  var endings = Set<Ending>(), checked = Set<Alignment>()
+  for power in 0..28 {
+    alignment = procedure.align(trace, 2.pow(power) - 1) catch Undecided(_) {
+      endings.add(:undecided)
+      continue
+    }
+
+    if not checked.add(alignment) { continue }
+    check_rules(drawn.part, drawn.costs, trace, alignment)
+    if alignment.search is :cheapest {
+      endings.add(:cheapest)
+      if checked.any(earlier => earlier.cost > alignment.cost) { endings.add(:too_dear) }
+      break
+    }
+
+    endings.add(:cut_short)
+  }
+
+  expect endings.has(:cheapest)
+  endings
+}
+
+test "they hold under short budgets for random procedures and costs too" {
+  set_time_limit(120s)
+  var counts = Map<Ending, Int>()
+  for seed in 0..130 {
+    drawn = wide_sample(seed)
+    for trace in [drawn.run, drawn.trace] {
+      for ending in endings_of(drawn, trace) { counts.increment(ending) }
+    }
+  }
+
+  // The samples have to be hard enough to reach each way that a call can end.
+  for ending in Ending.all { expect (counts.get(ending) else 0) >= 10 }
 }
 
 test "a trace that may follow the procedure is never given a cost" {

@@ -6,7 +6,33 @@ pub data Sample { part: Part, costs: Costs, run: List<Text>, trace: List<Text> }
 
 // The procedure has about `size` steps. The fewer `names` there are, the more steps share one.
 pub fn sample(seed: Int, size: Int, names: Int) -> Sample {
-  var rng = random.new(seed), costs = Costs {}
+  var rng = random.new(seed)
+  costs = any_costs(edit rng, names)
+  part = any_part(edit rng, size, names)
+  run = any_run(edit rng, part)
+  trace = damaged(edit rng, run, rng.below(6))
+  Sample { part, costs, run, trace }
+}
+
+// The procedure has seven branches that begin alike. The run begins three of them before it shows
+// which those are, so a narrow beam often loses its way.
+pub fn wide_sample(seed: Int) -> Sample {
+  var rng = random.new(seed), run = List<Text>()
+  costs = any_costs(edit rng, 20)
+  var endings = List.filled_by(7, _ => any_part(edit rng, 1, 20))
+  branches: Part = :parallel(endings.map(ending => Part.sequence([:step("s0"), ending])))
+  rng.shuffle(edit endings)
+  for group in [endings[..3], endings[3..]] {
+    run.grow_by(group.size, "s0")
+    run.append(any_run(edit rng, :parallel(group)))
+  }
+
+  part: Part = if rng.chance(0.3) { :repeat(branches, :step("s1")) } else { branches }
+  Sample { part, costs, run, trace: damaged(edit rng, run, 1 + seed % 4) }
+}
+
+fn any_costs(edit rng: Rng, names: Int) -> Costs {
+  var costs = Costs {}
   if rng.chance(0.7) {
     for name in 0..names {
       costs.skip_by_name["s{name}"] = rng.between(1, 6)
@@ -14,10 +40,7 @@ pub fn sample(seed: Int, size: Int, names: Int) -> Sample {
     }
   }
 
-  part = any_part(edit rng, size, names)
-  run = any_run(edit rng, part)
-  trace = damaged(edit rng, run, rng.below(6))
-  Sample { part, costs, run, trace }
+  costs
 }
 
 // allow(may-not-terminate): the steps are soon shared out, until each part has one or none.
