@@ -31,6 +31,30 @@ pub fn wide_sample(seed: Int) -> Sample {
   Sample { part, costs, run, trace: damaged(edit rng, run, 1 + seed % 4) }
 }
 
+// Steps often share a name, but never across parallel branches. The trace has many faults.
+pub fn uncontested_sample(seed: Int, size: Int) -> Sample {
+  var rng = random.new(seed), lanes = 1
+  part = renamed_by_branch(any_part(edit rng, size, 3), 0, edit lanes)
+  costs = any_costs(edit rng, 3 * lanes)
+  run = any_run(edit rng, part)
+  Sample { part, costs, run, trace: damaged(edit rng, run.first_items(60), 3 + size / 6) }
+}
+
+// Gives each parallel branch three names of its own, in place of s0, s1 and s2.
+fn renamed_by_branch(part: Part, lane: Int, edit lanes: Int) -> Part {
+  match part {
+    :step(name) => :step("s{3 * lane + (name[1..].to_int() else panic("it's numbered"))}")
+    :sequence(parts) => :sequence(parts.map(inner => renamed_by_branch(inner, lane, edit lanes)))
+    :choice(parts) => :choice(parts.map(inner => renamed_by_branch(inner, lane, edit lanes)))
+    :parallel(parts) => :parallel(parts.map(branch => {
+      lanes += 1
+      renamed_by_branch(branch, lanes - 1, edit lanes)
+    }))
+    :repeat(body, redo) =>
+      :repeat(renamed_by_branch(body, lane, edit lanes), renamed_by_branch(redo, lane, edit lanes))
+  }
+}
+
 fn any_costs(edit rng: Rng, names: Int) -> Costs {
   var costs = Costs {}
   if rng.chance(0.7) {

@@ -1,0 +1,113 @@
+// A second plain version, for procedures that are too large for plain.tests. It calls none of the
+// package's code, and works out each part's lowest cost on every stretch of the trace.
+//
+// It aligns parallel branches separately, so it's only for those that have no name in common.
+import howfar { Costs, Part }
+
+// For each start and end, the lowest net cost on the events between them. That's the price of the
+// skipped steps, less what the matched events would have cost as extras.
+type Table = List<List<Int>>
+
+// Returns none if two parallel branches have a name in common.
+pub fn lowest_cost(part: Part, costs: Costs, trace: [Text]) -> Int? {
+  _ = try names_in(part)
+  trace.sum(name => extra_price(costs, name)) + table_of(part, costs, trace)[0][trace.size]
+}
+
+fn extra_price(costs: Costs, name: Text) -> Int { costs.extra_by_name.get(name) else costs.extra }
+
+// Returns none if two parallel branches have a name in common.
+fn names_in(part: Part) -> Set<Text>? {
+  parts: List<Part> = match part {
+    :step(name) => return Set.of([name])
+    :sequence(inner) | :choice(inner) | :parallel(inner) => inner
+    :repeat(body, redo) => [body, redo]
+  }
+
+  var names = Set<Text>()
+  for inner in parts {
+    more = try names_in(inner)
+    if part is :parallel(_) and names.has_any(more) { return none }
+    names.add_all(more)
+  }
+
+  names
+}
+
+// A part can only match events that have its own names, so the others are left out to save time.
+// allow(may-not-terminate): each call is for a part of the one before.
+fn table_of(part: Part, costs: Costs, trace: [Text]) -> Table {
+  names = names_in(part) else panic("the whole procedure was checked")
+  var own = List<Text>(), own_before: List<Int> = [0]
+  for event in trace {
+    if names.has(event) { own.push(event) }
+    own_before.push(own.size)
+  }
+
+  table = own_table(part, costs, own)
+  tabulate(trace.size, (start, end) => table[own_before[start]][own_before[end]])
+}
+
+fn own_table(part: Part, costs: Costs, trace: [Text]) -> Table {
+  match part {
+    :step(name) => {
+      skip = costs.skip_by_name.get(name) else costs.skip
+      extra = extra_price(costs, name)
+      tabulate(trace.size, (start, end) => if start < end { -extra } else { skip })
+    }
+    :sequence(parts) => {
+      var table = tabulate(trace.size, (_, _) => 0)
+      for inner in parts { table = joined(table, table_of(inner, costs, trace)) }
+      table
+    }
+    :choice(parts) => {
+      tables = parts.map(option => table_of(option, costs, trace))
+      tabulate(
+        trace.size,
+        (start, end) => lowest_of(0, tables.size - 1, at => tables[at][start][end]),
+      )
+    }
+    :parallel(parts) => {
+      tables = parts.map(branch => table_of(branch, costs, trace))
+      tabulate(trace.size, (start, end) => tables.sum(table => table[start][end]))
+    }
+    :repeat(body, redo) => {
+      first = table_of(body, costs, trace)
+      repeated(first, joined(table_of(redo, costs, trace), first))
+    }
+  }
+}
+
+fn joined(first: Table, second: Table) -> Table {
+  tabulate(
+    first.size - 1,
+    (start, end) => lowest_of(start, end, cut => first[start][cut] + second[cut][end]),
+  )
+}
+
+// Adds any number of rounds. One that takes no event is never worth having.
+fn repeated(take table: Table, round: Table) -> Table {
+  for start in 0..table.size {
+    for end in start + 1..table.size {
+      longer = lowest_of(start, end - 1, cut => table[start][cut] + round[cut][end])
+      table[start][end] = min(table[start][end], longer)
+    }
+  }
+
+  table
+}
+
+fn lowest_of(first: Int, last: Int, cost_at: fn(Int) -> Int) -> Int {
+  var lowest = cost_at(first)
+  for at in first..=last { lowest = min(lowest, cost_at(at)) }
+  lowest
+}
+
+fn tabulate(events: Size, cost_of: fn(Int, Int) -> Int) -> Table {
+  var table = List.filled(events + 1, List.filled(events + 1, 0))
+  for start in 0..=events {
+    for end in start..=events { table[start][end] = cost_of(start, end) }
+  }
+
+  table
+}
