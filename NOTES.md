@@ -23,6 +23,7 @@
 - A cost for a name that the procedure doesn't have is accepted, so procedures can share their costs.
 - Of several equally cheap alignments, one is returned, and the same call always returns the same
   one. A report counts only that one, so a part can be unused though it would have fitted as well.
+- If the budget runs out before any search has finished, the best alignment so far matches nothing.
 - Skipped steps are shown as early as they can be, and before any extra events in the same gap.
 - Deviations are grouped by kind and name, wherever in the procedure they happen. Ties in the number
   of traces go by the number of times, then by name, and then skipped before extra.

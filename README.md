@@ -80,9 +80,12 @@ default of 100,000,000 is up to about a second. If it runs out, you get the best
 the search can't yet tell whether the trace follows the procedure, `align` fails with `Undecided`
 instead, so that a faultless trace is never blamed. Try again with a larger budget.
 
-One narrow pass is made before the budget applies, in time that's linear in the trace. The rest of the
-work is polynomial unless branches of one parallel part share a step name. Then it can be
-exponential. These times are from test/large.stet, with the default budget:
+One narrow pass comes first. It may spend 25,000 on each event, and once more at the end, on top of the
+budget. Laying out the answer isn't counted, and is quadratic in a parallel part's width: 5,000 branches
+take 0.2 s.
+
+The work that's needed is polynomial unless branches of one parallel part share a step name. Then it
+can be exponential. These times are from test/large.stet, with the default budget:
 
 | Procedure | Events | Faults | Result |
 |-|-:|-:|-|

@@ -17,6 +17,7 @@ pub type Kind = step(NameId) | sequence | choice | parallel | repeat
 pub data Node {
   kind: Kind,
   parent: NodeId?,
+  lane: NodeId,  // The nearest parallel branch that is or holds this part, or else the root.
   children: List<NodeId> = [],
   end: NodeId = 0,       // The first node after this part.
   twin: NodeId? = none,  // For a parallel branch, the nearest earlier one that's exactly like it.
@@ -72,7 +73,13 @@ fn Tree.add(edit self, part: Part, parent: NodeId?, costs: Costs) {
     :repeat(_, _) => :repeat
   }
 
-  @nodes.push(Node { kind, parent })
+  lane = if parent is some(above) and @nodes[above].kind is not :parallel {
+    @nodes[above].lane
+  } else {
+    id
+  }
+
+  @nodes.push(Node { kind, parent, lane })
   if parent is some(above) { @nodes[above].children.push(id) }
   match part {
     :step(_) => {}

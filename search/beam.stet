@@ -34,8 +34,8 @@ type Beam { options: Options, floor: Int, outlook: Outlook, trails: Trails<Pick>
 // The charge for making a progress and looking it up, apart from what depends on its size.
 const work_per_candidate = 16
 
-// The charge for finding out whether a step can come next.
-const work_per_step = 6
+// The charge for finding out whether a step can come next, apart from what depends on its depth.
+const work_per_step = 3
 
 pub fn search(tree: Tree, events: [Event], options: Options, edit budget: Budget) -> Outcome
     fails OutOfBudget {
@@ -70,7 +70,7 @@ fn Beam.expand(
   work = work_per_candidate + progress.latest.size
   budget.spend(work + work_per_step * name.steps.size)
   for step in name.steps {
-    advances = progress.advances_to(tree, step)
+    advances = progress.advances_to(tree, step, edit budget)
     budget.spend(work * advances.size)
     for advance in take advances {
       cost = from.cost + advance.cost
@@ -123,7 +123,7 @@ fn Beam.finish(self, tree: Tree, layer: [(Progress, Candidate)], edit budget: Bu
   var lowest = @options.ceiling, winner: Candidate? = none
   for (progress, candidate) in layer {
     budget.spend(work_per_candidate + progress.latest.size)
-    cost = candidate.cost + progress.cost_to_finish(tree, trees.root)
+    cost = candidate.cost + progress.cost_to_finish(tree, trees.root, edit budget)
     if cost < lowest { (lowest, winner) = (cost, candidate) }
   }
 

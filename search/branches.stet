@@ -81,18 +81,13 @@ pub fn search(tree: Tree, events: [Event], edit budget: Budget) -> Outcome fails
 // Tells each lane about an event, if the lane holds a step of its name.
 fn Solver.add_cues(edit self, event: Event, edit budget: Budget) fails OutOfBudget {
   for step in @tree.name(event.name).steps {
-    var cue = Cue { position: event.position, item: step }, id = step
-    while @tree.nodes[id].parent is some(parent) {
+    var next: NodeId? = step
+    while next is some(item) {
       budget.spend(work_per_operation)
-      if @tree.nodes[parent].kind is :parallel {
-        @add_cue(id, cue)
-        cue.item = parent
-      }
-
-      id = parent
+      lane = @tree.nodes[item].lane
+      @add_cue(lane, Cue { position: event.position, item })
+      next = @tree.nodes[lane].parent
     }
-
-    @add_cue(trees.root, cue)
   }
 }
 

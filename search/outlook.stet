@@ -29,7 +29,7 @@ pub fn Outlook.pass(edit self, event: Event) { @to_come[event.name] -= 1 }
 // Returns a cost that no way of going on from `progress` is below.
 pub fn Outlook.floor(edit self, tree: Tree, progress: Progress) -> Int {
   @demands.fill(Demand {})
-  @add_rest(tree, progress, trees.root)
+  @add_rest(tree, progress, trees.root, false)
 
   var total = 0
   for name, demand in @demands {
@@ -44,42 +44,45 @@ pub fn Outlook.floor(edit self, tree: Tree, progress: Progress) -> Int {
   total
 }
 
-// Adds the steps that are left of a part which has to be finished.
+// Adds the steps that are left of a part which has to be finished. Only the outermost repeat marks
+// its names, so that nested ones don't take quadratic time.
 // allow(may-not-terminate): each call is for a child of the part before.
-fn Outlook.add_rest(edit self, tree: Tree, progress: Progress, id: NodeId) {
+fn Outlook.add_rest(edit self, tree: Tree, progress: Progress, id: NodeId, in_repeat: Bool) {
   node = tree.nodes[id]
-  first = progress.inside(tree, id).first() else return @add_whole(tree, id, :certain)
+  first = progress.inside(tree, id).first() else return @add_whole(tree, id, :certain, in_repeat)
   match node.kind {
     :step(_) => {}
-    :choice => @add_rest(tree, progress, tree.child_toward(id, first))
-    :parallel => for branch in node.children { @add_rest(tree, progress, branch) }
+    :choice => @add_rest(tree, progress, tree.child_toward(id, first), in_repeat)
+    :parallel => for branch in node.children { @add_rest(tree, progress, branch, in_repeat) }
     :sequence => {
       current = tree.position_toward(id, first)
-      @add_rest(tree, progress, node.children[current])
-      for later in node.children[current + 1..] { @add_whole(tree, later, :certain) }
+      @add_rest(tree, progress, node.children[current], in_repeat)
+      for later in node.children[current + 1..] { @add_whole(tree, later, :certain, in_repeat) }
     }
     :repeat => {
       current = tree.child_toward(id, first)
-      @add_rest(tree, progress, current)
-      if current != node.children[0] { @add_whole(tree, node.children[0], :certain) }
-      @allow_repeats(tree, id)
+      @add_rest(tree, progress, current, true)
+      if current != node.children[0] { @add_whole(tree, node.children[0], :certain, true) }
+      if not in_repeat { @allow_repeats(tree, id) }
     }
   }
 }
 
 // allow(may-not-terminate): each call is for a child of the part before.
-fn Outlook.add_whole(edit self, tree: Tree, id: NodeId, prospect: Prospect) {
+fn Outlook.add_whole(edit self, tree: Tree, id: NodeId, prospect: Prospect, in_repeat: Bool) {
   node = tree.nodes[id]
   match node.kind {
     :step(name) => {
       @demands[name].room += 1
       if prospect is :certain { @demands[name].needed += 1 }
     }
-    :sequence | :parallel => for child in node.children { @add_whole(tree, child, prospect) }
-    :choice => for option in node.children { @add_whole(tree, option, :possible) }
+    :sequence | :parallel => for child in node.children {
+      @add_whole(tree, child, prospect, in_repeat)
+    }
+    :choice => for option in node.children { @add_whole(tree, option, :possible, in_repeat) }
     :repeat => {
-      @add_whole(tree, node.children[0], prospect)
-      @allow_repeats(tree, id)
+      @add_whole(tree, node.children[0], prospect, true)
+      if not in_repeat { @allow_repeats(tree, id) }
     }
   }
 }

@@ -3,6 +3,7 @@
 // Steps are only skipped when they stand in the way of a match, or at the very end. Putting a skip
 // off never changes its cost, and it spares the search from trying skips in every order.
 import ../model/tree as trees { NodeId, Tree }
+import ./basics { Budget, OutOfBudget }
 
 // The latest matched step in each parallel branch that has begun, sorted. Outside a parallel part
 // that's a single step, and at the start it's none. A part has begun if it holds one of these.
@@ -10,6 +11,9 @@ pub data Progress { latest: List<NodeId> = [] }
 
 // A way to reach a step: what it skips, and the repeat that it goes around, if any.
 pub data Advance { progress: Progress, cost: Int, again: NodeId? = none }
+
+// The charge for each part that's looked at, on the way up from a step or down to what's left.
+const work_per_part = 1
 
 // Returns the latest steps that are inside a part.
 pub fn Progress.inside(self, tree: Tree, id: NodeId) -> [NodeId] {
@@ -29,19 +33,23 @@ pub fn Progress.current_child(self, tree: Tree, id: NodeId) -> NodeId? {
 
 // Returns the cost of skipping what's left of a part.
 // allow(may-not-terminate): each call is for a child of the part before.
-pub fn Progress.cost_to_finish(self, tree: Tree, id: NodeId) -> Int {
+pub fn Progress.cost_to_finish(self, tree: Tree, id: NodeId, edit budget: Budget) -> Int
+    fails OutOfBudget {
+  budget.spend(work_per_part)
   node = tree.nodes[id]
   first = @inside(tree, id).first() else return tree.skip_costs[id]
   if node.kind is :step(_) { return 0 }
 
   current = tree.child_toward(id, first)
   match node.kind {
-    :step(_) | :choice => @cost_to_finish(tree, current)
-    :sequence => @cost_to_finish(tree, current) + lead_past(tree, id) - lead_past(tree, current)
-    :parallel => node.children.sum(branch => @cost_to_finish(tree, branch))
+    :step(_) | :choice => @cost_to_finish(tree, current, edit budget)
+    :sequence =>
+      @cost_to_finish(tree, current, edit budget) + lead_past(tree, id) - lead_past(tree, current)
+    :parallel => node.children.sum(branch => @cost_to_finish(tree, branch, edit budget))
     :repeat => {
       body = node.children[0]
-      @cost_to_finish(tree, current) + if current == body { 0 } else { tree.skip_costs[body] }
+      @cost_to_finish(tree, current, edit budget)
+        + if current == body { 0 } else { tree.skip_costs[body] }
     }
   }
 }
@@ -50,12 +58,14 @@ pub fn Progress.cost_to_finish(self, tree: Tree, id: NodeId) -> Int {
 fn lead_past(tree: Tree, id: NodeId) -> Int { tree.lead_costs[id] + tree.skip_costs[id] }
 
 // Returns each way in which a step can be the next one that's matched, unless a twin can stand in.
-pub fn Progress.advances_to(self, tree: Tree, step: NodeId) -> List<Advance> {
+pub fn Progress.advances_to(self, tree: Tree, step: NodeId, edit budget: Budget) -> List<Advance>
+    fails OutOfBudget {
   // Each advance starts `child` afresh, and there the first of any twins may as well go first.
   var advances = List<Advance>(), child = step, is_first_twin = true
   while tree.nodes[child].parent is some(parent) {
-    if @is_level_with_twin(tree, child) { return [] }
-    if is_first_twin and @advance_into(tree, parent, child, step) is some(advance) {
+    budget.spend(work_per_part)
+    if @is_level_with_twin(tree, child, edit budget) { return [] }
+    if is_first_twin and @advance_into(tree, parent, child, step, edit budget) is some(advance) {
       advances.push(advance)
     }
 
@@ -76,31 +86,53 @@ fn Progress.advance_into(
   parent: NodeId,
   child: NodeId,
   step: NodeId,
-) -> Advance? {
-  if @inside(tree, child).is_empty() { return @move_across(tree, parent, child, step) }
-  if tree.nodes[parent].kind is :repeat { @go_around(tree, parent, child, step) } else { none }
+  edit budget: Budget,
+) -> Advance? fails OutOfBudget {
+  if @inside(tree, child).is_empty() { return @move_across(tree, parent, child, step, edit budget) }
+  if tree.nodes[parent].kind is :repeat {
+    @go_around(tree, parent, child, step, edit budget)
+  } else {
+    none
+  }
 }
 
 // If two branches are alike and have got equally far, it makes no difference which goes on. Letting
 // only the first do so spares the search from trying each of them in each role.
-fn Progress.is_level_with_twin(self, tree: Tree, branch: NodeId) -> Bool {
+fn Progress.is_level_with_twin(self, tree: Tree, branch: NodeId, edit budget: Budget) -> Bool
+    fails OutOfBudget {
   twin = tree.nodes[branch].twin else return false
   own = @inside(tree, branch)
   other = @inside(tree, twin)
-  own.size == other.size and every at, step in own { step - branch == other[at] - twin }
+  if own.size != other.size { return false }
+  budget.spend(own.size)
+  every at, step in own { step - branch == other[at] - twin }
 }
 
 // Reaches a step in a child of a repeat that's under way, by finishing that child, skipping the
 // other one and starting it afresh.
-fn Progress.go_around(self, tree: Tree, repeat: NodeId, child: NodeId, step: NodeId) -> Advance {
+fn Progress.go_around(
+  self,
+  tree: Tree,
+  repeat: NodeId,
+  child: NodeId,
+  step: NodeId,
+  edit budget: Budget,
+) -> Advance fails OutOfBudget {
   other = tree.nodes[repeat].children[1 - tree.position_toward(repeat, child)]
   lead = tree.lead_costs[step] - tree.lead_costs[child]
-  cost = @cost_to_finish(tree, child) + tree.skip_costs[other] + lead
+  cost = @cost_to_finish(tree, child, edit budget) + tree.skip_costs[other] + lead
   Advance { progress: @replacing(tree, child, step), cost, again: repeat }
 }
 
 // Reaches a step in a child that hasn't begun, from a sibling that has, if the parent allows that.
-fn Progress.move_across(self, tree: Tree, parent: NodeId, child: NodeId, step: NodeId) -> Advance? {
+fn Progress.move_across(
+  self,
+  tree: Tree,
+  parent: NodeId,
+  child: NodeId,
+  step: NodeId,
+  edit budget: Budget,
+) -> Advance? fails OutOfBudget {
   current = try @current_child(tree, parent)
   lead = tree.lead_costs[step] - tree.lead_costs[child]
   match tree.nodes[parent].kind {
@@ -109,12 +141,12 @@ fn Progress.move_across(self, tree: Tree, parent: NodeId, child: NodeId, step: N
     :sequence => {
       if child < current { return none }
       between = tree.lead_costs[child] - lead_past(tree, current)
-      cost = @cost_to_finish(tree, current) + between + lead
+      cost = @cost_to_finish(tree, current, edit budget) + between + lead
       Advance { progress: @replacing(tree, parent, step), cost }
     }
     :repeat => Advance {
       progress: @replacing(tree, parent, step),
-      cost: @cost_to_finish(tree, current) + lead,
+      cost: @cost_to_finish(tree, current, edit budget) + lead,
       again: if child < current { parent } else { none },
     }
   }

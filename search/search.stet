@@ -1,7 +1,7 @@
 // Decides which searches to run, until an alignment is known to be the cheapest or the budget is
 // gone.
 import ../model/costs { Costs }
-import ../model/tree { Tree }
+import ../model/tree as trees { Tree }
 import ./basics { Budget, Event, OutOfBudget, Outcome, Solution }
 import ./beam
 import ./branches
@@ -10,6 +10,10 @@ import ./branches
 pub data Answer { best: Solution, floor: Int }
 
 const first_width = 16
+
+// What the first pass may spend on each event, outside the budget. That's enough for hundreds of
+// parallel branches, and takes about a quarter of a millisecond.
+const free_work_per_event = 25_000
 
 pub fn cheapest(tree: Tree, costs: Costs, trace: [Text], budget: Size) -> Answer {
   var events = List<Event>(), unknown_cost = 0
@@ -21,22 +25,31 @@ pub fn cheapest(tree: Tree, costs: Costs, trace: [Text], budget: Size) -> Answer
     }
   }
 
-  var answer = first_answer(tree, events), work = Budget { left: budget }
+  first = first_answer(tree, events)
+  width = if first is none { 1 } else { first_width }
+  var answer = first else unmatched(tree, events), work = Budget { left: budget }
   if not answer.is_settled() { answer.split_branches(tree, events, edit work) }
-  answer.widen(tree, events, edit work) catch OutOfBudget(_) {}  // The answer so far still stands.
+  answer.widen(tree, events, width, edit work) catch OutOfBudget(_) {}  // The answer still stands.
   answer.best.cost += unknown_cost
   answer.floor += unknown_cost
   answer
 }
 
-// One narrow pass is free of the budget, so that there's always an alignment to show.
-fn first_answer(tree: Tree, events: [Event]) -> Answer {
-  var unlimited = Budget { left: Int.max_value() }
-  outcome = beam.search(tree, events, beam.Options { width: first_width }, edit unlimited) catch _ {
-    panic("no search lives to spend 2^63 units")
+// One narrow pass is free of the budget, so that there's a good alignment to show. It returns none
+// if the procedure makes even that pass expensive.
+fn first_answer(tree: Tree, events: [Event]) -> Answer? {
+  var allowance = Budget { left: free_work_per_event * (events.size + 1) }
+  outcome = beam.search(tree, events, beam.Options { width: first_width }, edit allowance) catch _ {
+    return none
   }
 
   Answer { best: outcome.best else panic("any progress can be finished"), floor: outcome.floor }
+}
+
+// The answer that takes no search: the cheapest run is skipped, and every event is extra.
+fn unmatched(tree: Tree, events: [Event]) -> Answer {
+  cost = tree.skip_costs[trees.root] + events.sum(event => tree.name(event.name).extra_cost)
+  Answer { best: Solution { picks: [], cost }, floor: 0 }
 }
 
 fn Answer.is_settled(self) -> Bool { @floor == @best.cost }
@@ -57,8 +70,9 @@ fn Answer.split_branches(edit self, tree: Tree, events: [Event], edit budget: Bu
 //
 // Looking ahead saves a great deal on some procedures, and only takes time on others, such as one
 // that's all inside a repeat. So the beams take turns, and those that don't look ahead are wider.
-fn Answer.widen(edit self, tree: Tree, events: [Event], edit budget: Budget) fails OutOfBudget {
-  var width = first_width, looks_ahead = false
+fn Answer.widen(edit self, tree: Tree, events: [Event], narrowest: Size, edit budget: Budget)
+    fails OutOfBudget {
+  var width = narrowest, looks_ahead = false
   while not @is_settled() {
     options = beam.Options {
       width: if looks_ahead { width } else { 4 * width },

@@ -150,3 +150,17 @@ test "a trace that may follow the procedure is never given a cost" {
   expect procedure.align(trace, 0) fails Undecided { budget: 0 }
   expect procedure.align(trace).follows()
 }
+
+test "the rules hold when even the first pass is too much work" {
+  var part: Part = :step("a")
+  for _ in 0..100 { part = :repeat(part, :step("b")) }
+  procedure = Procedure.new(part)
+  expect procedure.align(events("a b a b a"), 0) fails Undecided { budget: 0 }
+  expect procedure.align(events("a b a b a")).follows()
+
+  trace = events("a b x b a b a")
+  hasty = procedure.align(trace, 0)
+  expect hasty.search == :out_of_budget(1)
+  check_rules(part, Costs {}, trace, hasty)
+  check_cheapest(part, Costs {}, trace)
+}
