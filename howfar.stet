@@ -46,8 +46,13 @@ pub fn zero_or_more(take part: Part) -> Part { :repeat(nothing(), part) }
 
 // A procedure and its costs, ready to be compared with any number of traces.
 pub type Procedure { pub readonly part: Part, pub readonly costs: Costs, tree: Tree }
+  claim @tree.has_part(trees.root, @part)
 
 pub fn Procedure.new(take part: Part, take costs: Costs = Costs {}) -> Procedure fails EmptyChoice {
+  claim if succeeds {
+    result.part == old part and identical(result.costs, old costs)
+  }
+
   tree = Tree.new(part, costs)
   Procedure { part, costs, tree }
 }
@@ -106,4 +111,8 @@ pub fn Procedure.report(self, traces: [List<Text>], budget: Size = default_budge
 
 // Returns the position of each part that leads to a step of this procedure, from the top and
 // counted from 0. That tells apart the steps that share a name.
-pub fn Procedure.path_to(self, step: Step) -> List<Int> { @tree.path_to(step.number) }
+pub fn Procedure.path_to(self, step: Step) -> List<Int> {
+  claim any found: Part { parts.leads_to(@part, 0, result, found, step.number) }
+
+  @tree.path_to(step.number)
+}

@@ -1,5 +1,5 @@
 // Defines a legal run. The package's claims are in these terms, and none of this is compiled.
-import ./parts { Part }
+import ./parts { Part, size_of, total_size }
 
 // Whether doing these steps in this order carries out the part, from its start to its end.
 pub spec fn allows(part: Part, run: [Text]) -> Bool {
@@ -59,20 +59,6 @@ pub spec fn interleaves(left: [Text], right: [Text], run: [Text]) -> Bool {
   (left.last() == last and interleaves(left[..left.size - 1], right, before))
     or (right.last() == last and interleaves(left, right[..right.size - 1], before))
 }
-
-// The number of parts in a part, counting itself. It shows that the definitions above come to an
-// end.
-pub spec fn size_of(part: Part) -> Int {
-  claim result >= 1
-
-  match part {
-    :step(_) => 1
-    :sequence(parts) | :choice(parts) | :parallel(parts) => 1 + parts.sum(inner => size_of(inner))
-    :repeat(body, redo) => 1 + size_of(body) + size_of(redo)
-  }
-}
-
-pub spec fn total_size(parts: [Part]) -> Int { parts.sum(part => size_of(part)) }
 
 pub proof fn one_more_in_turn(parts: [Part], count: Int, before: [Text], next: [Text]) {
   require 0 <= count < parts.size, allows_in_turn(parts, count, before), allows(parts[count], next)

@@ -38,3 +38,53 @@ pub fn part_at(part: Part, path: [Int]) -> Part {
     }
   }
 }
+
+pub spec fn children_of(part: Part) -> [Part] {
+  match part {
+    :step(_) => []
+    :sequence(parts) | :choice(parts) | :parallel(parts) => parts
+    :repeat(body, redo) => [body, redo]
+  }
+}
+
+// The number of parts in a part, counting itself.
+pub spec fn size_of(part: Part) -> Int {
+  claim result >= 1
+
+  match part {
+    :step(_) => 1
+    :sequence(parts) | :choice(parts) | :parallel(parts) => 1 + parts.sum(inner => size_of(inner))
+    :repeat(body, redo) => 1 + size_of(body) + size_of(redo)
+  }
+}
+
+pub spec fn total_size(parts: [Part]) -> Int { parts.sum(part => size_of(part)) }
+
+// The number of parts in the first `count` of these.
+pub spec fn size_before(parts: [Part], count: Int) -> Int {
+  claim result >= 0
+  claim if 0 <= count <= parts.size { result == total_size(parts[..count]) }
+
+  if 0 < count <= parts.size {
+    size_before(parts, count - 1) + size_of(parts[count - 1])
+  } else {
+    0
+  }
+}
+
+// Whether a path leads from one part to another. Each comes with its number, which is how many
+// parts are written before it.
+pub spec fn leads_to(part: Part, number: Int, path: [Int], goal: Part, goal_number: Int) -> Bool {
+  decreases path.size
+
+  position = path.first() else return part == goal and number == goal_number
+  children = children_of(part)
+  0 <= position < children.size
+    and leads_to(
+      children[position],
+      number + 1 + size_before(children, position),
+      path[1..],
+      goal,
+      goal_number,
+    )
+}

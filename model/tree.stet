@@ -2,8 +2,10 @@
 //
 // Nodes are numbered in the order that they're written, each before its children. So the root is 0,
 // and the nodes inside any part have consecutive numbers.
-import ./costs { Costs }
-import ./parts { Part }
+part numbering, proofs/tree
+
+import ./costs { Cost, Costs }
+import ./parts { Part, children_of, size_before, size_of }
 
 pub type NodeId = Size
 
@@ -15,6 +17,7 @@ pub const root: NodeId = 0
 pub type Kind = step(NameId) | sequence | choice | parallel | repeat
 
 pub data Node {
+  source: ProofOnly<Part>,
   kind: Kind,
   parent: NodeId?,
   lane: NodeId,  // The nearest parallel branch that is or holds this part, or else the root.
@@ -25,22 +28,23 @@ pub data Node {
 
 // What the searches know about a step name.
 pub data Name {
-  skip_cost: Int,
-  extra_cost: Int,
+  skip_cost: Cost,
+  extra_cost: Cost,
   steps: List<NodeId> = [],
   is_contested: Bool = false,  // Two branches of one parallel part have a step of this name.
 }
 
 pub type Tree {
-  pub readonly nodes: List<Node> = [],
-  pub readonly names: Map<Text, Name> = Map(),
+  pub readonly nodes: List<Node>,
+  pub readonly names: Map<Text, Name>,
 
   // For each node, the cost of its cheapest run when every step is skipped.
-  pub readonly skip_costs: List<Int> = [],
+  pub readonly skip_costs: List<Int>,
 
   // For each node, the cost of skipping whatever has to come before it.
-  pub readonly lead_costs: List<Int> = [],
+  pub readonly lead_costs: List<Int>,
 }
+  claim is_numbered(@nodes)
 
 // A choice among no parts can't be carried out. The path has the position of each part that leads
 // to it, from the top and counted from 0.
@@ -51,91 +55,63 @@ pub EmptyChoice is Shown {
 }
 
 pub fn Tree.new(part: Part, costs: Costs) -> Tree fails EmptyChoice {
-  var tree = Tree {}
-  tree.add(part, none, costs)
-  if tree.nodes.find_where(node => node.kind is :choice and node.children.is_empty()) is some(id) {
-    fail EmptyChoice { path: tree.path_to(id) }
+  claim if succeeds { result.has_part(root, part) }
+
+  Numbering { nodes, texts } = Numbering.of(part)
+  if nodes.find_where(node => node.kind is :choice and node.children.is_empty()) is some(id) {
+    fail EmptyChoice { path: path_in(nodes, id) }
   }
 
-  tree.mark_contested()
-  tree.skip_costs = tree.cheapest_runs(name => tree.name(name).skip_cost)
-  tree.lead_costs = tree.leads()
-  tree
+  names = describe_names(nodes, texts.keys(), costs)
+  skip_costs = cheapest_runs(nodes, names.values().map(name => Int(name.skip_cost)))
+  lead_costs = leads(nodes, skip_costs)
+  Tree { nodes, names, skip_costs, lead_costs }
 }
 
-fn Tree.add(edit self, part: Part, parent: NodeId?, costs: Costs) {
-  id = @nodes.size
-  kind: Kind = match part {
-    :step(name) => :step(@add_step(id, name, costs))
-    :sequence(_) => :sequence
-    :choice(_) => :choice
-    :parallel(_) => :parallel
-    :repeat(_, _) => :repeat
+// Whether a node stands for a part.
+pub spec fn Tree.has_part(self, id: Int, part: Part) -> Bool {
+  0 <= id < @nodes.size and @nodes[id].source == part
+}
+
+fn describe_names(nodes: [Node], texts: [Text], costs: Costs) -> Map<Text, Name> {
+  var steps = List.filled(texts.size, List<NodeId>()), names = Map<Text, Name>()
+  for id, node in nodes {
+    if node.kind is :step(name) { steps[name].push(id) }
   }
 
-  lane = if parent is some(above) and @nodes[above].kind is not :parallel {
-    @nodes[above].lane
-  } else {
-    id
-  }
-
-  @nodes.push(Node { kind, parent, lane })
-  if parent is some(above) { @nodes[above].children.push(id) }
-  match part {
-    :step(_) => {}
-    :sequence(parts) | :choice(parts) | :parallel(parts) => for child in parts {
-      @add(child, id, costs)
-    }
-    :repeat(body, redo) => {
-      @add(body, id, costs)
-      @add(redo, id, costs)
+  for name, text in texts {
+    names[text] = Name {
+      skip_cost: costs.of_skipping(text),
+      extra_cost: costs.of_extra(text),
+      steps: steps[name],
+      is_contested: is_contested(nodes, steps[name]),
     }
   }
 
-  @nodes[id].end = @nodes.size
-  if part is :parallel(branches) { @pair_twins(id, branches) }
-}
-
-fn Tree.pair_twins(edit self, id: NodeId, branches: [Part]) {
-  var latest = Map<Part, NodeId>()
-  for at, branch in branches {
-    child = @nodes[id].children[at]
-    @nodes[child].twin = latest.put(branch, child)
-  }
-}
-
-fn Tree.add_step(edit self, id: NodeId, text: Str, costs: Costs) -> NameId {
-  new_name = Name { skip_cost: costs.of_skipping(text), extra_cost: costs.of_extra(text) }
-  name = @names.position_or_insert(text, new_name)
-  @names.value_at(name).steps.push(id)
-  name
-}
-
-// Whether two steps are in different branches of a parallel part.
-fn Tree.are_parallel(self, earlier: NodeId, later: NodeId) -> Bool {
-  var around = later
-  while around > earlier {
-    around = @nodes[around].parent else panic("the root comes first")
-  }
-
-  @nodes[around].kind is :parallel
+  names
 }
 
 // If any two of a name's steps are parallel, then two that are next to each other in its list are.
-fn Tree.mark_contested(edit self) {
-  for name in 0..@names.size {
-    steps = @name(name).steps
-    is_contested = any at in 1..steps.size { @are_parallel(steps[at - 1], steps[at]) }
-    @names.value_at(name).is_contested = is_contested
-  }
+fn is_contested(nodes: [Node], steps: [NodeId]) -> Bool {
+  any at in 1..steps.size { are_parallel(nodes, steps[at - 1], steps[at]) }
 }
 
-// Returns the cost of each node's cheapest run, given what each step costs.
-pub fn Tree.cheapest_runs(self, cost_of: fn(NameId) -> Int) -> List<Int> {
-  var totals = List.filled(@nodes.size, 0)
-  for id, node in reverse @nodes {
+// Whether two steps are in different branches of a parallel part.
+fn are_parallel(nodes: [Node], earlier: NodeId, later: NodeId) -> Bool {
+  var around = later
+  while around > earlier {
+    around = nodes[around].parent else panic("the root comes first")
+  }
+
+  nodes[around].kind is :parallel
+}
+
+// Returns the cost of each node's cheapest run, given what a step of each name costs.
+pub fn cheapest_runs(nodes: [Node], prices: [Int]) -> List<Int> {
+  var totals = List.filled(nodes.size, 0)
+  for id, node in reverse nodes {
     totals[id] = match node.kind {
-      :step(name) => cost_of(name)
+      :step(name) => prices[name]
       :sequence | :parallel => node.children.sum(child => totals[child])
       :choice => node.children.map(child => totals[child]).min() else panic("no choice is empty")
       :repeat => totals[node.children[0]]
@@ -145,24 +121,28 @@ pub fn Tree.cheapest_runs(self, cost_of: fn(NameId) -> Int) -> List<Int> {
   totals
 }
 
-fn Tree.leads(self) -> List<Int> {
-  var leads = List.filled(@nodes.size, 0)
-  for id, node in @nodes {
-    var lead = leads[id]
+fn leads(nodes: [Node], skip_costs: [Int]) -> List<Int> {
+  var totals = List.filled(nodes.size, 0)
+  for id, node in nodes {
+    var lead = totals[id]
     for child in node.children {
-      leads[child] = lead
-      if node.kind is :sequence | :repeat { lead += @skip_costs[child] }
+      totals[child] = lead
+      if node.kind is :sequence | :repeat { lead += skip_costs[child] }
     }
   }
 
-  leads
+  totals
 }
 
 pub fn Tree.name(self, name: NameId) -> read Name { @names.value_at(name) }
 
 // Returns the position, among a node's children, of the one that is or holds `inner`.
+pub fn Node.position_toward(self, inner: NodeId) -> Int {
+  @children.partition_point(child => child <= inner) - 1
+}
+
 pub fn Tree.position_toward(self, id: NodeId, inner: NodeId) -> Int {
-  @nodes[id].children.partition_point(child => child <= inner) - 1
+  @nodes[id].position_toward(inner)
 }
 
 // Returns the child of a node that is or holds `inner`.
@@ -172,11 +152,30 @@ pub fn Tree.child_toward(self, id: NodeId, inner: NodeId) -> NodeId {
 
 // Returns the position of each part that leads from the root to a node.
 pub fn Tree.path_to(self, id: NodeId) -> List<Int> {
+  claim id < @nodes.size
+    and parts.leads_to(@nodes[root].source, root, result, @nodes[id].source, id)
+
+  path_in(@nodes, id)
+}
+
+fn path_in(nodes: [Node], id: NodeId) -> List<Int> {
+  proved require is_numbered(nodes)
+  claim id < nodes.size and parts.leads_to(nodes[root].source, root, result, nodes[id].source, id)
+
   var path = List<Int>(), at = id
-  while @nodes[at].parent is some(parent) {
-    path.push(@position_toward(parent, at))
+  while nodes[at].parent is some(parent) {
+    invariant if id < nodes.size {
+      at < nodes.size
+        and parts.leads_to(nodes[at].source, at, path.reversed(), nodes[id].source, id)
+    } else {
+      at == id
+    }
+
+    proof is_a_child(nodes, root, at)
+    path.push(nodes[parent].position_toward(at))
     at = parent
   }
 
+  proof if at != root { is_a_child(nodes, root, at) }
   path.reversed()
 }

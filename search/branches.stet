@@ -61,8 +61,13 @@ const work_per_operation = 4
 
 pub fn search(tree: Tree, events: [Event], edit budget: Budget) -> Outcome fails OutOfBudget {
   left_out = Set.of(events.map(event => event.name).filter(name => tree.name(name).is_contested))
-  skip_costs =
-    tree.cheapest_runs(name => if left_out.has(name) { 0 } else { tree.name(name).skip_cost })
+  prices = List.filled_by(tree.names.size, name => if left_out.has(name) {
+    0
+  } else {
+    Int(tree.name(name).skip_cost)
+  })
+
+  skip_costs = trees.cheapest_runs(tree.nodes, prices)
   var solver = Solver { tree, skip_costs }, cost = skip_costs[trees.root]
   for event in events {
     if left_out.has(event.name) { continue }

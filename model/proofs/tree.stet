@@ -1,0 +1,147 @@
+// What's true of every Tree, and what follows from that.
+part of tree
+
+// Whether the nodes are those of one procedure.
+pub spec fn is_numbered(nodes: [Node]) -> Bool {
+  nodes.size > 0
+    and nodes[0].parent is none
+    and nodes[0].lane == 0
+    and nodes[0].end == nodes.size
+    and every id in 0..nodes.size { is_linked(nodes, id) }
+}
+
+// Whether a node agrees with its part, and with its children.
+spec fn is_linked(nodes: [Node], id: Int) -> Bool {
+  opaque
+
+  node = nodes.get(id) else return false
+  id < node.end <= nodes.size
+    and node.end == id + size_of(node.source)
+    and is_kind_of(node.kind, node.source)
+    and node.children.size == children_of(node.source).size
+    and every at in 0..node.children.size { is_child(nodes, id, node.source, node.children, at) }
+}
+
+pub spec fn is_kind_of(kind: Kind, part: Part) -> Bool {
+  match part {
+    :step(_) => kind is :step(_)
+    :sequence(_) => kind is :sequence
+    :choice(_) => kind is :choice
+    :parallel(_) => kind is :parallel
+    :repeat(_, _) => kind is :repeat
+  }
+}
+
+// Whether the child at a position is right for a part, which is node `id`.
+spec fn is_child(nodes: [Node], id: Int, part: Part, children: [NodeId], at: Int) -> Bool {
+  inner = children_of(part)
+  child = children.get(at) else return false
+  node = nodes.get(child) else return false
+  0 <= id < child
+    and at < inner.size
+    and child == id + 1 + size_before(inner, at)
+    and node.source == inner[at]
+    and node.parent is some(parent)
+    and parent == id
+    and node.lane == (if nodes[id].kind is :parallel { child } else { nodes[id].lane })
+    and if node.twin is some(twin) {
+      part is :parallel(_)
+        and any other in 0..at { children[other] == twin and inner[other] == inner[at] }
+    }
+}
+
+// A node's links only depend on the nodes from it on.
+proof fn stay_linked(before: [Node], after: [Node], from: Int) {
+  require 0 <= from, before.size <= after.size
+  require every id in from..before.size {
+    is_linked(before, id) and identical(after[id], before[id])
+  }
+
+  claim every id in from..before.size { is_linked(after, id) } by {
+    stays_linked(before, after, id)
+  }
+}
+
+proof fn stays_linked(before: [Node], after: [Node], id: Int) {
+  require is_linked(before, id), 0 <= id, before.size <= after.size
+  require every other in id..before.size { identical(after[other], before[other]) }
+
+  claim is_linked(after, id)
+}
+
+proof fn sizes_grow(inner: [Part], fewer: Int, more: Int) {
+  require 0 <= fewer <= more <= inner.size
+  decreases more
+
+  claim size_before(inner, fewer) <= size_before(inner, more)
+
+  if fewer < more { sizes_grow(inner, fewer, more - 1) }
+}
+
+// A child lies inside its parent, and ends where the next one begins.
+proof fn child_lies_inside(nodes: [Node], id: Int, at: Int) {
+  require is_numbered(nodes), 0 <= id < nodes.size, 0 <= at < nodes[id].children.size
+
+  spec children = nodes[id].children
+
+  claim is_child(nodes, id, nodes[id].source, children, at)
+  claim id < children[at] < nodes.size and children[at] < nodes[children[at]].end <= nodes[id].end
+  claim nodes[children[at]].end == (children.get(at + 1) else nodes[id].end)
+
+  prove is_linked(nodes, id)
+  prove is_child(nodes, id, nodes[id].source, children, at)
+  prove is_linked(nodes, children[at])
+  sizes_grow(children_of(nodes[id].source), at + 1, children.size)
+}
+
+proof fn children_are_in_order(nodes: [Node], id: Int, earlier: Int, later: Int) {
+  require is_numbered(nodes), 0 <= id < nodes.size, 0 <= earlier < later < nodes[id].children.size
+  decreases later
+
+  spec children = nodes[id].children
+
+  claim children[earlier] < nodes.size
+    and children[earlier] < nodes[children[earlier]].end <= children[later]
+
+  child_lies_inside(nodes, id, later - 1)
+  if earlier < later - 1 { children_are_in_order(nodes, id, earlier, later - 1) }
+}
+
+pub proof fn position_is_found(nodes: [Node], id: Int, at: Int, inner: NodeId) {
+  require is_numbered(nodes), 0 <= id < nodes.size, 0 <= at < nodes[id].children.size
+
+  spec children = nodes[id].children
+
+  require children[at] < nodes.size and children[at] <= inner < nodes[children[at]].end
+
+  claim nodes[id].position_toward(inner) == at
+
+  found = nodes[id].position_toward(inner)
+  if found > at { children_are_in_order(nodes, id, at, found) }
+  if found + 1 < at { children_are_in_order(nodes, id, found + 1, at) }
+}
+
+// Each node inside a part is one of its parent's children.
+proof fn is_a_child(nodes: [Node], around: Int, id: NodeId) {
+  require is_numbered(nodes), 0 <= around < nodes.size, around < id < nodes[around].end
+  decreases id - around
+
+  claim id < nodes.size
+    and nodes[id].parent is some(parent)
+    and parent < id
+    and nodes[parent].children.get(nodes[parent].position_toward(id)) == id
+    and is_child(
+      nodes,
+      parent,
+      nodes[parent].source,
+      nodes[parent].children,
+      nodes[parent].position_toward(id),
+    )
+
+  prove is_linked(nodes, around)
+
+  at = nodes[around].position_toward(id)
+  child_lies_inside(nodes, around, 0)
+  child_lies_inside(nodes, around, at)
+  if nodes[around].children[at] != id { is_a_child(nodes, nodes[around].children[at], id) }
+}
