@@ -1,11 +1,8 @@
 // A trace and a legal run, side by side.
 import unicode
 import ./model/costs { Costs }
+import ./model/parts { Step }
 import ./search/layout { Planned }
-
-// A step of the procedure. Steps can share a name, so each also has a number, which is its position
-// among all of the procedure's parts as they're written, with the whole procedure as 0.
-pub data Step { name: Text, number: Size }
 
 pub type Move =
   | matched(Step)  // The trace and the run both have it.
@@ -85,6 +82,20 @@ pub spec fn observed_side(moves: [Move]) -> [Text] { moves.filter_map(move => mo
 
 pub spec fn model_side(moves: [Move]) -> [Text] { moves.filter_map(move => move.expected()) }
 
+// The model side, with each step's number.
+pub spec fn steps_taken(moves: [Move]) -> [Step] { moves.filter_map(move => step_of(move)) }
+
+pub spec fn step_of(move: Move) -> Step? {
+  match move {
+    :matched(step) | :skipped(step) => step
+    :extra(_) => none
+  }
+}
+
+pub proof fn model_side_has_their_names(moves: [Move]) {
+  claim model_side(moves) == steps_taken(moves).map(step => step.name)
+}
+
 pub spec fn price_of(move: Move, costs: Costs) -> Int {
   match move {
     :matched(_) => 0
@@ -107,13 +118,13 @@ pub fn total_cost(moves: [Move], costs: Costs) -> Int {
 // Lays a run beside a trace. Each event that the run doesn't match becomes an extra move.
 pub fn side_by_side(trace: [Text], run: [Planned]) -> List<Move> {
   claim observed_side(result) == trace
-  claim model_side(result) == layout.names_of(run)
+  claim steps_taken(result) == layout.steps_of(run)
 
   var moves = List<Move>(), next_event = 0
   for planned in run {
     invariant observed_side(moves) == trace[..next_event]
 
-    step = Step { name: planned.name, number: planned.node }
+    step = planned.step
     if planned.event is some(event) {
       if trace[event] != step.name {
         panic("a search only matches an event to a step of its name")
@@ -133,7 +144,7 @@ pub fn side_by_side(trace: [Text], run: [Planned]) -> List<Move> {
 
 fn add_extras(edit moves: List<Move>, events: [Text]) {
   claim observed_side(moves) == observed_side(old moves) + events
-  claim model_side(moves) == model_side(old moves)
+  claim steps_taken(moves) == steps_taken(old moves)
 
   for event in events { moves.push(:extra(event)) }
 }

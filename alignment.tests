@@ -1,7 +1,7 @@
 test "the events that a run doesn't match are extra" {
   a = Step { name: "a", number: 1 }
   b = Step { name: "b", number: 2 }
-  run = [Planned { name: "a", node: 1, event: 1 }, Planned { name: "b", node: 2, event: none }]
+  run = [Planned { step: a, event: 1 }, Planned { step: b, event: none }]
   moves = side_by_side(["x", "a", "y"], run)
   expect moves == [:extra("x"), :matched(a), :skipped(b), :extra("y")]
 

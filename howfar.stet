@@ -3,9 +3,9 @@
 
 pub module
 
-import ./alignment as alignments { model_side, observed_side, price_of }
+import ./alignment as alignments { model_side, observed_side, price_of, steps_taken }
 import ./model/costs as pricing
-import ./model/legal { allows }
+import ./model/legal { allows, is_run }
 import ./model/parts
 import ./model/tree as trees { Tree }
 import ./report as reports { Tally }
@@ -20,7 +20,7 @@ pub type Costs = pricing.Costs
 pub type EmptyChoice = trees.EmptyChoice
 pub type Alignment = alignments.Alignment
 pub type Move = alignments.Move
-pub type Step = alignments.Step
+pub type Step = parts.Step
 pub type Search = alignments.Search
 pub type Undecided = alignments.Undecided
 pub type Report = reports.Report
@@ -70,6 +70,9 @@ pub fn Procedure.align(self, trace: [Text], budget: Size = default_budget) -> Al
     result.cost == result.moves.sum(move => price_of(move, @costs))
   }
 
+  // Each move's step is the one that the run takes, and not just one of the same name.
+  claim if succeeds { is_run(@part, 0, steps_taken(result.moves)) }
+
   // A trace that breaks the procedure never passes for free.
   claim if succeeds and not allows(@part, trace) { result.cost > 0 }
 
@@ -78,6 +81,7 @@ pub fn Procedure.align(self, trace: [Text], budget: Size = default_budget) -> Al
 
   run = layout.run_of(@part, @tree, trees.root, answer.best.picks)
   moves = alignments.side_by_side(trace, run)
+  proof alignments.model_side_has_their_names(moves)
   cost = alignments.total_cost(moves, @costs)
   if cost != answer.best.cost or cost < answer.floor { panic("the search mispriced an alignment") }
 

@@ -1,69 +1,90 @@
 // Defines a legal run. The package's claims are in these terms, and none of this is compiled.
-import ./parts { Part, size_of, total_size }
+import ./parts { Part, Step, size_before, size_of, total_size }
 
-// Whether doing these steps in this order carries out the part, from its start to its end.
-pub spec fn allows(part: Part, run: [Text]) -> Bool {
+// Whether doing steps of these names in this order carries out the procedure.
+pub spec fn allows(procedure: Part, names: [Text]) -> Bool {
+  any run: List<Step> {
+    is_run(procedure, 0, run) and run.map(step => step.name) == names
+  }
+}
+
+// Whether doing these very steps in this order carries out a part, from its start to its end. The
+// part's number is how many others are written before it.
+pub spec fn is_run(part: Part, number: Int, run: [Step]) -> Bool {
   decreases (size_of(part), 0)
 
+  first = number + 1
   match part {
-    :step(name) => run == [name]
-    :sequence(parts) => allows_in_turn(parts, parts.size, run)
-    :choice(parts) => any option in parts { allows(option, run) }
-    :parallel(parts) => allows_together(parts, parts.size, run)
-    :repeat(body, redo) => any repeats: Size { allows_repeats(body, redo, repeats, run) }
+    :step(name) => run is [only] and only.name == name and only.number == number
+    :sequence(parts) => is_run_in_turn(parts, first, parts.size, run)
+    :choice(parts) => any at in 0..parts.size {
+      is_run(parts[at], first + size_before(parts, at), run)
+    }
+    :parallel(parts) => is_run_together(parts, first, parts.size, run)
+    :repeat(body, redo) => any repeats: Size { is_run_in_rounds(body, redo, first, repeats, run) }
   }
 }
 
 // Whether the run is one of `body`, and then one of `redo` and one of `body` a number of times.
-pub spec fn allows_repeats(body: Part, redo: Part, repeats: Int, run: [Text]) -> Bool {
+// Here and below, `first` is the number of the first of the parts.
+pub spec fn is_run_in_rounds(
+  body: Part,
+  redo: Part,
+  first: Int,
+  repeats: Int,
+  run: [Step],
+) -> Bool {
   decreases (size_of(body) + size_of(redo), max(repeats, 0))
 
-  if repeats <= 0 { return allows(body, run) }
+  if repeats <= 0 { return is_run(body, first, run) }
   any i in 0..=run.size {
     any j in i..=run.size {
-      allows_repeats(body, redo, repeats - 1, run[..i])
-        and allows(redo, run[i..j])
-        and allows(body, run[j..])
+      is_run_in_rounds(body, redo, first, repeats - 1, run[..i])
+        and is_run(redo, first + size_of(body), run[i..j])
+        and is_run(body, first, run[j..])
     }
   }
 }
 
 // Whether the run is a run of each of the first `count` parts, one after another.
-pub spec fn allows_in_turn(parts: [Part], count: Int, run: [Text]) -> Bool {
+pub spec fn is_run_in_turn(parts: [Part], first: Int, count: Int, run: [Step]) -> Bool {
   decreases (total_size(parts), max(count, 0))
 
   if not 0 < count <= parts.size { return run.is_empty() }
   any cut in 0..=run.size {
-    allows_in_turn(parts, count - 1, run[..cut]) and allows(parts[count - 1], run[cut..])
+    is_run_in_turn(parts, first, count - 1, run[..cut])
+      and is_run(parts[count - 1], first + size_before(parts, count - 1), run[cut..])
   }
 }
 
 // Whether the run is an interleaving of a run of each of the first `count` parts.
-pub spec fn allows_together(parts: [Part], count: Int, run: [Text]) -> Bool {
+pub spec fn is_run_together(parts: [Part], first: Int, count: Int, run: [Step]) -> Bool {
   decreases (total_size(parts), max(count, 0))
 
   if not 0 < count <= parts.size { return run.is_empty() }
-  any others: List<Text> {
-    any last: List<Text> {
+  any others: List<Step> {
+    any last: List<Step> {
       interleaves(others, last, run)
-        and allows_together(parts, count - 1, others)
-        and allows(parts[count - 1], last)
+        and is_run_together(parts, first, count - 1, others)
+        and is_run(parts[count - 1], first + size_before(parts, count - 1), last)
     }
   }
 }
 
 // Whether the run is all of `left` and all of `right`, each in its own order.
-pub spec fn interleaves(left: [Text], right: [Text], run: [Text]) -> Bool {
+pub spec fn interleaves(left: [Step], right: [Step], run: [Step]) -> Bool {
   last = run.last() else return left.is_empty() and right.is_empty()
   before = run[..run.size - 1]
   (left.last() == last and interleaves(left[..left.size - 1], right, before))
     or (right.last() == last and interleaves(left, right[..right.size - 1], before))
 }
 
-pub proof fn one_more_in_turn(parts: [Part], count: Int, before: [Text], next: [Text]) {
-  require 0 <= count < parts.size, allows_in_turn(parts, count, before), allows(parts[count], next)
+pub proof fn one_more_in_turn(parts: [Part], first: Int, count: Int, before: [Step], next: [Step]) {
+  require 0 <= count < parts.size,
+    is_run_in_turn(parts, first, count, before),
+    is_run(parts[count], first + size_before(parts, count), next)
 
-  claim allows_in_turn(parts, count + 1, before + next)
+  claim is_run_in_turn(parts, first, count + 1, before + next)
 
   prove (before + next)[..before.size] == before and (before + next)[before.size..] == next
 }
@@ -71,17 +92,18 @@ pub proof fn one_more_in_turn(parts: [Part], count: Int, before: [Text], next: [
 pub proof fn one_more_repeat(
   body: Part,
   redo: Part,
+  first: Int,
   repeats: Int,
-  before: [Text],
-  back: [Text],
-  next: [Text],
+  before: [Step],
+  back: [Step],
+  next: [Step],
 ) {
   require repeats >= 0,
-    allows_repeats(body, redo, repeats, before),
-    allows(redo, back),
-    allows(body, next)
+    is_run_in_rounds(body, redo, first, repeats, before),
+    is_run(redo, first + size_of(body), back),
+    is_run(body, first, next)
 
-  claim allows_repeats(body, redo, repeats + 1, before + back + next)
+  claim is_run_in_rounds(body, redo, first, repeats + 1, before + back + next)
 
   spec run = before + back + next
   spec cut = before.size + back.size

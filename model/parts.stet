@@ -8,6 +8,10 @@ pub type Part =
   | parallel(List<Part>)  // All of the parts, with their steps interleaved in any way.
   | repeat(Part, Part)    // The first part, and then any number of times the second and the first.
 
+// A step of the procedure. Steps can share a name, so each also has a number, which is its position
+// among all of the procedure's parts as they're written, with the whole procedure as 0.
+pub data Step { name: Text, number: Size }
+
 // Prints a part on one line, as in "sequence(pack, choice(post, collect))".
 pub Part is Shown {
   fn text(self) -> Text {

@@ -2,8 +2,8 @@
 //
 // A search only says which events it matched to which steps. This module fills in the skipped steps
 // around those by following the procedure itself, so the run is legal whatever the search says.
-import ../model/legal { allows }
-import ../model/parts { Part }
+import ../model/legal { is_run }
+import ../model/parts { Part, Step }
 import ../model/tree as trees { NodeId, Tree }
 
 pub type Pick =
@@ -17,22 +17,24 @@ fn Pick.node(self) -> NodeId {
 }
 
 // One step of a run. It's skipped if it has no event.
-pub data Planned { name: Text, node: NodeId, event: Size? }
+pub data Planned { step: Step, event: Size? }
 
-pub spec fn names_of(run: [Planned]) -> [Text] { run.map(step => step.name) }
+pub spec fn steps_of(run: [Planned]) -> [Step] { run.map(planned => planned.step) }
 
 // Returns the cheapest run of a part that includes the picks. The part is node `id` of the tree.
 // The picks have to be in order, except between the branches of a parallel part.
 // allow(deep-input): it goes only as deep as the procedure's parts are nested.
 pub fn run_of(part: Part, tree: Tree, id: NodeId, picks: [Pick]) -> List<Planned> {
-  claim allows(part, names_of(result))
+  proved require tree.has_part(id, part)
+  claim is_run(part, id, steps_of(result))
   claim terminates
 
   match part {
-    :step(name) => [Planned { name, node: id, event: event_of(picks) }]
+    :step(name) => [Planned { step: Step { name, number: id }, event: event_of(picks) }]
     :sequence(parts) => run_in_turn(parts, tree, id, picks)
     :choice(parts) => {
       chosen = chosen_option(tree, id, picks)
+      proof trees.child_has_its_part(tree, id, chosen)
       run_of(parts[chosen], tree, tree.nodes[id].children[chosen], picks)
     }
     :parallel(parts) => run_together(parts, tree, id, picks)
@@ -55,13 +57,15 @@ fn chosen_option(tree: Tree, id: NodeId, picks: [Pick]) -> Int {
 }
 
 fn run_in_turn(parts: [Part], tree: Tree, id: NodeId, picks: [Pick]) -> List<Planned> {
-  claim legal.allows_in_turn(parts, parts.size, names_of(result))
+  proved require tree.has_part(id, :sequence(parts))
+  claim legal.is_run_in_turn(parts, id + 1, parts.size, steps_of(result))
 
   shares = share_out(tree, id, picks)
   var run = List<Planned>()
   for at, part in parts {
+    proof trees.child_has_its_part(tree, id, at)
     next = run_of(part, tree, tree.nodes[id].children[at], shares[at])
-    proof legal.one_more_in_turn(parts, at, names_of(run), names_of(next))
+    proof legal.one_more_in_turn(parts, id + 1, at, steps_of(run), steps_of(next))
     run.append(next)
   }
 
@@ -69,11 +73,13 @@ fn run_in_turn(parts: [Part], tree: Tree, id: NodeId, picks: [Pick]) -> List<Pla
 }
 
 fn run_together(parts: [Part], tree: Tree, id: NodeId, picks: [Pick]) -> List<Planned> {
-  claim legal.allows_together(parts, parts.size, names_of(result))
+  proved require tree.has_part(id, :parallel(parts))
+  claim legal.is_run_together(parts, id + 1, parts.size, steps_of(result))
 
   shares = share_out(tree, id, picks)
   var run = List<Planned>()
   for at, part in parts {
+    proof trees.child_has_its_part(tree, id, at)
     run = interleave(run, run_of(part, tree, tree.nodes[id].children[at], shares[at]))
   }
 
@@ -81,7 +87,8 @@ fn run_together(parts: [Part], tree: Tree, id: NodeId, picks: [Pick]) -> List<Pl
 }
 
 fn run_in_rounds(body: Part, redo: Part, tree: Tree, id: NodeId, picks: [Pick]) -> List<Planned> {
-  claim allows(:repeat(body, redo), names_of(result))
+  proved require tree.has_part(id, :repeat(body, redo))
+  claim is_run(:repeat(body, redo), id, steps_of(result))
 
   children = tree.nodes[id].children
   var rounds =
@@ -90,14 +97,24 @@ fn run_in_rounds(body: Part, redo: Part, tree: Tree, id: NodeId, picks: [Pick]) 
   // A repeat can't end in its second part.
   if not rounds[rounds.size - 1][1].is_empty() { rounds.push([[], []]) }
 
+  proof trees.child_has_its_part(tree, id, 0)
+  proof trees.child_has_its_part(tree, id, 1)
   var run = run_of(body, tree, children[0], rounds[0][0])
   for at in 1..rounds.size {
     // The run could stop after any round.
-    invariant legal.allows_repeats(body, redo, at - 1, names_of(run))
+    invariant legal.is_run_in_rounds(body, redo, id + 1, at - 1, steps_of(run))
 
     back = run_of(redo, tree, children[1], rounds[at - 1][1])
     next = run_of(body, tree, children[0], rounds[at][0])
-    proof legal.one_more_repeat(body, redo, at - 1, names_of(run), names_of(back), names_of(next))
+    proof legal.one_more_repeat(
+      body,
+      redo,
+      id + 1,
+      at - 1,
+      steps_of(run),
+      steps_of(back),
+      steps_of(next),
+    )
     run.append(back)
     run.append(next)
   }
@@ -114,11 +131,11 @@ fn share_out(tree: Tree, id: NodeId, picks: [Pick]) -> List<List<Pick>> {
 
 // Merges the runs of two branches, so that their events are in the trace's order.
 fn interleave(left: [Planned], right: [Planned]) -> List<Planned> {
-  claim legal.interleaves(names_of(left), names_of(right), names_of(result))
+  claim legal.interleaves(steps_of(left), steps_of(right), steps_of(result))
 
   var run = List<Planned>(), i = 0, j = 0
   while i < left.size or j < right.size {
-    invariant legal.interleaves(names_of(left[..i]), names_of(right[..j]), names_of(run))
+    invariant legal.interleaves(steps_of(left[..i]), steps_of(right[..j]), steps_of(run))
 
     if j == right.size or (i < left.size and goes_first(left[i], right[j])) {
       run.push(left[i])

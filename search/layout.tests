@@ -3,7 +3,9 @@ import ../model/costs { Costs }
 // Writes a matched step with its event's position, as in "a0", and a skipped one as "-a".
 fn laid_out(part: Part, picks: [Pick], costs: Costs = Costs {}) -> Text {
   run = run_of(part, Tree.new(part, costs), trees.root, picks)
-  run.map(step => if step.event is some(at) { "{step.name}{at}" } else { "-{step.name}" }).join(" ")
+  run
+    .map(each => if each.event is some(at) { "{each.step.name}{at}" } else { "-{each.step.name}" })
+    .join(" ")
 }
 
 test "a choice follows its picks, or else takes its cheapest option" {

@@ -4,6 +4,33 @@ import ./helpers { chain, events }
 import ./plain
 import ./samples { Sample, sample, wide_sample }
 
+// Renames each step by its name and its path, so that no two are alike.
+fn named_by_path(part: Part, path: [Int]) -> Part {
+  match part {
+    :step(name) => :step("{name} at {path}")
+    :sequence(parts) => :sequence(each_named_by_path(parts, path))
+    :choice(parts) => :choice(each_named_by_path(parts, path))
+    :parallel(parts) => :parallel(each_named_by_path(parts, path))
+    :repeat(body, redo) => :repeat(named_by_path(body, path + [0]), named_by_path(redo, path + [1]))
+  }
+}
+
+fn each_named_by_path(parts: [Part], path: [Int]) -> List<Part> {
+  List.filled_by(parts.size, at => named_by_path(parts[at], path + [at]))
+}
+
+fn check_paths(part: Part, alignment: Alignment) {
+  procedure = Procedure.new(part)
+  var run = List<Text>()
+  for move in alignment.moves {
+    if move is :matched(step) | :skipped(step) {
+      run.push("{step.name} at {procedure.path_to(step)}")
+    }
+  }
+
+  expect plain.is_legal(named_by_path(part, []), run)
+}
+
 fn check_rules(part: Part, costs: Costs, trace: [Text], alignment: Alignment) {
   var observed = List<Text>(), run = List<Text>(), cost = 0
   for move in alignment.moves {
@@ -24,6 +51,7 @@ fn check_rules(part: Part, costs: Costs, trace: [Text], alignment: Alignment) {
   }
 
   expect observed == trace and plain.is_legal(part, run) and alignment.cost == cost
+  check_paths(part, alignment)
   expect alignment.follows() == plain.is_legal(part, trace)
 
   lowest = plain.lowest_cost(part, costs, trace)

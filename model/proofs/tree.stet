@@ -145,3 +145,15 @@ proof fn is_a_child(nodes: [Node], around: Int, id: NodeId) {
   child_lies_inside(nodes, around, at)
   if nodes[around].children[at] != id { is_a_child(nodes, nodes[around].children[at], id) }
 }
+
+pub proof fn child_has_its_part(tree: Tree, id: Int, at: Int) {
+  require 0 <= id < tree.nodes.size
+
+  spec inner = children_of(tree.nodes[id].source)
+
+  claim if tree.nodes[id].children.get(at) is some(child) {
+    at < inner.size and child == id + 1 + size_before(inner, at) and tree.has_part(child, inner[at])
+  }
+
+  prove is_linked(tree.nodes, id)
+}
