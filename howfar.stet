@@ -8,9 +8,10 @@ import ./model/costs as pricing
 import ./model/legal { allows, is_run }
 import ./model/parts
 import ./model/tree as trees { Tree }
-import ./report as reports { Tally }
+import ./report as reports
 import ./search/layout
 import ./search/search
+import ./tally as tallies { Tally }
 
 // One of :step(name), :sequence(parts), :choice(parts), :parallel(parts) and :repeat(body, redo).
 pub type Part = parts.Part
@@ -95,28 +96,70 @@ pub fn Procedure.align(self, trace: [Text], budget: Size = default_budget) -> Al
 // Aligns each trace, and reports the most common deviations and the parts that nobody used. Each
 // trace gets the whole budget, and equal traces are only aligned once.
 pub fn Procedure.report(self, traces: [List<Text>], budget: Size = default_budget) -> Report {
-  var copies = Map<[Text], List<Size>>()
-  for at, trace in traces { copies.get_or_insert(trace, []).push(at) }
+  spec aligned = traces.map(trace => @align_if_decided(trace, budget))
 
-  var tally = Tally.new(), costs = List.filled(traces.size, TraceCost.undecided)
-  for trace, positions in copies {
-    alignment = @align(trace, budget) catch Undecided(_) { continue }
-    tally.add(alignment, positions.size, @costs)
-    for at in positions {
-      costs[at] = match alignment.search {
-        :cheapest => :exactly(alignment.cost)
-        :out_of_budget(_) => :at_most(alignment.cost)
-      }
-    }
+  claim result.costs.size == traces.size
+    and every at, cost in result.costs { tallies.is_cost_of(cost, aligned[at]) }
+  claim tallies.are_deviations_of(result.deviations, aligned, @costs)
+  claim every at in 1..result.deviations.size {
+    result.deviations[at - 1].traces >= result.deviations[at].traces
   }
 
-  Report { costs, deviations: tally.ranked_deviations(), unused: tally.unused_parts(@part, @tree) }
+  claim tallies.are_unused_parts(result.unused, @part, aligned)
+
+  copies = positions_of_each(traces)
+  var tally = Tally.new(traces.size)
+  for trace, positions in copies {
+    invariant tally.aligned.size == traces.size
+    invariant every at, one in tally.aligned {
+      if _rest.has(traces[at]) { one is none } else { one == aligned[at] }
+    }
+
+    if @align_if_decided(trace, budget) is some(alignment) { tally.add(alignment, positions) }
+  }
+
+  prove tally.aligned == aligned
+  Report {
+    costs: tally.costs,
+    deviations: tally.ranked_deviations(@costs),
+    unused: tally.unused_parts(@part, @tree),
+  }
+}
+
+fn Procedure.align_if_decided(self, trace: [Text], budget: Size) -> Alignment? {
+  @align(trace, budget) catch Undecided(_) { none }
+}
+
+fn positions_of_each(traces: [List<Text>]) -> Map<[Text], List<Size>> {
+  claim are_positions(result, traces, traces.size)
+
+  var copies = Map<[Text], List<Size>>()
+  for at, trace in traces {
+    invariant are_positions(copies, traces, at)
+
+    copies.get_or_insert(trace, []).push(at)
+  }
+
+  copies
+}
+
+// Whether each of the first `count` traces has its position listed once, under that trace.
+spec fn are_positions(copies: Map<[Text], List<Size>>, traces: [List<Text>], count: Size) -> Bool {
+  count <= traces.size
+    and every at in 0..count {
+      copies.get(traces[at]) is some(positions) and positions.has(at)
+    }
+    and every trace, positions in copies {
+      not positions.is_empty() and every j, at in positions {
+        at < count and traces[at] == trace and every i in 0..j { positions[i] != at }
+      }
+    }
 }
 
 // Returns the position of each part that leads to a step of this procedure, from the top and
 // counted from 0. That tells apart the steps that share a name.
 pub fn Procedure.path_to(self, step: Step) -> List<Int> {
-  claim any found: Part { parts.leads_to(@part, 0, result, found, step.number) }
+  claim parts.found_at(@part, result) is not none and parts.number_at(@part, result) == step.number
 
   @tree.path_to(step.number)
 }

@@ -1,10 +1,7 @@
 // What many traces show about one procedure.
 import printf
 import unicode
-import ./alignment { Alignment }
-import ./model/costs { Costs }
 import ./model/parts { Part }
-import ./model/tree as trees { NodeId, Tree }
 
 pub type TraceCost =
   | exactly(Int)
@@ -28,58 +25,6 @@ pub data Report {
   costs: List<TraceCost>,  // For each trace, in the order that they were given.
   deviations: List<Deviation>,  // Those in the most traces come first.
   unused: List<Unused>,  // The largest parts that have steps, none of which matched an event.
-}
-
-// Adds up alignments for a Report.
-pub type Tally {
-  deviations: Map<(DeviationKind, Text), Deviation> = Map(),
-  used: Set<NodeId> = Set(),
-}
-
-pub fn Tally.new() -> Tally { Tally {} }
-
-// Counts an alignment that `copies` traces have.
-pub fn Tally.add(edit self, alignment: Alignment, copies: Size, costs: Costs) {
-  var seen = Set<(DeviationKind, Text)>()
-  for move in alignment.moves {
-    key: (DeviationKind, Text) = match move {
-      :matched(step) => {
-        @used.add(step.number)
-        continue
-      }
-      :skipped(step) => (:skipped, step.name)
-      :extra(name) => (:extra, name)
-    }
-
-    edit deviation = @deviations.get_or_insert(key, Deviation { kind: key.0, name: key.1 })
-    if seen.add(key) { deviation.traces += copies }
-    deviation.times += copies
-    deviation.cost += copies * move.cost(costs)
-  }
-}
-
-pub fn Tally.ranked_deviations(self) -> List<Deviation> {
-  @deviations.values().sorted_by(each => (-each.traces, -each.times, each.name[..], Int(each.kind)))
-}
-
-pub fn Tally.unused_parts(self, whole: Part, tree: Tree) -> List<Unused> {
-  var unused = List<Unused>(), id = trees.root
-  while id < tree.nodes.size {
-    end = tree.nodes[id].end
-    if any inner in id..end { @used.has(inner) } {
-      id += 1
-      continue
-    }
-
-    if tree.nodes[id..end].any(node => node.kind is :step(_)) {
-      path = tree.path_to(id)
-      unused.push(Unused { part: parts.part_at(whole, path), path })
-    }
-
-    id = end
-  }
-
-  unused
 }
 
 pub Report is Shown {

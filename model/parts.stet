@@ -31,6 +31,8 @@ fn listed(parts: [Part]) -> Text { parts.map(part => part.text()).join(", ") }
 // Returns the part that a path leads to. The path has to lead to one.
 // allow(deep-input): it goes only as deep as the parts are nested.
 pub fn part_at(part: Part, path: [Int]) -> Part {
+  claim if found_at(part, path) is some(found) { result == found }
+
   [position, ..] = path else return part
   match part {
     :step(_) => panic("a step has no parts")
@@ -76,19 +78,19 @@ pub spec fn size_before(parts: [Part], count: Int) -> Int {
   }
 }
 
-// Whether a path leads from one part to another. Each comes with its number, which is how many
-// parts are written before it.
-pub spec fn leads_to(part: Part, number: Int, path: [Int], goal: Part, goal_number: Int) -> Bool {
+// The part that a path leads to, if it leads to one.
+pub spec fn found_at(part: Part, path: [Int]) -> Part? {
   decreases path.size
 
-  position = path.first() else return part == goal and number == goal_number
-  children = children_of(part)
-  0 <= position < children.size
-    and leads_to(
-      children[position],
-      number + 1 + size_before(children, position),
-      path[1..],
-      goal,
-      goal_number,
-    )
+  position = path.first() else return part
+  found_at(try children_of(part).get(position), path[1..])
+}
+
+// The number of the part that a path leads to, if the one that it starts from is 0.
+pub spec fn number_at(part: Part, path: [Int]) -> Int {
+  decreases path.size
+
+  position = path.first() else return 0
+  child = children_of(part).get(position) else return 0
+  1 + size_before(children_of(part), position) + number_at(child, path[1..])
 }

@@ -152,24 +152,25 @@ pub fn Tree.child_toward(self, id: NodeId, inner: NodeId) -> NodeId {
 
 // Returns the position of each part that leads from the root to a node.
 pub fn Tree.path_to(self, id: NodeId) -> List<Int> {
-  claim id < @nodes.size
-    and parts.leads_to(@nodes[root].source, root, result, @nodes[id].source, id)
+  claim leads_to(@nodes, root, result, id)
 
   path_in(@nodes, id)
 }
 
+pub spec fn leads_to(nodes: [Node], from: NodeId, path: [Int], goal: NodeId) -> Bool {
+  from < nodes.size
+    and goal < nodes.size
+    and parts.found_at(nodes[from].source, path) == nodes[goal].source
+    and from + parts.number_at(nodes[from].source, path) == goal
+}
+
 fn path_in(nodes: [Node], id: NodeId) -> List<Int> {
   proved require is_numbered(nodes)
-  claim id < nodes.size and parts.leads_to(nodes[root].source, root, result, nodes[id].source, id)
+  claim leads_to(nodes, root, result, id)
 
   var path = List<Int>(), at = id
   while nodes[at].parent is some(parent) {
-    invariant if id < nodes.size {
-      at < nodes.size
-        and parts.leads_to(nodes[at].source, at, path.reversed(), nodes[id].source, id)
-    } else {
-      at == id
-    }
+    invariant if id < nodes.size { leads_to(nodes, at, path.reversed(), id) } else { at == id }
 
     proof is_a_child(nodes, root, at)
     path.push(nodes[parent].position_toward(at))

@@ -157,3 +157,31 @@ pub proof fn child_has_its_part(tree: Tree, id: Int, at: Int) {
 
   prove is_linked(tree.nodes, id)
 }
+
+pub proof fn node_has_its_shape(tree: Tree, id: Int) {
+  require 0 <= id < tree.nodes.size
+
+  spec node = tree.nodes[id]
+
+  claim id < node.end <= tree.nodes.size and node.end == id + size_of(node.source)
+  claim is_kind_of(node.kind, node.source) and node.children.size == children_of(node.source).size
+
+  prove is_linked(tree.nodes, id)
+}
+
+pub proof fn path_leads_to_a_node(tree: Tree, from: Int, path: [Int]) {
+  require 0 <= from < tree.nodes.size
+  decreases path.size
+
+  spec id = from + parts.number_at(tree.nodes[from].source, path)
+
+  claim if parts.found_at(tree.nodes[from].source, path) is some(part) {
+    tree.has_part(id, part) and is_kind_of(tree.nodes[id].kind, part)
+  }
+
+  node_has_its_shape(tree, from)
+  if path.first() is some(at) and tree.nodes[from].children.get(at) is some(child) {
+    child_has_its_part(tree, from, at)
+    path_leads_to_a_node(tree, child, path[1..])
+  }
+}

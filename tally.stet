@@ -1,0 +1,279 @@
+// Adds up alignments for a Report.
+import ./alignment { Alignment, Move }
+import ./model/costs { Costs }
+import ./model/parts { Part, found_at, number_at, size_of }
+import ./model/tree as trees { NodeId, Tree }
+import ./report { Deviation, DeviationKind, TraceCost, Unused }
+
+type Fault = (DeviationKind, Text)
+
+// Whether a report's entry for a trace is its alignment's cost. An undecided trace has none.
+pub spec fn is_cost_of(cost: TraceCost, aligned: Alignment?) -> Bool {
+  match cost {
+    :exactly(total) => aligned is some(one) and one.cost == total and one.search is :cheapest
+    :at_most(total) =>
+      aligned is some(one) and one.cost == total and one.search is :out_of_budget(_)
+    :undecided => aligned is none
+  }
+}
+
+// Whether each deviation in the alignments is listed once, with the right totals, and no other is.
+pub spec fn are_deviations_of(listed: [Deviation], aligned: [Alignment?], costs: Costs) -> Bool {
+  every row in listed {
+    row.times > 0 and is_counted(row, aligned) and row.cost == row.times * price_of(row, costs)
+  }
+    and every j in 0..listed.size {
+      every i in 0..j { fault_of(listed[i]) != fault_of(listed[j]) }
+    }
+    and every fault: Fault {
+      if times_in_all(aligned, fault) > 0 {
+        any row in listed { fault_of(row) == fault }
+      }
+    }
+}
+
+spec fn fault_of(row: Deviation) -> Fault { (row.kind, row.name) }
+
+spec fn price_of(row: Deviation, costs: Costs) -> Int {
+  match row.kind {
+    :skipped => costs.skip_by_name.get(row.name) else costs.skip
+    :extra => costs.extra_by_name.get(row.name) else costs.extra
+  }
+}
+
+spec fn is_counted(row: Deviation, aligned: [Alignment?]) -> Bool {
+  row.times == times_in_all(aligned, fault_of(row))
+    and row.traces == traces_with(aligned, fault_of(row))
+}
+
+spec fn times_in_all(aligned: [Alignment?], fault: Fault) -> Int {
+  aligned.sum(one => times_in(moves_of(one), fault))
+}
+
+spec fn traces_with(aligned: [Alignment?], fault: Fault) -> Int {
+  aligned.count(one => times_in(moves_of(one), fault) > 0)
+}
+
+spec fn moves_of(aligned: Alignment?) -> [Move] {
+  if aligned is some(one) { one.moves } else { [] }
+}
+
+spec fn times_in(moves: [Move], fault: Fault) -> Int {
+  moves.count(move => match move {
+    :matched(_) => false
+    :skipped(step) => fault.0 is :skipped and fault.1 == step.name
+    :extra(name) => fault.0 is :extra and fault.1 == name
+  })
+}
+
+// Whether each listed part is at its path and has no matched step, and each step that's never
+// matched is in one of them.
+pub spec fn are_unused_parts(listed: [Unused], whole: Part, aligned: [Alignment?]) -> Bool {
+  every unused in listed { is_unused(unused, whole, aligned) } and every path: List<Int> {
+    number = number_at(whole, path)
+    if found_at(whole, path) is some(:step(_)) {
+      is_matched(aligned, number) or any unused in listed { holds(unused, whole, number) }
+    }
+  }
+}
+
+spec fn is_unused(unused: Unused, whole: Part, aligned: [Alignment?]) -> Bool {
+  first = number_at(whole, unused.path)
+  found_at(whole, unused.path) == unused.part
+    and every number in first..first + size_of(unused.part) { not is_matched(aligned, number) }
+}
+
+spec fn holds(unused: Unused, whole: Part, number: Int) -> Bool {
+  0 <= number - number_at(whole, unused.path) < size_of(unused.part)
+}
+
+spec fn is_matched(aligned: [Alignment?], number: Int) -> Bool {
+  aligned.count(one => has_match(moves_of(one), number)) > 0
+}
+
+spec fn has_match(moves: [Move], number: Int) -> Bool {
+  moves.any(move => move is :matched(step) and step.number == number)
+}
+
+data Count { traces: Int = 0, times: Int = 0 }
+
+type Counts = Map<Fault, Count>
+
+spec fn count_of(counts: Counts, fault: Fault) -> Count { counts.get(fault) else Count {} }
+
+pub type Tally {
+  pub readonly aligned: ProofOnly<List<Alignment?>>,  // For each trace, if it has been added.
+  pub readonly costs: List<TraceCost>,
+  counts: Counts = Map(),
+  used: Set<NodeId> = Set(),
+}
+  claim @costs.size == @aligned.size and every at, cost in @costs { is_cost_of(cost, @aligned[at]) }
+  claim every _, count in @counts { count.times > 0 }
+  claim every fault: Fault {
+    count_of(@counts, fault).times == times_in_all(@aligned, fault)
+  }
+  claim every fault: Fault {
+    count_of(@counts, fault).traces == traces_with(@aligned, fault)
+  }
+  claim every id: NodeId { @used.has(id) == is_matched(@aligned, id) }
+
+pub fn Tally.new(traces: Size) -> Tally {
+  claim result.aligned.size == traces and result.aligned.all(one => one is none)
+
+  costs = List.filled(traces, TraceCost.undecided)
+  Tally { aligned: proof_only(costs.map(_ => no_alignment())), costs }
+}
+
+spec fn no_alignment() -> Alignment? { none }
+
+// Counts an alignment that the traces at these positions have.
+pub fn Tally.add(edit self, alignment: Alignment, positions: [Size]) {
+  proved require every j, at in positions {
+    at < @aligned.size and @aligned[at] is none and every i in 0..j { positions[i] != at }
+  }
+
+  proved require not positions.is_empty()
+  claim @aligned.size == old @aligned.size
+  claim every at, one in @aligned {
+    if positions.has(at) { one == alignment } else { one == (old @aligned)[at] }
+  }
+
+  count_moves(edit @counts, edit @used, alignment.moves, positions.size)
+  for done, position in positions {
+    invariant @aligned.size == old @aligned.size and @costs.size == @aligned.size
+    invariant every at, one in @aligned {
+      if positions[..done].has(at) { one == alignment } else { one == (old @aligned)[at] }
+    }
+
+    invariant every at, cost in @costs { is_cost_of(cost, @aligned[at]) }
+    invariant every fault: Fault {
+      times_in_all(@aligned, fault)
+        == times_in_all(old @aligned, fault) + done * times_in(alignment.moves, fault)
+    }
+
+    invariant every fault: Fault {
+      traces_with(@aligned, fault)
+        == traces_with(old @aligned, fault)
+          + if times_in(alignment.moves, fault) > 0 { done } else { 0 }
+    }
+
+    invariant every id: NodeId {
+      is_matched(@aligned, id)
+        == (is_matched(old @aligned, id) or (done > 0 and has_match(alignment.moves, id)))
+    }
+
+    prove @aligned[position] is none
+    @aligned = proof_only(@aligned.with_item_at(position, alignment))
+    @costs[position] = match alignment.search {
+      :cheapest => :exactly(alignment.cost)
+      :out_of_budget(_) => :at_most(alignment.cost)
+    }
+  }
+}
+
+fn count_moves(edit counts: Counts, edit used: Set<NodeId>, moves: [Move], copies: Size) {
+  proved require copies > 0 and every _, count in counts { count.times > 0 }
+  claim every _, count in counts { count.times > 0 }
+  claim every fault: Fault {
+    has_grown(count_of(old counts, fault), count_of(counts, fault), times_in(moves, fault), copies)
+  }
+
+  claim every id: NodeId { used.has(id) == ((old used).has(id) or has_match(moves, id)) }
+
+  var seen = Set<Fault>()
+  for done, move in moves {
+    invariant every _, count in counts { count.times > 0 }
+    invariant every fault: Fault { seen.has(fault) == (times_in(moves[..done], fault) > 0) }
+    invariant every fault: Fault {
+      has_grown(
+        count_of(old counts, fault),
+        count_of(counts, fault),
+        times_in(moves[..done], fault),
+        copies,
+      )
+    }
+
+    invariant every id: NodeId {
+      used.has(id) == ((old used).has(id) or has_match(moves[..done], id))
+    }
+
+    fault: Fault = match move {
+      :matched(step) => {
+        used.add(step.number)
+        continue
+      }
+      :skipped(step) => (:skipped, step.name)
+      :extra(name) => (:extra, name)
+    }
+
+    edit count = counts.get_or_insert(fault, Count {})
+    if seen.add(fault) { count.traces += copies }
+    count.times += copies
+  }
+}
+
+spec fn has_grown(before: Count, after: Count, times: Int, copies: Int) -> Bool {
+  after.times == before.times + copies * times
+    and after.traces == before.traces + if times > 0 { copies } else { 0 }
+}
+
+pub fn Tally.ranked_deviations(self, costs: Costs) -> List<Deviation> {
+  claim are_deviations_of(result, @aligned, costs)
+  claim every at in 1..result.size { result[at - 1].traces >= result[at].traces }
+
+  var rows = @counts.entry_list().map(entry => row_of(entry.key, entry.value, costs))
+  prove are_deviations_of(rows, @aligned, costs)
+  rows.sort_by(row => (-row.traces, -row.times, row.name[..], Int(row.kind)))
+  rows
+}
+
+fn row_of(fault: Fault, count: Count, costs: Costs) -> Deviation {
+  (kind, name) = fault
+  price = match kind {
+    :skipped => costs.of_skipping(name)
+    :extra => costs.of_extra(name)
+  }
+
+  Deviation { kind, name, traces: count.traces, times: count.times, cost: count.times * price }
+}
+
+pub fn Tally.unused_parts(self, whole: Part, tree: Tree) -> List<Unused> {
+  proved require tree.has_part(trees.root, whole)
+  claim are_unused_parts(result, whole, @aligned)
+
+  var listed = List<Unused>(), id = trees.root
+  while id < tree.nodes.size {
+    invariant id <= tree.nodes.size
+    invariant every unused in listed { is_unused(unused, whole, @aligned) }
+    invariant every number in 0..id {
+      if tree.nodes[number].kind is :step(_) {
+        is_matched(@aligned, number) or any unused in listed { holds(unused, whole, number) }
+      }
+    }
+
+    proof trees.node_has_its_shape(tree, id)
+    end = tree.nodes[id].end
+    if any inner in id..end { @used.has(inner) } {
+      id += 1
+      continue
+    }
+
+    if tree.nodes[id..end].any(node => node.kind is :step(_)) {
+      path = tree.path_to(id)
+      listed.push(Unused { part: parts.part_at(whole, path), path })
+    }
+
+    id = end
+  }
+
+  prove every path: List<Int> {
+    number = number_at(whole, path)
+    if found_at(whole, path) is some(:step(_)) {
+      0 <= number < tree.nodes.size and tree.nodes[number].kind is :step(_)
+    }
+  } by {
+    trees.path_leads_to_a_node(tree, 0, path)
+  }
+
+  listed
+}
