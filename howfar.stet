@@ -47,7 +47,7 @@ pub fn zero_or_more(take part: Part) -> Part { :repeat(nothing(), part) }
 
 // A procedure and its costs, ready to be compared with any number of traces.
 pub type Procedure { pub readonly part: Part, pub readonly costs: Costs, tree: Tree }
-  claim @tree.has_part(trees.root, @part)
+  claim @tree.has_part(trees.root, @part) and @tree.has_costs(@costs)
 
 pub fn Procedure.new(take part: Part, take costs: Costs = Costs {}) -> Procedure fails EmptyChoice {
   claim if succeeds {

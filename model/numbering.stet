@@ -4,7 +4,7 @@ part of tree
 type Numbering { nodes: List<Node> = [], texts: Map<Text, ()> = Map() }
 
 fn Numbering.of(part: Part) -> Numbering {
-  claim is_numbered(result.nodes) and result.nodes[root].source == part
+  claim is_numbered(result.nodes) and result.nodes[root].source == part and result.is_named()
 
   var numbering = Numbering {}
   _ = numbering.add(part, none, none)
@@ -15,6 +15,7 @@ fn Numbering.of(part: Part) -> Numbering {
 // allow(deep-input): it goes only as deep as the parts are nested.
 fn Numbering.add(edit self, part: Part, parent: NodeId?, twin: NodeId?) -> NodeId {
   proved require if parent is some(above) { above < @nodes.size }
+  proved require @is_named()
   claim @extends(old self)
   claim result == old @nodes.size and @nodes.size == result + size_of(part)
   claim @nodes[result].source == part and @nodes[result].twin == twin
@@ -47,7 +48,7 @@ fn Numbering.add(edit self, part: Part, parent: NodeId?, twin: NodeId?) -> NodeI
 }
 
 fn Numbering.add_children(edit self, id: NodeId, part: Part) -> List<NodeId> {
-  proved require @nodes.size == id + 1
+  proved require @nodes.size == id + 1 and @is_named()
   claim @extends(old self) and @nodes.size == id + size_of(part)
   claim result.size == children_of(part).size
   claim every at in 0..result.size { is_child(@nodes, id, part, result, at) }
@@ -86,9 +87,17 @@ fn Numbering.add_children(edit self, id: NodeId, part: Part) -> List<NodeId> {
 
 // Whether this is an earlier numbering, with some whole parts added.
 spec fn Numbering.extends(self, earlier: Numbering) -> Bool {
-  earlier.nodes.size <= @nodes.size
+  @is_named()
+    and earlier.nodes.size <= @nodes.size
     and every id in 0..earlier.nodes.size { identical(@nodes[id], earlier.nodes[id]) }
     and every id in earlier.nodes.size..@nodes.size { is_linked(@nodes, id) }
+}
+
+// Whether each step has its name's number.
+spec fn Numbering.is_named(self) -> Bool {
+  every node in @nodes {
+    if node.kind is :step(name) { node.source is :step(text) and @texts.position(text) == name }
+  }
 }
 
 fn lane_of(nodes: [Node], id: NodeId, parent: NodeId?) -> NodeId {

@@ -34,6 +34,9 @@ pub data Name {
   is_contested: Bool = false,  // Two branches of one parallel part have a step of this name.
 }
 
+// What it costs to skip a step of some name, and to have an extra event of that name.
+pub data Price { skip: u32, extra: u32 }
+
 pub type Tree {
   pub readonly nodes: List<Node>,
   pub readonly names: Map<Text, Name>,
@@ -45,6 +48,9 @@ pub type Tree {
   pub readonly lead_costs: List<Int>,
 }
   claim is_numbered(@nodes)
+  claim are_named(@nodes, @names)
+  claim are_cheapest(@nodes, prices_in(@names), @skip_costs)
+  claim are_leads(@nodes, @skip_costs, @lead_costs)
 
 // A choice among no parts can't be carried out. The path has the position of each part that leads
 // to it, from the top and counted from 0.
@@ -55,15 +61,15 @@ pub EmptyChoice is Shown {
 }
 
 pub fn Tree.new(part: Part, costs: Costs) -> Tree fails EmptyChoice {
-  claim if succeeds { result.has_part(root, part) }
+  claim if succeeds { result.has_part(root, part) and result.has_costs(costs) }
 
   Numbering { nodes, texts } = Numbering.of(part)
   if nodes.find_where(node => node.kind is :choice and node.children.is_empty()) is some(id) {
     fail EmptyChoice { path: path_in(nodes, id) }
   }
 
-  names = describe_names(nodes, texts.keys(), costs)
-  skip_costs = cheapest_runs(nodes, names.values().map(name => Int(name.skip_cost)))
+  names = describe_names(nodes, texts, costs)
+  skip_costs = cheapest_runs(nodes, names.values().map(name => name.price()))
   lead_costs = leads(nodes, skip_costs)
   Tree { nodes, names, skip_costs, lead_costs }
 }
@@ -73,13 +79,28 @@ pub spec fn Tree.has_part(self, id: Int, part: Part) -> Bool {
   0 <= id < @nodes.size and @nodes[id].source == part
 }
 
-fn describe_names(nodes: [Node], texts: [Text], costs: Costs) -> Map<Text, Name> {
-  var steps = List.filled(texts.size, List<NodeId>()), names = Map<Text, Name>()
-  for id, node in nodes {
-    if node.kind is :step(name) { steps[name].push(id) }
+// Whether each name has the price that the costs give it.
+pub spec fn Tree.has_costs(self, costs: Costs) -> Bool { are_priced(@names, costs) }
+
+// Each name's price, by its number.
+pub spec fn Tree.prices(self) -> [Price] { prices_in(@names) }
+
+fn describe_names(nodes: [Node], texts: Map<Text, ()>, costs: Costs) -> Map<Text, Name> {
+  proved require every node in nodes {
+    if node.kind is :step(name) { node.source is :step(text) and texts.position(text) == name }
   }
 
-  for name, text in texts {
+  claim are_named(nodes, result) and are_priced(result, costs)
+
+  steps = steps_by_name(nodes, texts.size)
+  var names = Map<Text, Name>()
+  for name in 0..texts.size {
+    invariant names.size == name and are_priced(names, costs)
+    invariant every done in 0..name {
+      names.key_at(done) == texts.key_at(done) and names.value_at(done).steps == steps[done]
+    }
+
+    text = texts.key_at(name)
     names[text] = Name {
       skip_cost: costs.of_skipping(text),
       extra_cost: costs.of_extra(text),
@@ -89,6 +110,20 @@ fn describe_names(nodes: [Node], texts: [Text], costs: Costs) -> Map<Text, Name>
   }
 
   names
+}
+
+fn steps_by_name(nodes: [Node], names: Size) -> List<List<NodeId>> {
+  claim result.size == names
+  claim every id, node in nodes {
+    if node.kind is :step(name) { name < names and result[name].has(id) }
+  }
+
+  var steps = List.filled(names, List<NodeId>())
+  for id, node in nodes {
+    if node.kind is :step(name) { steps[name].push(id) }
+  }
+
+  steps
 }
 
 // If any two of a name's steps are parallel, then two that are next to each other in its list are.
@@ -107,14 +142,25 @@ fn are_parallel(nodes: [Node], earlier: NodeId, later: NodeId) -> Bool {
 }
 
 // Returns the cost of each node's cheapest run, given what a step of each name costs.
-pub fn cheapest_runs(nodes: [Node], prices: [Int]) -> List<Int> {
+pub fn cheapest_runs(nodes: [Node], prices: [Price]) -> List<Int> {
+  proved require is_numbered(nodes)
+  claim are_cheapest(nodes, prices, result)
+
   var totals = List.filled(nodes.size, 0)
   for id, node in reverse nodes {
+    invariant totals.size == nodes.size
+    invariant every later in id..nodes.size { is_cheapest(nodes[later], prices, totals, later) }
+
+    spec before = totals
     totals[id] = match node.kind {
-      :step(name) => prices[name]
+      :step(name) => prices[name].skip
       :sequence | :parallel => node.children.sum(child => totals[child])
       :choice => node.children.map(child => totals[child]).min() else panic("no choice is empty")
       :repeat => totals[node.children[0]]
+    }
+
+    prove every later in id..nodes.size { is_cheapest(nodes[later], prices, totals, later) } by {
+      children_keep_their_totals(nodes, later, before, totals)
     }
   }
 
@@ -122,17 +168,29 @@ pub fn cheapest_runs(nodes: [Node], prices: [Int]) -> List<Int> {
 }
 
 fn leads(nodes: [Node], skip_costs: [Int]) -> List<Int> {
-  var totals = List.filled(nodes.size, 0)
-  for id, node in nodes {
-    var lead = totals[id]
-    for child in node.children {
-      totals[child] = lead
-      if node.kind is :sequence | :repeat { lead += skip_costs[child] }
+  proved require is_numbered(nodes) and skip_costs.size == nodes.size
+  claim are_leads(nodes, skip_costs, result)
+
+  var totals: List<Int> = [0]
+  for id in 1..nodes.size {
+    invariant totals.size == id and totals[0] == 0
+    invariant every done in 1..id { is_lead(nodes, skip_costs, totals, done) }
+
+    proof is_a_child(nodes, root, id)
+    parent = nodes[id].parent else panic("only the root has no parent")
+    at = nodes[parent].position_toward(id)
+    if at > 0 and nodes[parent].kind is :sequence | :repeat {
+      previous = nodes[parent].children[at - 1]
+      totals.push(totals[previous] + skip_costs[previous])
+    } else {
+      totals.push(totals[parent])
     }
   }
 
   totals
 }
+
+pub fn Name.price(self) -> Price { Price { skip: u32(@skip_cost), extra: u32(@extra_cost) } }
 
 pub fn Tree.name(self, name: NameId) -> read Name { @names.value_at(name) }
 

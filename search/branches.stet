@@ -13,7 +13,7 @@
 //
 // Contested names break the premise, so their events are left out and their steps are free. If the
 // trace has any, the result is only a floor.
-import ../model/tree as trees { NameId, NodeId, Tree }
+import ../model/tree as trees { NameId, NodeId, Price, Tree }
 import ./basics { Budget, Event, OutOfBudget, Outcome, Solution, Trail, Trails }
 import ./layout { Pick }
 
@@ -62,9 +62,9 @@ const work_per_operation = 4
 pub fn search(tree: Tree, events: [Event], edit budget: Budget) -> Outcome fails OutOfBudget {
   left_out = Set.of(events.map(event => event.name).filter(name => tree.name(name).is_contested))
   prices = List.filled_by(tree.names.size, name => if left_out.has(name) {
-    0
+    Price { skip: 0, extra: 0 }
   } else {
-    Int(tree.name(name).skip_cost)
+    tree.name(name).price()
   })
 
   skip_costs = trees.cheapest_runs(tree.nodes, prices)

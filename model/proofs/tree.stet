@@ -50,6 +50,66 @@ spec fn is_child(nodes: [Node], id: Int, part: Part, children: [NodeId], at: Int
     }
 }
 
+// Whether each step has its name's number, and is listed under that name.
+spec fn are_named(nodes: [Node], names: Map<Text, Name>) -> Bool {
+  every id, node in nodes {
+    if node.kind is :step(name) {
+      node.source is :step(text)
+        and names.position(text) == name
+        and names.value_at(name).steps.has(id)
+    }
+  }
+}
+
+spec fn are_priced(names: Map<Text, Name>, costs: Costs) -> Bool {
+  every text, name in names {
+    name.skip_cost == costs.of_skipping(text) and name.extra_cost == costs.of_extra(text)
+  }
+}
+
+spec fn prices_in(names: Map<Text, Name>) -> [Price] {
+  names.entry_list().map(entry => entry.value.price())
+}
+
+// Whether no run of a node costs less than its total, when all of its steps are skipped.
+pub spec fn are_cheapest(nodes: [Node], prices: [Price], totals: [Int]) -> Bool {
+  opaque
+
+  totals.size == nodes.size and every id, node in nodes { is_cheapest(node, prices, totals, id) }
+}
+
+pub spec fn is_cheapest(node: Node, prices: [Price], totals: [Int], id: Int) -> Bool {
+  total = totals.get(id) else return false
+  match node.kind {
+    :step(name) => name < prices.size and total == prices[name].skip
+    :sequence | :parallel => total == total_of(node.children, totals)
+    :choice => every child in node.children { child < totals.size and total <= totals[child] }
+    :repeat => node.children.first() is some(body) and totals.get(body) == total
+  }
+}
+
+pub spec fn total_of(ids: [NodeId], totals: [Int]) -> Int { ids.sum(id => totals.get(id) else 0) }
+
+spec fn are_leads(nodes: [Node], skip_costs: [Int], totals: [Int]) -> Bool {
+  opaque
+
+  totals.size == nodes.size
+    and totals.first() == 0
+    and every id in 1..nodes.size { is_lead(nodes, skip_costs, totals, id) }
+}
+
+spec fn is_lead(nodes: [Node], skip_costs: [Int], totals: [Int], id: NodeId) -> Bool {
+  parent = nodes.get(id)?.parent else return false
+  above = nodes.get(parent) else return false
+  if not parent < id < totals.size { return false }
+  if above.kind is :sequence | :repeat
+      and above.children.get(above.position_toward(id) - 1) is some(previous) {
+    previous < min(id, skip_costs.size) and totals[id] == totals[previous] + skip_costs[previous]
+  } else {
+    totals[id] == totals[parent]
+  }
+}
+
 // A node's links only depend on the nodes from it on.
 proof fn stay_linked(before: [Node], after: [Node], from: Int) {
   require 0 <= from, before.size <= after.size
@@ -183,5 +243,22 @@ pub proof fn path_leads_to_a_node(tree: Tree, from: Int, path: [Int]) {
   if path.first() is some(at) and tree.nodes[from].children.get(at) is some(child) {
     child_has_its_part(tree, from, at)
     path_leads_to_a_node(tree, child, path[1..])
+  }
+}
+
+proof fn children_keep_their_totals(nodes: [Node], id: Int, before: [Int], after: [Int]) {
+  require is_numbered(nodes),
+    0 <= id < nodes.size,
+    before.size == nodes.size,
+    after.size == nodes.size
+  require every later in id + 1..nodes.size { after[later] == before[later] }
+
+  spec children = nodes[id].children
+
+  claim every child in children { child < nodes.size and after[child] == before[child] }
+  claim total_of(children, after) == total_of(children, before)
+
+  prove every at, child in children { id < child < nodes.size } by {
+    child_lies_inside(nodes, id, at)
   }
 }
