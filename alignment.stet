@@ -1,7 +1,8 @@
 // A trace and a legal run, side by side.
 import unicode
 import ./model/costs { Costs }
-import ./model/parts { Step }
+import ./model/legal { is_run }
+import ./model/parts { Part, Step }
 import ./search/layout { Planned }
 
 pub type Move =
@@ -102,6 +103,15 @@ pub spec fn price_of(move: Move, costs: Costs) -> Int {
     :skipped(step) => costs.skip_by_name.get(step.name) else costs.skip
     :extra(name) => costs.extra_by_name.get(name) else costs.extra
   }
+}
+
+pub spec fn total_price(moves: [Move], costs: Costs) -> Int {
+  moves.sum(move => price_of(move, costs))
+}
+
+// Whether these moves are one of the ways to align a trace with a procedure.
+pub spec fn is_alignment(procedure: Part, trace: [Text], moves: [Move]) -> Bool {
+  observed_side(moves) == trace and is_run(procedure, 0, steps_taken(moves))
 }
 
 // A move that costs nothing is a match, so moves that cost nothing have the same two sides.

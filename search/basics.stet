@@ -1,10 +1,35 @@
 // What the searches have in common.
-import ../model/tree { NameId }
+import ../model/costs { Costs }
+import ../model/tree { NameId, Tree }
 import ./layout { Pick }
 
 // An event that has the name of some step, with its position in the trace. The searches never see
 // the other events, which are extra in any alignment.
 pub data Event { position: Size, name: NameId }
+
+pub spec fn events_of(tree: Tree, trace: [Text]) -> [Event] {
+  require trace.size <= Size.largest()
+  claim are_in_order(result) and result.all(event => event.position < trace.size)
+
+  last = trace.last() else return []
+  position = trace.size - 1
+  earlier = events_of(tree, trace[..position])
+  if tree.names.position(last) is some(name) {
+    earlier + [Event { position, name }]
+  } else {
+    earlier
+  }
+}
+
+pub spec fn are_in_order(events: [Event]) -> Bool {
+  every j in 0..events.size {
+    every i in 0..j { events[i].position < events[j].position }
+  }
+}
+
+pub spec fn cost_of_unknown(tree: Tree, costs: Costs, trace: [Text]) -> Int {
+  trace.sum(text => if tree.names.has(text) { 0 } else { Int(costs.of_extra(text)) })
+}
 
 // The picks of an alignment, and its cost.
 pub data Solution { picks: List<Pick>, cost: Int }

@@ -167,7 +167,7 @@ proof fn children_are_in_order(nodes: [Node], id: Int, earlier: Int, later: Int)
   if earlier < later - 1 { children_are_in_order(nodes, id, earlier, later - 1) }
 }
 
-pub proof fn position_is_found(nodes: [Node], id: Int, at: Int, inner: NodeId) {
+proof fn position_is_found(nodes: [Node], id: Int, at: Int, inner: NodeId) {
   require is_numbered(nodes), 0 <= id < nodes.size, 0 <= at < nodes[id].children.size
 
   spec children = nodes[id].children
@@ -260,5 +260,75 @@ proof fn children_keep_their_totals(nodes: [Node], id: Int, before: [Int], after
 
   prove every at, child in children { id < child < nodes.size } by {
     child_lies_inside(nodes, id, at)
+  }
+}
+
+// Says where a child is, and how it's linked to its parent.
+pub proof fn child_has_its_place(tree: Tree, id: Int, at: Int) {
+  require 0 <= id < tree.nodes.size, 0 <= at < tree.nodes[id].children.size
+
+  spec node = tree.nodes[id]
+  spec child = node.children[at]
+
+  claim id < child < tree.nodes.size and child < tree.nodes[child].end <= node.end
+  claim tree.nodes[child].end == (node.children.get(at + 1) else node.end)
+  claim tree.nodes[child].parent is some(parent) and parent == id
+  claim tree.nodes[child].lane == if node.kind is :parallel { child } else { node.lane }
+  claim if tree.nodes[child].twin is some(twin) {
+    node.kind is :parallel
+      and node.children[..at].has(twin)
+      and tree.has_part(twin, tree.nodes[child].source)
+  }
+
+  node_has_its_shape(tree, id)
+  child_lies_inside(tree.nodes, id, at)
+  prove every other in 0..at {
+    tree.has_part(node.children[other], children_of(node.source)[other])
+  } by {
+    child_has_its_part(tree, id, other)
+  }
+}
+
+// Whether a node is another, or holds it.
+pub spec fn Tree.holds(self, id: Int, inner: Int) -> Bool {
+  0 <= id < @nodes.size and id <= inner < @nodes[id].end
+}
+
+// What's in one child is in its parent, and in no other child.
+pub proof fn child_holds_its_own(tree: Tree, id: Int, at: Int, inner: NodeId) {
+  require 0 <= id < tree.nodes.size, 0 <= at < tree.nodes[id].children.size
+  require tree.holds(tree.nodes[id].children[at], inner)
+
+  claim tree.holds(id, inner) and inner != id and tree.nodes[id].position_toward(inner) == at
+
+  child_has_its_place(tree, id, at)
+  position_is_found(tree.nodes, id, at, inner)
+}
+
+pub proof fn siblings_are_apart(tree: Tree, id: Int, one: Int, other: Int) {
+  require 0 <= id < tree.nodes.size
+
+  spec children = tree.nodes[id].children
+
+  require 0 <= one < children.size, 0 <= other < children.size
+
+  claim tree.holds(children[one], children[one]) and tree.holds(children[other], children[other])
+  claim if one < other { tree.nodes[children[one]].end <= children[other] }
+  claim if other < one { tree.nodes[children[other]].end <= children[one] }
+
+  child_has_its_place(tree, id, one)
+  child_has_its_place(tree, id, other)
+  if one != other {
+    children_are_in_order(tree.nodes, id, min(one, other), max(one, other))
+  }
+}
+
+pub proof fn step_has_its_name(tree: Tree, id: NodeId) {
+  require id < tree.nodes.size
+
+  claim if tree.nodes[id].kind is :step(name) {
+    tree.nodes[id].source is :step(text)
+      and tree.names.position(text) == name
+      and tree.name(name).steps.has(id)
   }
 }
