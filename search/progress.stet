@@ -4,10 +4,17 @@
 // off never changes its cost, and it spares the search from trying skips in every order.
 import ../model/tree as trees { NodeId, Tree }
 import ./basics { Budget, OutOfBudget }
+import ./proofs/finishing { cost_left }
 
 // The latest matched step in each parallel branch that has begun, sorted. Outside a parallel part
 // that's a single step, and at the start it's none. A part has begun if it holds one of these.
 pub data Progress { latest: List<NodeId> = [] }
+
+pub spec fn Progress.is_valid(self, tree: Tree) -> Bool {
+  every j, step in @latest {
+    step < tree.nodes.size and every i in 0..j { @latest[i] < step }
+  }
+}
 
 // A way to reach a step: what it skips, and the repeat that it goes around, if any.
 pub data Advance { progress: Progress, cost: Int, again: NodeId? = none }
@@ -17,11 +24,22 @@ const work_per_part = 1
 
 // Returns the latest steps that are inside a part.
 pub fn Progress.inside(self, tree: Tree, id: NodeId) -> [NodeId] {
+  claim if @is_valid(tree) {
+    result.first() == @latest.first_where(step => tree.holds(id, step))
+  }
+
   (first, end) = @span_of(tree, id)
   @latest[first..end]
 }
 
 fn Progress.span_of(self, tree: Tree, id: NodeId) -> (Int, Int) {
+  claim id < tree.nodes.size and 0 <= result.0 <= @latest.size and 0 <= result.1 <= @latest.size
+  claim if @is_valid(tree) {
+    every at, step in @latest {
+      (at < result.0) == (step < id) and (at < result.1) == (step < tree.nodes[id].end)
+    }
+  }
+
   end = tree.nodes[id].end
   (@latest.partition_point(step => step < id), @latest.partition_point(step => step < end))
 }
@@ -35,12 +53,18 @@ pub fn Progress.current_child(self, tree: Tree, id: NodeId) -> NodeId? {
 // allow(may-not-terminate): each call is for a child of the part before.
 pub fn Progress.cost_to_finish(self, tree: Tree, id: NodeId, edit budget: Budget) -> Int
     fails OutOfBudget {
+  claim if succeeds and @is_valid(tree) { result == cost_left(tree, @latest, id) }
+
   budget.spend(work_per_part)
   node = tree.nodes[id]
   first = @inside(tree, id).first() else return tree.skip_costs[id]
   if node.kind is :step(_) { return 0 }
 
   current = tree.child_toward(id, first)
+  proof finishing.branches_add_up(tree, @latest, id, node.children.size)
+  proof trees.child_has_its_lead(tree, id, node.position_toward(first))
+  proof trees.siblings_are_apart(tree, id, 0, node.position_toward(first))
+  proof trees.node_has_its_total(tree, tree.prices(), tree.skip_costs, id)
   match node.kind {
     :step(_) | :choice => @cost_to_finish(tree, current, edit budget)
     :sequence =>

@@ -332,3 +332,79 @@ pub proof fn step_has_its_name(tree: Tree, id: NodeId) {
       and tree.name(name).steps.has(id)
   }
 }
+
+pub proof fn node_has_its_total(tree: Tree, prices: [Price], totals: [Int], id: NodeId) {
+  require are_cheapest(tree.nodes, prices, totals), id < tree.nodes.size
+
+  claim totals.size == tree.nodes.size and is_cheapest(tree.nodes[id], prices, totals, id)
+}
+
+pub spec fn Tree.skip_cost(self, id: NodeId) -> Int { @skip_costs.get(id) else 0 }
+
+pub spec fn Tree.lead_cost(self, id: NodeId) -> Int { @lead_costs.get(id) else 0 }
+
+pub proof fn root_holds_all(tree: Tree) {
+  claim tree.nodes.first() is some(node)
+    and node.end == tree.nodes.size
+    and node.parent is none
+    and node.lane == root
+  claim tree.lead_cost(root) == 0 and are_cheapest(tree.nodes, tree.prices(), tree.skip_costs)
+}
+
+pub proof fn child_has_its_lead(tree: Tree, id: NodeId, at: Int) {
+  require id < tree.nodes.size, 0 <= at < tree.nodes[id].children.size
+  decreases at
+
+  spec node = tree.nodes[id]
+
+  claim tree.lead_cost(node.children[at])
+    == tree.lead_cost(id)
+      + if node.kind is :sequence | :repeat {
+        total_of(node.children[..at], tree.skip_costs)
+      } else {
+        0
+      }
+
+  child_has_its_place(tree, id, at)
+  child_holds_its_own(tree, id, at, node.children[at])
+  prove is_lead(tree.nodes, tree.skip_costs, tree.lead_costs, node.children[at])
+  if at > 0 { child_has_its_lead(tree, id, at - 1) }
+}
+
+pub proof fn node_has_a_parent(tree: Tree, id: NodeId) {
+  require root < id < tree.nodes.size
+
+  claim tree.nodes[id].parent is some(parent)
+    and parent < id
+    and tree.nodes[parent].children.get(tree.nodes[parent].position_toward(id)) == id
+
+  is_a_child(tree.nodes, root, id)
+}
+
+// Two nodes for the same part only differ in where they are.
+pub proof fn equal_parts_are_alike(tree: Tree, one: NodeId, other: NodeId) {
+  require one < tree.nodes.size and tree.has_part(other, tree.nodes[one].source)
+
+  spec node = tree.nodes[one]
+  spec twin = tree.nodes[other]
+
+  claim node.kind == twin.kind and node.end - one == twin.end - other
+  claim node.children.size == twin.children.size and every at, child in node.children {
+    child - one == twin.children[at] - other
+      and child < tree.nodes.size
+      and tree.has_part(twin.children[at], tree.nodes[child].source)
+  }
+
+  node_has_its_shape(tree, one)
+  node_has_its_shape(tree, other)
+  step_has_its_name(tree, one)
+  step_has_its_name(tree, other)
+  prove every at, child in node.children {
+    child - one == twin.children[at] - other
+      and child < tree.nodes.size
+      and tree.has_part(twin.children[at], tree.nodes[child].source)
+  } by {
+    child_has_its_part(tree, one, at)
+    child_has_its_part(tree, other, at)
+  }
+}

@@ -117,3 +117,65 @@ pub spec fn is_floor(tree: Tree, events: [Event], floor: Int) -> Bool {
     if explains(tree, events, plan) { floor <= price(plan, events, tree.prices()) }
   }
 }
+
+// Whether a plan gains nothing by its matches, since it has none but of names that are free.
+pub spec fn is_idle(plan: Plan, prices: [Price]) -> Bool {
+  every event: Event {
+    if takes(plan, event) { is_free(prices, event.name) }
+  }
+}
+
+pub spec fn is_free(prices: [Price], name: NameId) -> Bool {
+  skip_price(prices, name) == 0 and extra_price(prices, name) == 0
+}
+
+// The cost of skipping what's left of a part, once the child at `last` has been done.
+pub spec fn cost_after(tree: Tree, totals: [Int], id: NodeId, last: Int) -> Int {
+  node = tree.nodes.get(id) else return 0
+  if not 0 <= last < node.children.size { return totals.get(id) else 0 }
+  match node.kind {
+    :sequence => trees.total_of(node.children[last + 1..], totals)
+    :repeat if last > 0 => totals.get(node.children[0]) else 0
+    else => 0
+  }
+}
+
+pub proof fn idle_plan_skips_all(
+  tree: Tree,
+  prices: [Price],
+  totals: [Int],
+  id: NodeId,
+  last: Int,
+  plan: Plan,
+) {
+  require trees.are_cheapest(tree.nodes, prices, totals),
+    is_plan(tree, id, last, plan),
+    is_idle(plan, prices)
+
+  claim 0 <= net(plan, prices) and cost_after(tree, totals, id, last) <= net(plan, prices)
+
+  children = tree.nodes[id].children
+  trees.node_has_its_total(tree, prices, totals, id)
+  if plan is :matched(event) { prove takes(plan, event) }
+  if plan is :then(at, now, later) {
+    idle_plan_skips_all(tree, prices, totals, children[at], at_start, now)
+    idle_plan_skips_all(tree, prices, totals, id, at, later)
+  }
+
+  if plan is :together(plans) {
+    prove every at, branch in plans {
+      max(0, totals.get(children[at]) else 0) <= net(branch, prices)
+    } by {
+      branch_takes_no_more(plans, at)
+      idle_plan_skips_all(tree, prices, totals, children[at], at_start, branch)
+    }
+  }
+}
+
+pub proof fn branch_takes_no_more(plans: List<Plan>, at: Int) {
+  require 0 <= at < plans.size
+
+  claim every event: Event {
+    matches_of(plans[at], event) <= matches_of(:together(plans), event)
+  }
+}
