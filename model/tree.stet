@@ -148,7 +148,7 @@ pub fn cheapest_runs(nodes: [Node], prices: [Price]) -> List<Int> {
 
   var totals = List.filled(nodes.size, 0)
   for id, node in reverse nodes {
-    invariant totals.size == nodes.size
+    invariant totals.size == nodes.size and totals.all(total => total >= 0)
     invariant every later in id..nodes.size { is_cheapest(nodes[later], prices, totals, later) }
 
     spec before = totals

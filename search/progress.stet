@@ -4,6 +4,7 @@
 // off never changes its cost, and it spares the search from trying skips in every order.
 import ../model/tree as trees { NodeId, Tree }
 import ./basics { Budget, OutOfBudget }
+import ./proofs/advancing { Way, can_open, enters, is_offered, is_tried, latest_after }
 import ./proofs/finishing { cost_left }
 
 // The latest matched step in each parallel branch that has begun, sorted. Outside a parallel part
@@ -18,6 +19,12 @@ pub spec fn Progress.is_valid(self, tree: Tree) -> Bool {
 
 // A way to reach a step: what it skips, and the repeat that it goes around, if any.
 pub data Advance { progress: Progress, cost: Int, again: NodeId? = none }
+
+pub spec fn Advance.goes_by(self, tree: Tree, from: Progress, way: Way) -> Bool {
+  @cost == way.cost
+    and @progress.is_valid(tree)
+    and @progress.latest == latest_after(tree, from.latest, way.scope, way.step)
+}
 
 // The charge for each part that's looked at, on the way up from a step or down to what's left.
 const work_per_part = 1
@@ -84,9 +91,36 @@ fn lead_past(tree: Tree, id: NodeId) -> Int { tree.lead_costs[id] + tree.skip_co
 // Returns each way in which a step can be the next one that's matched, unless a twin can stand in.
 pub fn Progress.advances_to(self, tree: Tree, step: NodeId, edit budget: Budget) -> List<Advance>
     fails OutOfBudget {
+  claim if succeeds and @is_valid(tree) {
+    every way: Way {
+      if way.step == step and is_tried(tree, @latest, way) {
+        result.any(advance => advance.goes_by(tree, self, way))
+      }
+    }
+  }
+
+  proof if step < tree.nodes.size { trees.node_has_its_shape(tree, step) }
+
   // Each advance starts `child` afresh, and there the first of any twins may as well go first.
   var advances = List<Advance>(), child = step, is_first_twin = true
   while tree.nodes[child].parent is some(parent) {
+    invariant if step < tree.nodes.size { tree.holds(child, step) } else { child == step }
+    invariant is_first_twin or not can_open(tree, child, step)
+    invariant every way: Way {
+      if @is_valid(tree) and way.step == step and is_offered(tree, @latest, child, way) {
+        advances.any(advance => advance.goes_by(tree, self, way))
+      }
+    }
+
+    proof advancing.child_is_found(tree, child, step)
+    prove every way: Way {
+      if way.step == step and is_tried(tree, @latest, way) {
+        not finishing.is_level_with_twin(tree, @latest, child)
+      }
+    } by {
+      advancing.tried_way_is_clear(tree, @latest, child, way)
+    }
+
     budget.spend(work_per_part)
     if @is_level_with_twin(tree, child, edit budget) { return [] }
     if is_first_twin and @advance_into(tree, parent, child, step, edit budget) is some(advance) {
@@ -97,6 +131,7 @@ pub fn Progress.advances_to(self, tree: Tree, step: NodeId, edit budget: Budget)
     child = parent
   }
 
+  proof advancing.child_is_found(tree, child, step)
   if @latest.is_empty() {
     advances.push(Advance { progress: Progress { latest: [step] }, cost: tree.lead_costs[step] })
   }
@@ -112,6 +147,22 @@ fn Progress.advance_into(
   step: NodeId,
   edit budget: Budget,
 ) -> Advance? fails OutOfBudget {
+  proved require advancing.child_with(tree, parent, step) == child
+  claim if succeeds and @is_valid(tree) {
+    every way: Way {
+      if way.step == step and enters(tree, @latest, parent, child, way) {
+        result is some(advance) and advance.goes_by(tree, self, way)
+      }
+    }
+  }
+
+  spec current = finishing.current_position(tree, @latest, parent)
+  proof if current >= 0 {
+    trees.siblings_are_apart(tree, parent, current, tree.position_toward(parent, step))
+  }
+
+  proof trees.child_holds_its_own(tree, parent, tree.position_toward(parent, step), child)
+  proof trees.child_has_its_place(tree, parent, tree.position_toward(parent, step))
   if @inside(tree, child).is_empty() { return @move_across(tree, parent, child, step, edit budget) }
   if tree.nodes[parent].kind is :repeat {
     @go_around(tree, parent, child, step, edit budget)
@@ -124,6 +175,10 @@ fn Progress.advance_into(
 // only the first do so spares the search from trying each of them in each role.
 fn Progress.is_level_with_twin(self, tree: Tree, branch: NodeId, edit budget: Budget) -> Bool
     fails OutOfBudget {
+  claim if succeeds and result and @is_valid(tree) {
+    finishing.is_level_with_twin(tree, @latest, branch)
+  }
+
   twin = tree.nodes[branch].twin else return false
   own = @inside(tree, branch)
   other = @inside(tree, twin)
@@ -145,7 +200,7 @@ fn Progress.go_around(
   other = tree.nodes[repeat].children[1 - tree.position_toward(repeat, child)]
   lead = tree.lead_costs[step] - tree.lead_costs[child]
   cost = @cost_to_finish(tree, child, edit budget) + tree.skip_costs[other] + lead
-  Advance { progress: @replacing(tree, child, step), cost, again: repeat }
+  Advance { progress: @replacing(tree, repeat, step), cost, again: repeat }
 }
 
 // Reaches a step in a child that hasn't begun, from a sibling that has, if the parent allows that.
@@ -178,7 +233,25 @@ fn Progress.move_across(
 
 // Returns the progress in which `step` is the only latest step inside a part.
 fn Progress.replacing(self, tree: Tree, id: NodeId, step: NodeId) -> Progress {
+  claim if @is_valid(tree) and tree.holds(id, step) {
+    result.is_valid(tree) and result.latest == latest_after(tree, @latest, id, step)
+  }
+
   (first, end) = @span_of(tree, id)
+  proof trees.node_has_its_shape(tree, id)
+  prove if @is_valid(tree) {
+    @latest.filter(other => other < id) == @latest[..first]
+      and @latest.filter(other => other >= id and not tree.holds(id, other)) == @latest[end..]
+  } by {
+    advancing.filter_keeps_a_range(@latest, 0, first, other => other < id)
+    advancing.filter_keeps_a_range(
+      @latest,
+      end,
+      @latest.size,
+      other => other >= id and not tree.holds(id, other),
+    )
+  }
+
   var latest = List<NodeId>()
   latest.reserve(@latest.size + 1)
   latest.extend(@latest[..first])

@@ -80,7 +80,7 @@ pub spec fn are_cheapest(nodes: [Node], prices: [Price], totals: [Int]) -> Bool 
 
 pub spec fn is_cheapest(node: Node, prices: [Price], totals: [Int], id: Int) -> Bool {
   total = totals.get(id) else return false
-  match node.kind {
+  total >= 0 and match node.kind {
     :step(name) => name < prices.size and total == prices[name].skip
     :sequence | :parallel => total == total_of(node.children, totals)
     :choice => every child in node.children { child < totals.size and total <= totals[child] }
