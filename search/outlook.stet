@@ -3,9 +3,14 @@
 //
 // If a name is needed more often than it's still to come, the difference will have to be skipped.
 // If it's to come more often than there's room for, the difference will be extra.
+part proofs/outlook
+
 import ../model/tree as trees { NodeId, Tree }
 import ./basics { Event }
 import ./progress { Progress }
+import ./proofs/counting { events_named, steps_named }
+import ./proofs/finishing { finishes }
+import ./proofs/plan { Plan, at_start, draws_on, is_plan, price }
 
 // What the rest of a run can do with one name.
 data Demand { needed: Int = 0, room: Int = 0, can_repeat: Bool = false }
@@ -14,81 +19,251 @@ data Demand { needed: Int = 0, room: Int = 0, can_repeat: Bool = false }
 type Prospect = certain | possible
 
 pub type Outlook {
-  to_come: List<Int>,     // For each name, the number of events that haven't been passed.
-  demands: List<Demand>,  // Scratch space, for each name.
+  pub readonly events: ProofOnly<List<Event>>,  // Those that haven't been passed.
+  to_come: List<Int>,                           // The number of them that have each name.
+  demands: List<Demand>,                        // Scratch space, for each name.
 }
+  claim every name, count in @to_come { count == events_named(@events, name) }
 
 pub fn Outlook.new(tree: Tree, events: [Event]) -> Outlook {
+  claim result.events == events
+
   var to_come = List.filled(tree.names.size, 0)
-  for event in events { to_come[event.name] += 1 }
-  Outlook { to_come, demands: List.filled(tree.names.size, Demand {}) }
+  for done, event in events {
+    invariant every name, count in to_come { count == events_named(events[..done], name) }
+
+    to_come[event.name] += 1
+  }
+
+  Outlook { events: proof_only(events), to_come, demands: List.filled(tree.names.size, Demand {}) }
 }
 
-pub fn Outlook.pass(edit self, event: Event) { @to_come[event.name] -= 1 }
+pub fn Outlook.pass(edit self, event: Event) {
+  proved require @events.first() == event
+  claim @events == (old @events)[1..]
+
+  prove @events == [event] + @events[1..]
+  @to_come[event.name] -= 1
+  @events = proof_only(@events[1..])
+}
 
 // Returns a cost that no way of going on from `progress` is below.
 pub fn Outlook.floor(edit self, tree: Tree, progress: Progress) -> Int {
+  claim @events == old @events
+  claim every rest: Plan {
+    if progress.is_valid(tree)
+        and finishes(tree, progress.latest, trees.root, rest)
+        and draws_on(rest, @events) {
+      result <= price(rest, @events, tree.prices())
+    }
+  }
+
   @demands.fill(Demand {})
-  @add_rest(tree, progress, trees.root, false)
+  add_rest(edit @demands, tree, progress, trees.root, false)
+  @cost_of_demands(tree)
+}
+
+fn Outlook.cost_of_demands(self, tree: Tree) -> Int {
+  claim every rest: Plan {
+    if meets(rest, @demands) and draws_on(rest, @events) {
+      result <= price(rest, @events, tree.prices())
+    }
+  }
+
+  prove every rest: Plan { price(rest, @events, tree.prices()[..0]) == 0 } by {
+    counting.no_names_cost_nothing(rest, @events)
+  }
 
   var total = 0
-  for name, demand in @demands {
-    to_come = @to_come[name]
-    if demand.needed > to_come {
-      total += (demand.needed - to_come) * tree.name(name).skip_cost
-    } else if to_come > demand.room and not demand.can_repeat {
-      total += (to_come - demand.room) * tree.name(name).extra_cost
+  for name in 0..tree.names.size {
+    invariant every rest: Plan {
+      if meets(rest, @demands) and draws_on(rest, @events) {
+        total <= price(rest, @events, tree.prices()[..name])
+      }
     }
+
+    cost = @demands[name].cost(@to_come[name], tree.name(name).price())
+    prove every rest: Plan {
+      if meets(rest, @demands) and draws_on(rest, @events) {
+        price(rest, @events, tree.prices()[..name]) + cost
+          <= price(rest, @events, tree.prices()[..name + 1])
+      }
+    } by {
+      demand_is_paid_for(rest, @events, tree.prices(), name, @demands[name])
+    }
+
+    total += cost
   }
 
   total
 }
 
+fn Demand.cost(self, to_come: Int, each: trees.Price) -> Int {
+  if @needed > to_come { return (@needed - to_come) * each.skip }
+  if to_come > @room and not @can_repeat { (to_come - @room) * each.extra } else { 0 }
+}
+
 // Adds the steps that are left of a part which has to be finished. Only the outermost repeat marks
 // its names, so that nested ones don't take quadratic time.
 // allow(may-not-terminate): each call is for a child of the part before.
-fn Outlook.add_rest(edit self, tree: Tree, progress: Progress, id: NodeId, in_repeat: Bool) {
-  node = tree.nodes[id]
-  first = progress.inside(tree, id).first() else return @add_whole(tree, id, :certain, in_repeat)
-  match node.kind {
-    :step(_) => {}
-    :choice => @add_rest(tree, progress, tree.child_toward(id, first), in_repeat)
-    :parallel => for branch in node.children { @add_rest(tree, progress, branch, in_repeat) }
-    :sequence => {
-      current = tree.position_toward(id, first)
-      @add_rest(tree, progress, node.children[current], in_repeat)
-      for later in node.children[current + 1..] { @add_whole(tree, later, :certain, in_repeat) }
+fn add_rest(
+  edit demands: List<Demand>,
+  tree: Tree,
+  progress: Progress,
+  id: NodeId,
+  in_repeat: Bool,
+) {
+  claim only_adds(old demands, demands, :certain)
+  claim every rest: Plan {
+    if progress.is_valid(tree) and finishes(tree, progress.latest, id, rest) {
+      covers(old demands, demands, in_repeat, rest)
     }
-    :repeat => {
-      current = tree.child_toward(id, first)
-      @add_rest(tree, progress, current, true)
-      if current != node.children[0] { @add_whole(tree, node.children[0], :certain, true) }
-      if not in_repeat { @allow_repeats(tree, id) }
+  }
+
+  node = tree.nodes[id]
+  first = progress.inside(tree, id).first()
+    else return add_whole(edit demands, tree, id, :certain, in_repeat)
+  if node.kind is :step(_) { return }
+  if node.kind is :parallel {
+    for done, branch in node.children {
+      invariant only_adds(old demands, demands, :certain)
+      invariant every rest: Plan {
+        if progress.is_valid(tree)
+            and rest is :together(plans)
+            and finishing.finish_each(tree, progress.latest, id, plans) {
+          covers(old demands, demands, in_repeat, :together(plans[..done]))
+        }
+      }
+
+      add_rest(edit demands, tree, progress, branch, in_repeat)
+    }
+
+    return
+  }
+
+  current = node.position_toward(first)
+  prove every at: Int {
+    if progress.is_valid(tree) and finishing.is_current(tree, progress.latest, id, at) {
+      at == current
+    }
+  } by {
+    finishing.current_is_found(tree, progress.latest, id, at)
+  }
+
+  add_rest(edit demands, tree, progress, node.children[current], in_repeat or node.kind is :repeat)
+  if node.kind is :sequence {
+    add_turns(edit demands, tree, id, current, :certain, in_repeat)
+  }
+
+  if node.kind is :repeat {
+    if current != 0 {
+      add_whole(edit demands, tree, node.children[0], :certain, true)
+    }
+
+    if not in_repeat { allow_repeats(edit demands, tree, id) }
+    prove every rest: Plan {
+      if progress.is_valid(tree) and finishes(tree, progress.latest, id, rest) {
+        covers(old demands, demands, in_repeat, rest)
+      }
+    } by {
+      repeat_has_room(tree, progress.latest, id, old demands, demands, rest)
     }
   }
 }
 
 // allow(may-not-terminate): each call is for a child of the part before.
-fn Outlook.add_whole(edit self, tree: Tree, id: NodeId, prospect: Prospect, in_repeat: Bool) {
+fn add_whole(
+  edit demands: List<Demand>,
+  tree: Tree,
+  id: NodeId,
+  prospect: Prospect,
+  in_repeat: Bool,
+) {
+  claim only_adds(old demands, demands, prospect)
+  claim every whole: Plan {
+    if is_plan(tree, id, at_start, whole) { covers(old demands, demands, in_repeat, whole) }
+  }
+
   node = tree.nodes[id]
   match node.kind {
     :step(name) => {
-      @demands[name].room += 1
-      if prospect is :certain { @demands[name].needed += 1 }
+      demands[name].room += 1
+      if prospect is :certain { demands[name].needed += 1 }
     }
-    :sequence | :parallel => for child in node.children {
-      @add_whole(tree, child, prospect, in_repeat)
+    :sequence => add_turns(edit demands, tree, id, at_start, prospect, in_repeat)
+    :parallel => for done, branch in node.children {
+      invariant only_adds(old demands, demands, prospect)
+      invariant every whole: Plan {
+        if is_plan(tree, id, at_start, whole) and whole is :together(plans) {
+          covers(old demands, demands, in_repeat, :together(plans[..done]))
+        }
+      }
+
+      add_whole(edit demands, tree, branch, prospect, in_repeat)
     }
-    :choice => for option in node.children { @add_whole(tree, option, :possible, in_repeat) }
+    :choice => for done, option in node.children {
+      invariant only_adds(old demands, demands, :possible)
+      invariant every whole: Plan {
+        if is_plan(tree, id, at_start, whole) and whole is :then(at, now, _) and at < done {
+          covers(old demands, demands, in_repeat, now)
+        }
+      }
+
+      add_whole(edit demands, tree, option, :possible, in_repeat)
+    }
     :repeat => {
-      @add_whole(tree, node.children[0], prospect, true)
-      if not in_repeat { @allow_repeats(tree, id) }
+      add_whole(edit demands, tree, node.children[0], prospect, true)
+      if not in_repeat { allow_repeats(edit demands, tree, id) }
+      prove every whole: Plan {
+        if is_plan(tree, id, at_start, whole) { covers(old demands, demands, in_repeat, whole) }
+      } by {
+        repeat_has_room(tree, [], id, old demands, demands, whole)
+      }
     }
   }
 }
 
-fn Outlook.allow_repeats(edit self, tree: Tree, repeat: NodeId) {
-  for node in tree.nodes[repeat..tree.nodes[repeat].end] {
-    if node.kind is :step(name) { @demands[name].can_repeat = true }
+// Adds the children of a sequence that come after the one at `last`.
+// allow(may-not-terminate): each call is for a child of the part before.
+fn add_turns(
+  edit demands: List<Demand>,
+  tree: Tree,
+  id: NodeId,
+  last: Int,
+  prospect: Prospect,
+  in_repeat: Bool,
+) {
+  proved require tree.nodes.get(id)?.kind == :sequence
+  claim only_adds(old demands, demands, prospect)
+  claim every whole: Plan {
+    if is_plan(tree, id, last, whole) { covers(old demands, demands, in_repeat, whole) }
+  }
+
+  for done, child in tree.nodes[id].children[last + 1..] {
+    invariant only_adds(old demands, demands, prospect)
+    invariant every whole: Plan {
+      rest = without_first(whole, done)
+      if is_plan(tree, id, last, whole) {
+        is_plan(tree, id, last + done, rest)
+          and covers_until(old demands, demands, in_repeat, whole, rest)
+      }
+    }
+
+    add_whole(edit demands, tree, child, prospect, in_repeat)
+  }
+}
+
+fn allow_repeats(edit demands: List<Demand>, tree: Tree, repeat: NodeId) {
+  claim only_adds(old demands, demands, :possible) and can_all_repeat(tree, repeat, demands)
+
+  for id in repeat..tree.nodes[repeat].end {
+    invariant only_adds(old demands, demands, :possible)
+    invariant every inner, node in tree.nodes {
+      if repeat <= inner < id and node.kind is :step(name) {
+        name < demands.size and demands[name].can_repeat
+      }
+    }
+
+    if tree.nodes[id].kind is :step(name) { demands[name].can_repeat = true }
   }
 }

@@ -1,0 +1,138 @@
+// Splits a plan's price by step name.
+import ../../model/tree { NameId, Price }
+import ../basics { Event }
+import ./plan { Plan, draws_on, matches_of, net, price }
+
+// The number of a plan's steps that have a name, whether they're matched or skipped.
+pub spec fn steps_named(whole: Plan, name: Int) -> Int {
+  claim result >= 0
+
+  match whole {
+    :done => 0
+    :skipped(own) => if own == name { 1 } else { 0 }
+    :matched(event) => if event.name == name { 1 } else { 0 }
+    :then(_, now, later) => steps_named(now, name) + steps_named(later, name)
+    :together(plans) => plans.sum(branch => steps_named(branch, name))
+  }
+}
+
+pub spec fn events_named(events: [Event], name: Int) -> Int {
+  events.count(event => event.name == name)
+}
+
+spec fn matched_in(whole: Plan) -> [Event] {
+  match whole {
+    :done | :skipped(_) => []
+    :matched(event) => [event]
+    :then(_, now, later) => matched_in(now) + matched_in(later)
+    :together(plans) => plans.flat_map(branch => matched_in(branch))
+  }
+}
+
+spec fn size_of(whole: Plan) -> Int {
+  claim result >= 1
+
+  match whole {
+    :done | :skipped(_) | :matched(_) => 1
+    :then(_, now, later) => 1 + size_of(now) + size_of(later)
+    :together(plans) => 1 + plans.sum(branch => size_of(branch))
+  }
+}
+
+// Two smaller plans that have all of a plan's steps between them.
+spec fn halves_of(whole: Plan) -> (Plan, Plan)? {
+  match whole {
+    :then(_, now, later) => (now, later)
+    :together(plans) if plans.size > 0 =>
+      (Plan.together(plans[..plans.size - 1]), plans[plans.size - 1])
+    else => none
+  }
+}
+
+proof fn matches_are_listed(whole: Plan, event: Event) {
+  decreases size_of(whole)
+
+  claim matches_of(whole, event) == matched_in(whole).count_of(event)
+
+  if halves_of(whole) is some((first, second)) {
+    matches_are_listed(first, event)
+    matches_are_listed(second, event)
+    prove matched_in(whole) == matched_in(first) + matched_in(second)
+  }
+}
+
+proof fn name_adds_to_net(whole: Plan, prices: [Price], name: NameId) {
+  require name < prices.size
+  decreases size_of(whole)
+
+  spec matched = events_named(matched_in(whole), name)
+  spec skipped = steps_named(whole, name) - matched
+
+  claim skipped >= 0
+  claim net(whole, prices[..name + 1])
+    == net(whole, prices[..name]) + skipped * prices[name].skip - matched * prices[name].extra
+
+  if halves_of(whole) is some((first, second)) {
+    name_adds_to_net(first, prices, name)
+    name_adds_to_net(second, prices, name)
+    prove matched_in(whole) == matched_in(first) + matched_in(second)
+    prove steps_named(whole, name) == steps_named(first, name) + steps_named(second, name)
+  }
+}
+
+proof fn no_more_are_matched(matched: [Event], events: [Event], name: NameId) {
+  require every event: Event { matched.count_of(event) <= events.count_of(event) }
+  decreases matched.size
+
+  claim events_named(matched, name) <= events_named(events, name)
+
+  if matched.last() is some(last) {
+    prove matched.count_of(last) > 0 and events.has(last)
+    at = events.find(last) else 0
+    no_more_are_matched(matched[..matched.size - 1], events.without(at), name)
+  }
+}
+
+// Whichever a plan has more of, steps or events, the difference has to be paid for.
+pub proof fn name_adds_to_price(whole: Plan, events: [Event], prices: [Price], name: NameId) {
+  require draws_on(whole, events), name < prices.size
+
+  spec matched = events_named(matched_in(whole), name)
+  spec skipped = steps_named(whole, name) - matched
+  spec extra = events_named(events, name) - matched
+
+  claim skipped >= 0 and extra >= 0
+  claim price(whole, events, prices[..name + 1])
+    == price(whole, events, prices[..name])
+      + skipped * prices[name].skip
+      + extra * prices[name].extra
+
+  prove every event: Event { matched_in(whole).count_of(event) <= events.count_of(event) } by {
+    matches_are_listed(whole, event)
+  }
+
+  no_more_are_matched(matched_in(whole), events, name)
+  name_adds_to_net(whole, prices, name)
+  name_adds_to_extras(events, prices, name)
+}
+
+proof fn name_adds_to_extras(events: [Event], prices: [Price], name: NameId) {
+  require name < prices.size
+  decreases events.size
+
+  claim plan.all_extra(events, prices[..name + 1])
+    == plan.all_extra(events, prices[..name]) + events_named(events, name) * prices[name].extra
+
+  if events.size > 0 { name_adds_to_extras(events[..events.size - 1], prices, name) }
+}
+
+pub proof fn no_names_cost_nothing(whole: Plan, events: [Event]) {
+  decreases size_of(whole)
+
+  claim net(whole, []) == 0 and price(whole, events, []) == 0
+
+  if halves_of(whole) is some((first, second)) {
+    no_names_cost_nothing(first, events)
+    no_names_cost_nothing(second, events)
+  }
+}
