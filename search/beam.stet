@@ -3,11 +3,17 @@
 //
 // There can be exponentially many of those, so it keeps only the `width` most promising. That can
 // lose the best alignment, but it's known that none of those that were lost beats the `floor`.
+part proofs/beam
+
 import ../model/tree as trees { NodeId, Tree }
-import ./basics { Budget, Event, OutOfBudget, Outcome, Solution, Trail, Trails }
+import ./basics { Budget, Event, OutOfBudget, Outcome, Solution, Trail, Trails, are_in_order }
 import ./layout { Pick }
 import ./outlook { Outlook }
-import ./progress { Progress }
+import ./progress { Advance, Progress }
+import ./proofs/advancing { Way, is_tried }
+import ./proofs/counting
+import ./proofs/finishing { finishes }
+import ./proofs/plan { Plan, draws_on, is_floor, price }
 
 pub data Options {
   width: Size,
@@ -17,7 +23,7 @@ pub data Options {
 
 data Candidate {
   cost: Int,
-  cost_ahead: Int = 0,  // The rest of the trace will add at least this much.
+  floor: Int,  // With the rest of the trace, it will cost at least this much.
   trail: Trail = none,
 
   // The latest match is only added to the trail if the candidate is kept, since most aren't.
@@ -25,11 +31,10 @@ data Candidate {
   again: NodeId? = none,
 }
 
-fn Candidate.floor(self) -> Int { @cost + @cost_ahead }
-
 type Layer = Map<Progress, Candidate>
 
 type Beam { options: Options, floor: Int, outlook: Outlook, trails: Trails<Pick> = Trails.new() }
+  claim @floor <= @options.ceiling
 
 // The charge for making a progress and looking it up, apart from what depends on its size.
 const work_per_candidate = 16
@@ -39,21 +44,69 @@ const work_per_step = 3
 
 pub fn search(tree: Tree, events: [Event], options: Options, edit budget: Budget) -> Outcome
     fails OutOfBudget {
+  proved require are_in_order(events)
+  claim if succeeds { is_floor(tree, events, result.floor) }
+
   var beam = Beam { options, floor: options.ceiling, outlook: Outlook.new(tree, events) }
-  var layer = [(Progress {}, Candidate { cost: 0 })].list()
-  for event in events {
-    var next = Layer()
-    for (progress, candidate) in take layer {
-      beam.expand(tree, event, progress, candidate, edit next, edit budget)
+  var layer = [(Progress {}, Candidate { cost: 0, floor: 0 })].list()
+  for done, event in events {
+    invariant beam.outlook.events == events[done..]
+    invariant every limit: Int {
+      if can_beat(tree, Progress {}, 0, events, limit) {
+        beam.floor < limit or any_can_beat(tree, layer, events[done..], limit)
+      }
     }
 
-    layer = next.into_list()
-    beam.outlook.pass(event)
-    if layer.size > options.width { beam.narrow(tree, edit layer, edit budget) }
-    for edit entry in layer { beam.record_match(edit entry.1, event) }
+    layer = beam.next_layer(tree, event, layer, edit budget)
   }
 
-  beam.finish(tree, layer, edit budget)
+  outcome = beam.finish(tree, layer, edit budget)
+  proof nothing_beats_a_floor(tree, events, outcome.floor)
+  outcome
+}
+
+// Returns the candidates that are kept after one more event.
+fn Beam.next_layer(
+  edit self,
+  tree: Tree,
+  event: Event,
+  take layer: List<(Progress, Candidate)>,
+  edit budget: Budget,
+) -> List<(Progress, Candidate)> fails OutOfBudget {
+  spec events = old @outlook.events
+  proved require events.first() == event and are_in_order(events)
+  claim if succeeds { @outlook.events == events[1..] and @floor <= old @floor }
+  claim if succeeds {
+    every limit: Int {
+      if any_can_beat(tree, old layer, events, limit) {
+        @floor < limit or any_can_beat(tree, result, events[1..], limit)
+      }
+    }
+  }
+
+  var next = Layer()
+  for done, (progress, candidate) in take layer {
+    invariant has_not_looked_ahead(next)
+    invariant every limit: Int {
+      if any_can_beat(tree, (old layer)[..done], @outlook.events, limit) {
+        @keeps_up(tree, next, @outlook.events[1..], limit)
+      }
+    }
+
+    @expand(tree, event, progress, candidate, edit next, edit budget)
+  }
+
+  var kept = next.into_list()
+  prove every limit: Int {
+    if any_can_beat(tree, old layer, @outlook.events, limit) {
+      @floor < limit or any_can_beat(tree, kept, @outlook.events[1..], limit)
+    }
+  }
+
+  @outlook.pass(event)
+  if kept.size > @options.width { @narrow(tree, edit kept, edit budget) }
+  @record_matches(edit kept, event)
+  kept
 }
 
 // Adds each way to explain the next event: as a step of its name, or as an extra.
@@ -66,27 +119,89 @@ fn Beam.expand(
   edit next: Layer,
   edit budget: Budget,
 ) fails OutOfBudget {
-  name = tree.name(event.name)
-  work = work_per_candidate + progress.latest.size
-  budget.spend(work + work_per_step * name.steps.size)
-  for step in name.steps {
-    advances = progress.advances_to(tree, step, edit budget)
-    budget.spend(work * advances.size)
-    for advance in take advances {
-      cost = from.cost + advance.cost
-      @offer(edit next, take advance.progress, Candidate {
-        cost,
-        trail: from.trail,
-        matched: step,
-        again: advance.again,
-      })
+  spec events = @outlook.events
+  proved require events.first() == event and are_in_order(events) and has_not_looked_ahead(next)
+  claim if succeeds { has_not_looked_ahead(next) }
+  claim if succeeds {
+    every limit: Int {
+      if can_beat(tree, old progress, from.cost, events, limit)
+          or @keeps_up(tree, old next, events[1..], limit) {
+        @keeps_up(tree, next, events[1..], limit)
+      }
     }
   }
 
-  @offer(edit next, progress, Candidate { cost: from.cost + name.extra_cost, trail: from.trail })
+  name = tree.name(event.name)
+  work = work_per_candidate + progress.latest.size
+  budget.spend(work + work_per_step * name.steps.size)
+  for done, step in name.steps {
+    invariant improves(old next, next) and has_not_looked_ahead(next)
+    invariant every way: Way {
+      if progress.is_valid(tree)
+          and name.steps[..done].has(way.step)
+          and is_tried(tree, progress.latest, way) {
+        @has_tried(tree, next, progress, from.cost, way)
+      }
+    }
+
+    advances = progress.advances_to(tree, step, edit budget)
+    budget.spend(work * advances.size)
+    @offer_matches(edit next, from, step, advances)
+  }
+
+  cost = from.cost + name.extra_cost
+  @offer(edit next, progress, Candidate { cost, floor: cost, trail: from.trail })
+  prove every limit: Int {
+    if can_beat(tree, old progress, from.cost, @outlook.events, limit) {
+      @keeps_up(tree, next, @outlook.events[1..], limit)
+    }
+  } by {
+    prove every whole: Plan {
+      if beats(tree, old progress, from.cost, @outlook.events, limit, whole) {
+        @keeps_up(tree, next, @outlook.events[1..], limit)
+      }
+    } by {
+      plan_is_followed(self, tree, next, old progress, from.cost, @outlook.events, limit, whole)
+    }
+  }
+}
+
+fn Beam.offer_matches(
+  self,
+  edit layer: Layer,
+  from: Candidate,
+  step: NodeId,
+  take advances: List<Advance>,
+) {
+  proved require has_not_looked_ahead(layer)
+  claim improves(old layer, layer) and has_not_looked_ahead(layer)
+  claim every advance in old advances {
+    @has_seen(layer, advance.progress, from.cost + advance.cost)
+  }
+
+  for done, advance in take advances {
+    invariant improves(old layer, layer) and has_not_looked_ahead(layer)
+    invariant every earlier in (old advances)[..done] {
+      @has_seen(layer, earlier.progress, from.cost + earlier.cost)
+    }
+
+    cost = from.cost + advance.cost
+    @offer(edit layer, take advance.progress, Candidate {
+      cost,
+      floor: cost,
+      trail: from.trail,
+      matched: step,
+      again: advance.again,
+    })
+  }
 }
 
 fn Beam.offer(self, edit layer: Layer, take progress: Progress, candidate: Candidate) {
+  claim improves(old layer, layer) and @has_seen(layer, old progress, candidate.cost)
+  claim if has_not_looked_ahead(old layer) and candidate.floor == candidate.cost {
+    has_not_looked_ahead(layer)
+  }
+
   if candidate.cost >= @options.ceiling { return }
   if layer.get(progress) is some(known) and known.cost <= candidate.cost { return }
   layer.put(progress, candidate)
@@ -95,18 +210,71 @@ fn Beam.offer(self, edit layer: Layer, take progress: Progress, candidate: Candi
 // Keeps the most promising candidates, and lowers the floor to cover the others.
 fn Beam.narrow(edit self, tree: Tree, edit layer: List<(Progress, Candidate)>, edit budget: Budget)
     fails OutOfBudget {
-  if @options.looks_ahead {
-    for edit entry in layer {
-      budget.spend(tree.nodes.size)
-      entry.1.cost_ahead = @outlook.floor(tree, entry.0)
+  spec events = old @outlook.events
+  proved require layer.all(entry => entry.1.floor == entry.1.cost)
+  claim if succeeds { @outlook.events == events and @floor <= old @floor }
+  claim if succeeds {
+    every limit: Int {
+      if any_can_beat(tree, old layer, events, limit) {
+        @floor < limit or any_can_beat(tree, layer, events, limit)
+      }
     }
-
-    layer.retain(((_, candidate)) => candidate.floor() < @options.ceiling)
   }
 
-  layer.sort_by_int(((_, candidate)) => candidate.floor())
-  if layer.get(@options.width) is some((_, best_lost)) { @floor = min(@floor, best_lost.floor()) }
+  if @options.looks_ahead { look_ahead(edit @outlook, tree, edit layer, edit budget) }
+  prove every limit: Int {
+    every entry in layer {
+      if can_beat(tree, entry.0, entry.1.cost, @outlook.events, limit) { entry.1.floor < limit }
+    }
+  } by {
+    cost_is_below_limit(tree, entry.0, entry.1.cost, @outlook.events, limit)
+  }
+
+  @drop_least_promising(edit layer)
+}
+
+fn look_ahead(
+  edit outlook: Outlook,
+  tree: Tree,
+  edit layer: List<(Progress, Candidate)>,
+  edit budget: Budget,
+) fails OutOfBudget {
+  claim if succeeds {
+    outlook.events == old outlook.events and have_same_costs(old layer, layer)
+  }
+
+  claim if succeeds { have_true_floors(tree, layer, outlook.events) }
+
+  for at in 0..layer.size {
+    invariant outlook.events == old outlook.events and have_same_costs(old layer, layer)
+    invariant have_true_floors(tree, layer[..at], outlook.events)
+
+    budget.spend(tree.nodes.size)
+    floor = layer[at].1.cost + outlook.floor(tree, layer[at].0)
+    prove not can_beat(tree, layer[at].0, layer[at].1.cost, outlook.events, floor)
+    layer[at].1.floor = floor
+  }
+}
+
+fn Beam.drop_least_promising(edit self, edit layer: List<(Progress, Candidate)>) {
+  claim @floor <= old @floor and @outlook.events == old @outlook.events
+  claim every entry in old layer { layer.has(entry) or @floor <= entry.1.floor }
+
+  if @options.looks_ahead {
+    layer.retain(((_, candidate)) => candidate.floor < @options.ceiling)
+  }
+
+  layer.sort_by_int(((_, candidate)) => candidate.floor)
+  if layer.get(@options.width) is some((_, best_lost)) { @floor = min(@floor, best_lost.floor) }
   layer.truncate(@options.width)
+}
+
+fn Beam.record_matches(edit self, edit layer: List<(Progress, Candidate)>, event: Event) {
+  claim have_same_costs(old layer, layer)
+    and @floor == old @floor
+    and @outlook.events == old @outlook.events
+
+  for edit entry in layer { @record_match(edit entry.1, event) }
 }
 
 fn Beam.record_match(edit self, edit candidate: Candidate, event: Event) {
@@ -120,10 +288,24 @@ fn Beam.record_match(edit self, edit candidate: Candidate, event: Event) {
 
 fn Beam.finish(self, tree: Tree, layer: [(Progress, Candidate)], edit budget: Budget) -> Outcome
     fails OutOfBudget {
+  claim if succeeds {
+    result.floor <= @floor and not any_can_beat(tree, layer, [], result.floor)
+  }
+
   var lowest = @options.ceiling, winner: Candidate? = none
-  for (progress, candidate) in layer {
+  for done, (progress, candidate) in layer {
+    invariant every limit: Int {
+      if any_can_beat(tree, layer[..done], [], limit) { lowest < limit }
+    }
+
     budget.spend(work_per_candidate + progress.latest.size)
     cost = candidate.cost + progress.cost_to_finish(tree, trees.root, edit budget)
+    prove every limit: Int {
+      if can_beat(tree, progress, candidate.cost, [], limit) { cost < limit }
+    } by {
+      finishing_beats_limit(tree, progress, candidate.cost, limit)
+    }
+
     if cost < lowest { (lowest, winner) = (cost, candidate) }
   }
 

@@ -2,9 +2,12 @@
 // gone.
 import ../model/costs { Costs }
 import ../model/tree as trees { Tree }
-import ./basics { Budget, Event, OutOfBudget, Outcome, Solution }
+import ./basics {
+  Budget, Event, OutOfBudget, Outcome, Solution, are_in_order, cost_of_unknown, events_of,
+}
 import ./beam
 import ./branches
+import ./proofs/plan { is_floor }
 
 // The best alignment that was found, and a cost that no alignment is below.
 pub data Answer { best: Solution, floor: Int }
@@ -18,6 +21,9 @@ const free_work_per_event = 25_000
 pub fn cheapest(tree: Tree, costs: Costs, trace: [Text], budget: Size) -> Answer {
   var events = List<Event>(), unknown_cost = 0
   for position, text in trace {
+    invariant events == events_of(tree, trace[..position])
+      and unknown_cost == cost_of_unknown(tree, costs, trace[..position])
+
     if tree.names.position(text) is some(name) {
       events.push(Event { position, name })
     } else {
@@ -38,6 +44,9 @@ pub fn cheapest(tree: Tree, costs: Costs, trace: [Text], budget: Size) -> Answer
 // One narrow pass is free of the budget, so that there's a good alignment to show. It returns none
 // if the procedure makes even that pass expensive.
 fn first_answer(tree: Tree, events: [Event]) -> Answer? {
+  proved require are_in_order(events)
+  claim if result is some(answer) { is_floor(tree, events, answer.floor) }
+
   var allowance = Budget { left: free_work_per_event * (events.size + 1) }
   outcome = beam.search(tree, events, beam.Options { width: first_width }, edit allowance) catch _ {
     return none
@@ -72,6 +81,9 @@ fn Answer.split_branches(edit self, tree: Tree, events: [Event], edit budget: Bu
 // that's all inside a repeat. So the beams take turns, and those that don't look ahead are wider.
 fn Answer.widen(edit self, tree: Tree, events: [Event], narrowest: Size, edit budget: Budget)
     fails OutOfBudget {
+  proved require are_in_order(events)
+  claim if is_floor(tree, events, old @floor) { is_floor(tree, events, @floor) }
+
   var width = narrowest, looks_ahead = false
   while not @is_settled() {
     options = beam.Options {

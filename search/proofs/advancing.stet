@@ -572,3 +572,31 @@ pub proof fn filter_keeps_a_range(ids: [NodeId], first: Int, end: Int, keeps: fn
     ids[..size].filter(keeps) == ids[min(first, size)..min(end, size)]
   }
 }
+
+// The way in which a plan for the whole procedure goes on, and a plan for what's then left.
+pub spec fn tried_way(tree: Tree, latest: [NodeId], whole: Plan, event: Event) -> (Way, Plan) {
+  opaque
+
+  require latest.all(step => step < tree.nodes.size),
+    finishes(tree, latest, trees.root, whole),
+    is_next(whole, event)
+  claim is_tried(tree, latest, result.0) and can_match(tree, result.0.step, event)
+  claim finishes(
+    tree,
+    latest_after(tree, latest, result.0.scope, result.0.step),
+    trees.root,
+    result.1,
+  )
+  claim is_rest(tree, whole, event, result.0.cost, result.1)
+
+  proof trees.root_holds_all(tree)
+
+  if latest.first() is some(first) {
+    prove tree.holds(trees.root, first)
+    return next_way(tree, latest, trees.root, whole, event)
+  }
+
+  (step, rest) = opening(tree, trees.root, at_start, whole, event)
+  prove latest_after(tree, latest, trees.root, step) == [step]
+  (Way { step, scope: trees.root, cost: tree.lead_cost(step) }, rest)
+}

@@ -136,3 +136,27 @@ pub proof fn no_names_cost_nothing(whole: Plan, events: [Event]) {
     no_names_cost_nothing(second, events)
   }
 }
+
+// Making some names free never raises a plan's price, and never takes it below zero.
+pub proof fn free_names_cost_less(
+  whole: Plan,
+  events: [Event],
+  lower: [Price],
+  prices: [Price],
+  names: Size,
+) {
+  require draws_on(whole, events), names <= prices.size, lower.size == prices.size
+  require every name, each in lower { each == prices[name] or (each.skip == 0 and each.extra == 0) }
+  decreases names
+
+  claim 0 <= price(whole, events, lower[..names]) <= price(whole, events, prices[..names])
+
+  if names == 0 {
+    no_names_cost_nothing(whole, events)
+    return
+  }
+
+  free_names_cost_less(whole, events, lower, prices, names - 1)
+  name_adds_to_price(whole, events, lower, names - 1)
+  name_adds_to_price(whole, events, prices, names - 1)
+}

@@ -1,0 +1,191 @@
+// Why a beam's floor is true. For any limit that some plan gets under, either a candidate can still
+// get under it, or the floor is already below it.
+part of beam
+
+// Whether a run that has paid `cost` so far can take the events and finish for less than `limit`.
+spec fn can_beat(tree: Tree, progress: Progress, cost: Int, events: [Event], limit: Int) -> Bool {
+  opaque
+
+  progress.is_valid(tree) and any rest: Plan { beats(tree, progress, cost, events, limit, rest) }
+}
+
+spec fn beats(
+  tree: Tree,
+  progress: Progress,
+  cost: Int,
+  events: [Event],
+  limit: Int,
+  rest: Plan,
+) -> Bool {
+  finishes(tree, progress.latest, trees.root, rest)
+    and draws_on(rest, events)
+    and cost + price(rest, events, tree.prices()) < limit
+}
+
+spec fn any_can_beat(
+  tree: Tree,
+  layer: [(Progress, Candidate)],
+  events: [Event],
+  limit: Int,
+) -> Bool {
+  any entry in layer { can_beat(tree, entry.0, entry.1.cost, events, limit) }
+}
+
+spec fn Beam.keeps_up(self, tree: Tree, layer: Layer, events: [Event], limit: Int) -> Bool {
+  @options.ceiling < limit
+    or any progress, candidate in layer { can_beat(tree, progress, candidate.cost, events, limit) }
+}
+
+// Whether a layer has a progress at no more than this cost, unless that cost isn't wanted.
+spec fn Beam.has_seen(self, layer: Layer, progress: Progress, cost: Int) -> Bool {
+  cost >= @options.ceiling or (layer.get(progress) is some(known) and known.cost <= cost)
+}
+
+spec fn improves(before: Layer, after: Layer) -> Bool {
+  every progress, was in before { after.get(progress) is some(now) and now.cost <= was.cost }
+}
+
+spec fn has_not_looked_ahead(layer: Layer) -> Bool {
+  every _, candidate in layer { candidate.floor == candidate.cost }
+}
+
+spec fn Beam.has_tried(
+  self,
+  tree: Tree,
+  layer: Layer,
+  from: Progress,
+  cost: Int,
+  way: Way,
+) -> Bool {
+  any advance: Advance {
+    advance.goes_by(tree, from, way) and @has_seen(layer, advance.progress, cost + advance.cost)
+  }
+}
+
+proof fn cost_is_below_limit(
+  tree: Tree,
+  progress: Progress,
+  cost: Int,
+  events: [Event],
+  limit: Int,
+) {
+  require can_beat(tree, progress, cost, events, limit)
+
+  claim cost < limit
+
+  prices = tree.prices()
+  prove every rest: Plan {
+    if draws_on(rest, events) { price(rest, events, prices) >= 0 }
+  } by {
+    counting.free_names_cost_less(rest, events, prices, prices, prices.size)
+  }
+}
+
+proof fn seen_keeps_up(
+  beam: Beam,
+  tree: Tree,
+  layer: Layer,
+  progress: Progress,
+  cost: Int,
+  events: [Event],
+  limit: Int,
+  rest: Plan,
+) {
+  require beam.has_seen(layer, progress, cost),
+    progress.is_valid(tree),
+    beats(tree, progress, cost, events, limit, rest)
+
+  claim beam.keeps_up(tree, layer, events, limit)
+
+  cost_is_below_limit(tree, progress, cost, events, limit)
+  if layer.get(progress) is some(known) and known.cost <= cost {
+    prove beats(tree, progress, known.cost, events, limit, rest)
+    prove can_beat(tree, progress, known.cost, events, limit)
+  }
+}
+
+// A plan either leaves the first event as an extra, or matches it in a way that's tried.
+proof fn plan_is_followed(
+  beam: Beam,
+  tree: Tree,
+  layer: Layer,
+  from: Progress,
+  cost: Int,
+  events: [Event],
+  limit: Int,
+  whole: Plan,
+) {
+  require from.is_valid(tree),
+    beats(tree, from, cost, events, limit, whole),
+    are_in_order(events),
+    events.size > 0
+
+  spec name = events[0].name
+
+  require name < tree.names.size and beam.has_seen(layer, from, cost + tree.name(name).extra_cost)
+  require every way: Way {
+    if tree.name(name).steps.has(way.step) and is_tried(tree, from.latest, way) {
+      beam.has_tried(tree, layer, from, cost, way)
+    }
+  }
+
+  spec goal = beam.keeps_up(tree, layer, events[1..], limit)
+
+  claim goal
+
+  event = events[0]
+  later = events[1..]
+  extra = tree.name(event.name).extra_cost
+  prove events == [event] + later and plan.extra_price(tree.prices(), event.name) == extra
+  prove plan.all_extra(events, tree.prices()) == extra + plan.all_extra(later, tree.prices())
+  if not plan.takes(whole, event) {
+    seen_keeps_up(beam, tree, layer, from, cost + extra, later, limit, whole)
+    return
+  }
+
+  (way, rest) = advancing.tried_way(tree, from.latest, whole, event)
+  trees.step_has_its_name(tree, way.step)
+  prove beam.has_tried(tree, layer, from, cost, way) and draws_on(rest, later)
+  prove every advance: Advance {
+    if advance.goes_by(tree, from, way)
+        and beam.has_seen(layer, advance.progress, cost + advance.cost) {
+      goal
+    }
+  } by {
+    seen_keeps_up(beam, tree, layer, advance.progress, cost + advance.cost, later, limit, rest)
+  }
+}
+
+proof fn nothing_beats_a_floor(tree: Tree, events: [Event], floor: Int) {
+  require not can_beat(tree, Progress {}, 0, events, floor)
+
+  claim is_floor(tree, events, floor)
+
+  prove every whole: Plan { not beats(tree, Progress {}, 0, events, floor, whole) }
+}
+
+spec fn have_same_costs(before: [(Progress, Candidate)], after: [(Progress, Candidate)]) -> Bool {
+  before.size == after.size
+    and every at, was in before { after[at].0 == was.0 and after[at].1.cost == was.1.cost }
+}
+
+// Whether no candidate's floor is too high.
+spec fn have_true_floors(tree: Tree, layer: [(Progress, Candidate)], events: [Event]) -> Bool {
+  every entry in layer {
+    not can_beat(tree, entry.0, entry.1.cost, events, entry.1.floor)
+  }
+}
+
+proof fn finishing_beats_limit(tree: Tree, progress: Progress, cost: Int, limit: Int) {
+  require can_beat(tree, progress, cost, [], limit)
+
+  spec total = cost + finishing.cost_left(tree, progress.latest, trees.root)
+
+  claim progress.is_valid(tree) and total < limit
+
+  prove every rest: Plan {
+    if beats(tree, progress, cost, [], limit, rest) { total < limit }
+  } by {
+    finishing.idle_plan_skips_what_is_left(tree, progress.latest, trees.root, rest)
+  }
+}
