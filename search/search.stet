@@ -65,6 +65,8 @@ fn Answer.is_settled(self) -> Bool { @floor == @best.cost }
 
 // This gets only half of the budget, since a beam can be the quicker way through a very long trace.
 fn Answer.split_branches(edit self, tree: Tree, events: [Event], edit budget: Budget) {
+  proved require are_in_order(events)
+
   share = budget.left / 2
   var allowance = Budget { left: share }
   outcome = branches.search(tree, events, edit allowance) catch _ {
