@@ -12,11 +12,16 @@
 //
 // Contested names break the premise, so their events are left out and their steps are free. If the
 // trace has any, the result is only a floor.
+part proofs/branches
+
 import ../model/tree as trees { NodeId, Tree }
 import ./basics { Budget, Event, OutOfBudget, Outcome, Solution, Trail, Trails, are_in_order }
 import ./lanes as dealing { Cue, Lanes, work_per_operation }
 import ./layout { Pick }
 import ./paths { Deed, Path, Paths, after, before }
+import ./proofs/counting
+import ./proofs/plan { Plan, at_start, is_floor, is_plan, net }
+import ./proofs/routes { Route, Stop, is_reached }
 
 // A lane's lowest cost falls by `amount` once the event at `position` is included.
 data Saving { position: Size, amount: Int }
@@ -38,6 +43,7 @@ type Sweep {
 
 pub fn search(tree: Tree, events: [Event], edit budget: Budget) -> Outcome fails OutOfBudget {
   proved require are_in_order(events)
+  claim if succeeds { is_floor(tree, events, result.floor) }
 
   left_out = Set.of(events.map(event => event.name).filter(name => tree.name(name).is_contested))
   prices = List.filled_by(tree.names.size, name => if left_out.has(name) {
@@ -53,6 +59,7 @@ pub fn search(tree: Tree, events: [Event], edit budget: Budget) -> Outcome fails
   sweep = sweep_lane(lanes, trees.root, 0, end, edit memo, edit budget)
   paid = lanes.skip_costs[trees.root] + events.sum(event => Int(prices[event.name].extra))
   cost = paid - sweep.savings.sum(saving => saving.amount)
+  proof savings_give_a_floor(lanes, end, sweep.savings, cost)
   if not left_out.is_empty() { return Outcome { best: none, floor: cost } }
 
   Outcome {
@@ -71,58 +78,147 @@ fn sweep_lane(
   edit memo: Memo,
   edit budget: Budget,
 ) -> Sweep fails OutOfBudget {
-  var sweep = Sweep { paths: Paths.new(lanes, lane, edit budget) }
-  sweep.paths.spread(lanes, edit sweep.trails, edit budget)
-
-  var cues = lanes.cues_from(lane, start)
-  while cues.first() is some(first) and first.position < end {
-    position = first.position
-    count = cues.find_where(cue => cue.position != position) else cues.size
-    sweep.take_event(lanes, position, cues[..count], edit memo, edit budget)
-    cues = cues[count..]
+  proved require is_true(memo, lanes)
+  claim if succeeds { is_true(memo, lanes) }
+  claim if succeeds and start <= end {
+    are_savings(lanes, lane, start, end + 1, result.savings)
+      and result.savings.all(saving => saving.position < end)
   }
 
+  var sweep = Sweep.new(lanes, lane, edit budget), cues = lanes.cues_from(lane, start)
+  spec var now = start
+  proof sweep_begins(sweep, lanes, start)
+  while cues.first() is some(first) and first.position < end {
+    invariant sweep.paths.lane == lane and start <= now <= max(start, end) and is_true(memo, lanes)
+    invariant sweep.has_got_to(lanes, start, now) and sweep.has_saved(lanes, start, now)
+    invariant lanes.are_cues_from(lane, now, cues)
+
+    position = first.position
+    count = cues.find_where(cue => cue.position != position) else cues.size
+    proof dealing.first_cues_are_of_one_event(lanes, lane, now, cues, count)
+    proof sweep_waits(sweep, lanes, start, now, position)
+    sweep.take_event(lanes, proof_only(start), position, cues[..count], edit memo, edit budget)
+    cues = cues[count..]
+    spec now = position + 1
+  }
+
+  proof if start <= end { sweep_waits(sweep, lanes, start, now, end) }
   sweep
+}
+
+fn Sweep.new(lanes: Lanes, lane: NodeId, edit budget: Budget) -> Sweep fails OutOfBudget {
+  var trails = Trails<Deed>.new(), known = Paths.new(lanes, lane, edit budget)
+  known.spread(lanes, edit trails, edit budget)
+  if known.to(after(lane)).cost != lanes.skip_costs[lane] {
+    panic("a lane starts at the cost of skipping it")
+  }
+
+  Sweep { paths: known, trails }
 }
 
 fn Sweep.take_event(
   edit self,
   lanes: Lanes,
+  start: ProofOnly<Size>,
   position: Size,
   cues: [Cue],
   edit memo: Memo,
   edit budget: Budget,
 ) fails OutOfBudget {
-  proved require @paths.are_settled(lanes)
-  claim if succeeds { @paths.are_settled(lanes) }
-
-  // No item may see where another got to by the same event, or the event would be matched twice.
-  for cue in cues {
-    budget.spend(work_per_operation)
-    if lanes.tree.nodes[cue.item].kind is :step(name) {
-      @match_step(cue, lanes.prices[name].extra)
-    } else {
-      @enter_parallel(lanes, cue, edit memo, edit budget)
-      @leave_parallel(cue)
-    }
+  proved require position < Size.largest()
+    and is_true(memo, lanes)
+    and lanes.are_cues_at(@paths.lane, position, cues)
+  proved require @has_got_to(lanes, start, position) and @has_saved(lanes, start, position + 1)
+  claim if succeeds { @paths.lane == old @paths.lane and is_true(memo, lanes) }
+  claim if succeeds {
+    @has_got_to(lanes, start, position + 1) and @has_saved(lanes, start, position + 1)
   }
 
+  // No item may see where another got to by the same event, or the event would be matched twice.
+  @take_cues(lanes, proof_only(position), cues, edit memo, edit budget)
+
+  spec cued = self
   cost_so_far = @through().cost
   @paths.take_in(lanes, @arrivals, edit @trails, edit budget)
   @arrivals.clear()
   amount = cost_so_far - @through().cost
   if amount > 0 { @savings.push(Saving { position, amount }) }
+  proof sweep_moves_on(old self, cued, self, lanes, start, position)
+  prove every end: Size {
+    if end <= position {
+      saved_before(@savings, end) == saved_before(old @savings, end)
+    }
+  }
 }
 
 // Returns the best path through the whole lane.
 fn Sweep.through(self) -> Path { @paths.to(after(@paths.lane)) }
 
-fn Sweep.match_step(edit self, cue: Cue, refund: Int) {
-  entry = @paths.to(before(cue.item))
-  @arrive(cue.item, entry.cost - refund, entry.trail, :picked(:matched(cue.item, cue.position)))
+fn Sweep.take_cues(
+  edit self,
+  lanes: Lanes,
+  now: ProofOnly<Size>,
+  cues: [Cue],
+  edit memo: Memo,
+  edit budget: Budget,
+) fails OutOfBudget {
+  proved require is_true(memo, lanes)
+    and @is_in_order(lanes, now)
+    and cues.all(cue => cue.position == now)
+  claim if succeeds {
+    is_true(memo, lanes) and @is_in_order(lanes, now) and @carries_on(old self, now)
+  }
+
+  claim if succeeds {
+    every cue in cues { @is_done_with(lanes, cue) }
+  }
+
+  for done, cue in cues {
+    invariant is_true(memo, lanes) and @is_in_order(lanes, now) and @carries_on(old self, now)
+    invariant every earlier in cues[..done] { @is_done_with(lanes, earlier) }
+
+    budget.spend(work_per_operation)
+    if lanes.tree.nodes[cue.item].kind is :step(name) {
+      @match_step(lanes, cue, name)
+    } else {
+      @enter_parallel(lanes, cue, edit memo, edit budget)
+      @leave_parallel(proof_only(lanes), cue)
+    }
+  }
 }
 
-fn Sweep.leave_parallel(edit self, cue: Cue) {
+fn Sweep.match_step(edit self, lanes: Lanes, cue: Cue, name: trees.NameId) {
+  proved require @is_in_order(lanes, cue.position)
+    and lanes.tree.nodes.get(cue.item)?.kind == :step(name)
+  claim @is_in_order(lanes, cue.position) and @carries_on(old self, cue.position)
+  claim @has_taken(lanes, cue) and identical(@crossings, old @crossings)
+
+  entry = @paths.to(before(cue.item))
+  cost = entry.cost - lanes.prices[name].extra
+  @arrive(cue.item, cost, entry.trail, :picked(:matched(cue.item, cue.position)))
+  prove @carries_on(old self, cue.position)
+  prove every promise: Promise {
+    if promise.item == cue.item
+        and lanes.has_item(@paths.lane, cue.item)
+        and is_earned(lanes, cue.position, entry.cost, promise) {
+      @keeps(cue.position, promise)
+    }
+  } by {
+    if promise.end <= cue.position {
+      nothing_is_saved_at_once(lanes, cue.item, cue.position, promise.end)
+    }
+
+    item_can_be_skipped(@paths, lanes, cue.item, entry.cost)
+  }
+}
+
+fn Sweep.leave_parallel(edit self, lanes: ProofOnly<Lanes>, cue: Cue) {
+  proved require @is_in_order(lanes, cue.position)
+  claim @is_in_order(lanes, cue.position) and @carries_on(old self, cue.position)
+  claim every other: Cue {
+    @crossings.has(other) == ((old @crossings).has(other) and other != cue)
+  }
+
   crossing = @crossings.swap_remove(cue) else return
   @arrive(
     cue.item,
@@ -130,6 +226,7 @@ fn Sweep.leave_parallel(edit self, cue: Cue) {
     crossing.trail,
     :covered(cue.item, crossing.start, cue.position + 1),
   )
+  prove @carries_on(old self, cue.position)
 }
 
 // Notes a path whose last deed takes it through an item, if that's any use.
@@ -141,16 +238,68 @@ fn Sweep.arrive(edit self, item: NodeId, cost: Int, trail: Trail, deed: Deed) {
 // Notes each event after which a path that enters a parallel part at this cue could leave it.
 fn Sweep.enter_parallel(edit self, lanes: Lanes, cue: Cue, edit memo: Memo, edit budget: Budget)
     fails OutOfBudget {
+  proved require is_true(memo, lanes) and @is_in_order(lanes, cue.position)
+  proved require lanes.tree.nodes.get(cue.item) is some(node) and node.kind is not :step(_)
+  claim if succeeds { is_true(memo, lanes) and @is_in_order(lanes, cue.position) }
+  claim if succeeds {
+    @carries_on(old self, cue.position) and @has_taken(lanes, cue)
+  }
+
+  claim if succeeds {
+    every other: Cue {
+      other.item == cue.item or @crossings.has(other) == (old @crossings).has(other)
+    }
+  }
+
   // An earlier entry at the same cost can do all that this one could.
   entry = @paths.to(before(cue.item))
-  if @entry_costs.put(cue.item, entry.cost) == entry.cost { return }
+  if @entry_costs.get(cue.item) == entry.cost { return }
 
   savings = savings_of_branches(lanes, cue, edit memo, edit budget)
   cost = entry.cost + lanes.skip_costs[cue.item]
-  var crossing = Crossing { cost, trail: entry.trail, start: cue.position }
-  for saving in savings {
+  add_crossings(
+    edit @crossings,
+    cue.item,
+    Crossing { cost, trail: entry.trail, start: cue.position },
+    savings,
+  )
+  @entry_costs[cue.item] = entry.cost
+  proof if lanes.has_item(@paths.lane, cue.item) {
+    item_can_be_skipped(@paths, lanes, cue.item, entry.cost)
+  }
+
+  prove @carries_on(old self, cue.position)
+  prove @has_entered(lanes, cue.position, cue.item, entry.cost)
+}
+
+// Adds a crossing for each saving. The first one starts from a crossing that skips the whole part.
+fn add_crossings(
+  edit crossings: Map<Cue, Crossing>,
+  item: NodeId,
+  skipping: Crossing,
+  savings: [Saving],
+) {
+  proved require is_sorted(savings)
+  claim only_adds(old crossings, crossings, item, savings)
+    and are_crossed(crossings, item, skipping.cost, savings)
+
+  var crossing = skipping
+  for done, saving in savings {
+    invariant crossing.cost == skipping.cost - savings[..done].sum(each => each.amount)
+    invariant only_adds(old crossings, crossings, item, savings)
+      and are_crossed(crossings, item, skipping.cost, savings[..done])
+
+    prove every end: Size {
+      saved_before(savings[..done + 1], end)
+        == if saving.position < end {
+          savings[..done + 1].sum(each => each.amount)
+        } else {
+          saved_before(savings[..done], end)
+        }
+    }
+
     crossing.cost -= saving.amount
-    edit known = @crossings.get_or_insert(Cue { ..cue, position: saving.position }, crossing)
+    edit known = crossings.get_or_insert(Cue { position: saving.position, item }, crossing)
     if crossing.cost < known.cost { known = crossing }
   }
 }
@@ -158,27 +307,60 @@ fn Sweep.enter_parallel(edit self, lanes: Lanes, cue: Cue, edit memo: Memo, edit
 // Returns the savings of all of a parallel part's branches from a cue on, in the trace's order.
 fn savings_of_branches(lanes: Lanes, cue: Cue, edit memo: Memo, edit budget: Budget) -> List<Saving>
     fails OutOfBudget {
-  var savings = List<Saving>()
-  for branch in lanes.tree.nodes[cue.item].children {
-    budget.spend(work_per_operation)
-    start = lanes.cues_from(branch, cue.position).first()?.position else Size.largest()
-    if not memo.has((branch, start)) {
-      found = sweep_lane(lanes, branch, start, Size.largest(), edit memo, edit budget).savings
-      memo[(branch, start)] = found
-    }
+  proved require is_true(memo, lanes)
+  claim if succeeds {
+    is_true(memo, lanes) and are_savings_of_part(lanes, cue, result)
+  }
 
-    savings.extend(memo[(branch, start)])
+  var savings = List<Saving>()
+  for done, branch in lanes.tree.nodes[cue.item].children {
+    invariant is_true(memo, lanes) and are_savings_of_branches(lanes, cue, done, savings)
+
+    budget.spend(work_per_operation)
+    key = look_up(lanes, branch, cue.position, edit memo, edit budget)
+    proof one_more_branch(lanes, cue, done, savings, memo[key])
+    savings.extend(memo[key])
   }
 
   budget.spend(savings.size * work_per_operation)
+  spec unsorted = savings
   savings.sort_by_int(saving => saving.position)
+  proof branches_make_the_part(lanes, cue, unsorted, savings)
   savings
+}
+
+// Returns the memo's key for a lane's savings from a position on, and adds them if they're new.
+fn look_up(
+  lanes: Lanes,
+  lane: NodeId,
+  position: Size,
+  edit memo: Memo,
+  edit budget: Budget,
+) -> (NodeId, Size) fails OutOfBudget {
+  proved require is_true(memo, lanes)
+  claim if succeeds {
+    is_true(memo, lanes)
+      and memo.get(result) is some(savings)
+      and are_all_savings(lanes, lane, position, savings)
+  }
+
+  start = lanes.cues_from(lane, position).first()?.position else Size.largest()
+  if not memo.has((lane, start)) {
+    found = sweep_lane(lanes, lane, start, Size.largest(), edit memo, edit budget).savings
+    memo[(lane, start)] = found
+  }
+
+  proof savings_hold_earlier(lanes, lane, position, start, memo[(lane, start)])
+  (lane, start)
 }
 
 // Returns the picks of the best path through a lane, including those in its parallel parts.
 // allow(may-not-terminate): each call is for a lane inside the one before.
 fn Sweep.picks(self, lanes: Lanes, edit memo: Memo, edit budget: Budget) -> List<Pick>
     fails OutOfBudget {
+  proved require is_true(memo, lanes)
+  claim if succeeds { is_true(memo, lanes) }
+
   var picks = List<Pick>()
   for deed in @trails.items(@through().trail) {
     match deed {

@@ -121,3 +121,29 @@ pub proof fn match_has_a_cue(lanes: Lanes, id: NodeId, last: Int, whole: Plan, e
     cue_is_passed_up(lanes, id, at, event.position)
   }
 }
+
+pub spec fn Lanes.are_cues_at(self, lane: NodeId, position: Size, cues: [Cue]) -> Bool {
+  @has_cue_at(lane, position) and every cue: Cue {
+    cues.has(cue) == (@has_cue(lane, cue) and cue.position == position)
+  }
+}
+
+pub proof fn first_cues_are_of_one_event(
+  lanes: Lanes,
+  lane: NodeId,
+  start: Int,
+  cues: [Cue],
+  count: Int,
+) {
+  require lanes.are_cues_from(lane, start, cues), not cues.is_empty()
+
+  spec position = cues[0].position
+
+  require count == (cues.find_where(cue => cue.position != position) else cues.size)
+
+  claim start <= position and lanes.are_cues_from(lane, position, cues)
+  claim lanes.are_cues_at(lane, position, cues[..count])
+    and lanes.are_cues_from(lane, position + 1, cues[count..])
+
+  prove cues.has(cues[0])
+}
