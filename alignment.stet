@@ -1,7 +1,7 @@
 // A trace and a legal run, side by side.
 import unicode
 import ./model/costs { Costs }
-import ./model/legal { is_run }
+import ./model/legal { allows, is_run }
 import ./model/parts { Part, Step }
 import ./search/layout { Planned }
 
@@ -18,6 +18,11 @@ pub data Alignment { moves: List<Move>, cost: Int, search: Search }
 
 // Whether the trace follows the procedure. This is exact even if the search ran out of budget.
 pub fn Alignment.follows(self) -> Bool { @cost == 0 }
+
+// The cost that the search says no alignment is below.
+pub spec fn Alignment.floor(self) -> Int {
+  if @search is :out_of_budget(floor) { floor } else { @cost }
+}
 
 // Prints the trace and the run in two columns, with the events numbered from 1, and then the cost.
 pub Alignment is Shown {
@@ -112,6 +117,33 @@ pub spec fn total_price(moves: [Move], costs: Costs) -> Int {
 // Whether these moves are one of the ways to align a trace with a procedure.
 pub spec fn is_alignment(procedure: Part, trace: [Text], moves: [Move]) -> Bool {
   observed_side(moves) == trace and is_run(procedure, 0, steps_taken(moves))
+}
+
+// A trace that follows the procedure can be aligned by matches alone.
+pub proof fn following_is_free(procedure: Part, trace: [Text], costs: Costs) {
+  require allows(procedure, trace)
+
+  spec goal = any moves: List<Move> {
+    is_alignment(procedure, trace, moves) and total_price(moves, costs) == 0
+  }
+
+  claim goal
+
+  prove every run: List<Step> {
+    if is_run(procedure, 0, run) and run.map(step => step.name) == trace { goal }
+  } by {
+    moves = run.map(step => Move.matched(step))
+    matches_keep_both_sides(run, costs)
+    prove is_alignment(procedure, trace, moves) and total_price(moves, costs) == 0
+  }
+}
+
+proof fn matches_keep_both_sides(run: [Step], costs: Costs) {
+  spec moves = run.map(step => Move.matched(step))
+
+  claim steps_taken(moves) == run
+    and observed_side(moves) == run.map(step => step.name)
+    and total_price(moves, costs) == 0
 }
 
 // A move that costs nothing is a match, so moves that cost nothing have the same two sides.

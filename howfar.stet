@@ -3,13 +3,16 @@
 
 pub module
 
-import ./alignment as alignments { model_side, observed_side, price_of, steps_taken }
+import ./alignment as alignments {
+  is_alignment, model_side, observed_side, price_of, steps_taken, total_price,
+}
 import ./model/costs as pricing
 import ./model/legal { allows, is_run }
 import ./model/parts
 import ./model/tree as trees { Tree }
 import ./report as reports
 import ./search/layout
+import ./search/proofs/rivals
 import ./search/search
 import ./tally as tallies { Tally }
 
@@ -77,7 +80,29 @@ pub fn Procedure.align(self, trace: [Text], budget: Size = default_budget) -> Al
   // A trace that breaks the procedure never passes for free.
   claim if succeeds and not allows(@part, trace) { result.cost > 0 }
 
+  // A trace that follows the procedure is never blamed.
+  claim if succeeds and allows(@part, trace) { result.cost == 0 }
+
+  // No way to align the trace is cheaper than one that's called :cheapest, or than a floor.
+  claim if succeeds {
+    every rival: List<Move> {
+      if is_alignment(@part, trace, rival) { result.floor() <= total_price(rival, @costs) }
+    }
+  }
+
+  claim if succeeds and result.search is :out_of_budget(floor) { 0 < floor < result.cost }
+
+  // It only settles for less than the cheapest once the search has run out of budget.
+  claim (succeeds and result.search is :cheapest) or search.Answer.widen failed _
+
   answer = search.cheapest(@tree, @costs, trace, budget)
+  prove every rival: List<Move> {
+    if is_alignment(@part, trace, rival) { answer.floor <= total_price(rival, @costs) }
+  } by {
+    rivals.floor_holds_for(@tree, @part, @costs, trace, answer.floor, rival)
+  }
+
+  proof if allows(@part, trace) { alignments.following_is_free(@part, trace, @costs) }
   if answer.floor == 0 and answer.best.cost > 0 { fail Undecided { budget } }
 
   run = layout.run_of(@part, @tree, trees.root, answer.best.picks)

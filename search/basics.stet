@@ -39,11 +39,15 @@ pub data Outcome { best: Solution?, floor: Int }
 
 // The work that a search may still do. The charges are set so that a unit takes about the same time
 // wherever it's spent.
-pub data Budget { left: Int }
+pub data Budget { left: Work }
+
+pub type Work = Int where it >= 0
 
 pub data OutOfBudget {}
 
 pub fn Budget.spend(edit self, work: Int) fails OutOfBudget {
+  claim fails == (work > old @left) and @left == old @left - if succeeds { work } else { 0 }
+
   if work > @left { fail OutOfBudget {} }
   @left -= work
 }

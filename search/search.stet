@@ -7,10 +7,11 @@ import ./basics {
 }
 import ./beam
 import ./branches
+import ./proofs/counting
 import ./proofs/plan { is_floor }
 
 // The best alignment that was found, and a cost that no alignment is below.
-pub data Answer { best: Solution, floor: Int }
+pub data Answer { best: Solution, floor: Int } where floor >= 0
 
 const first_width = 16
 
@@ -19,6 +20,12 @@ const first_width = 16
 const free_work_per_event = 25_000
 
 pub fn cheapest(tree: Tree, costs: Costs, trace: [Text], budget: Size) -> Answer {
+  claim is_floor(tree, events_of(tree, trace), result.floor - cost_of_unknown(tree, costs, trace))
+
+  // It only stops short once the beams have used up their share, which is at least half the budget.
+  claim result.floor == result.best.cost or Answer.widen failed _
+  claim before Answer.widen(_, _, _, _, share) { share.left >= budget / 2 }
+
   var events = List<Event>(), unknown_cost = 0
   for position, text in trace {
     invariant events == events_of(tree, trace[..position])
@@ -57,6 +64,8 @@ fn first_answer(tree: Tree, events: [Event]) -> Answer? {
 
 // The answer that takes no search: the cheapest run is skipped, and every event is extra.
 fn unmatched(tree: Tree, events: [Event]) -> Answer {
+  claim is_floor(tree, events, result.floor) by { counting.zero_is_a_floor(tree, events) }
+
   cost = tree.skip_costs[trees.root] + events.sum(event => tree.name(event.name).extra_cost)
   Answer { best: Solution { picks: [], cost }, floor: 0 }
 }
@@ -66,7 +75,10 @@ fn Answer.is_settled(self) -> Bool { @floor == @best.cost }
 // This gets only half of the budget, since a beam can be the quicker way through a very long trace.
 fn Answer.split_branches(edit self, tree: Tree, events: [Event], edit budget: Budget) {
   proved require are_in_order(events)
+  claim if is_floor(tree, events, old @floor) { is_floor(tree, events, @floor) }
+  claim budget.left >= old budget.left / 2
 
+  proof counting.zero_is_a_floor(tree, events)
   share = budget.left / 2
   var allowance = Budget { left: share }
   outcome = branches.search(tree, events, edit allowance) catch _ {

@@ -73,12 +73,7 @@ proof fn cost_is_below_limit(
 
   claim cost < limit
 
-  prices = tree.prices()
-  prove every rest: Plan {
-    if draws_on(rest, events) { price(rest, events, prices) >= 0 }
-  } by {
-    counting.free_names_cost_less(rest, events, prices, prices, prices.size)
-  }
+  counting.zero_is_a_floor(tree, events)
 }
 
 proof fn seen_keeps_up(

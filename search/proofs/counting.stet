@@ -1,5 +1,5 @@
 // Splits a plan's price by step name.
-import ../../model/tree { NameId, Price }
+import ../../model/tree as trees { NameId, Price, Tree }
 import ../basics { Event }
 import ./plan { Plan, draws_on, matches_of, net, price }
 
@@ -159,4 +159,14 @@ pub proof fn free_names_cost_less(
   free_names_cost_less(whole, events, lower, prices, names - 1)
   name_adds_to_price(whole, events, lower, names - 1)
   name_adds_to_price(whole, events, prices, names - 1)
+}
+
+pub proof fn zero_is_a_floor(tree: Tree, events: [Event]) {
+  spec prices = tree.prices()
+
+  claim every whole: Plan {
+    if draws_on(whole, events) { price(whole, events, prices) >= 0 }
+  } by {
+    free_names_cost_less(whole, events, prices, prices, prices.size)
+  }
 }
