@@ -260,7 +260,16 @@ pub fn Tally.unused_parts(self, whole: Part, tree: Tree) -> List<Unused> {
 
     if tree.nodes[id..end].any(node => node.kind is :step(_)) {
       path = tree.path_to(id)
-      listed.push(Unused { part: parts.part_at(whole, path), path })
+      unused = Unused { part: parts.part_at(whole, path), path }
+
+      // Without these steps, the search for this proof is long and easily lost.
+      proof {
+        prove number_at(whole, unused.path) == id and size_of(unused.part) == end - id
+        prove every number in id..end { not @used.has(number) and not is_matched(@aligned, number) }
+        prove is_unused(unused, whole, @aligned)
+      }
+
+      listed.push(unused)
     }
 
     id = end
