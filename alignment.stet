@@ -132,9 +132,7 @@ pub proof fn following_is_free(procedure: Part, trace: [Text], costs: Costs) {
   prove every run: List<Step> {
     if is_run(procedure, 0, run) and run.map(step => step.name) == trace { goal }
   } by {
-    moves = run.map(step => Move.matched(step))
     matches_keep_both_sides(run, costs)
-    prove is_alignment(procedure, trace, moves) and total_price(moves, costs) == 0
   }
 }
 

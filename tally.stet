@@ -182,7 +182,6 @@ fn count_moves(edit counts: Counts, edit used: Set<NodeId>, moves: [Move], copie
 
   var seen = Set<Fault>()
   for done, move in moves {
-    invariant every _, count in counts { count.times > 0 }
     invariant every fault: Fault { seen.has(fault) == (times_in(moves[..done], fault) > 0) }
     invariant every fault: Fault {
       has_grown(
@@ -191,10 +190,6 @@ fn count_moves(edit counts: Counts, edit used: Set<NodeId>, moves: [Move], copie
         times_in(moves[..done], fault),
         copies,
       )
-    }
-
-    invariant every id: NodeId {
-      used.has(id) == ((old used).has(id) or has_match(moves[..done], id))
     }
 
     fault: Fault = match move {
@@ -244,7 +239,6 @@ pub fn Tally.unused_parts(self, whole: Part, tree: Tree) -> List<Unused> {
   var listed = List<Unused>(), id = trees.root
   while id < tree.nodes.size {
     invariant id <= tree.nodes.size
-    invariant every unused in listed { is_unused(unused, whole, @aligned) }
     invariant every number in 0..id {
       if tree.nodes[number].kind is :step(_) {
         is_matched(@aligned, number) or any unused in listed { holds(unused, whole, number) }

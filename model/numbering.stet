@@ -39,11 +39,8 @@ fn Numbering.add(edit self, part: Part, parent: NodeId?, twin: NodeId?) -> NodeI
   })
 
   children = @add_children(id, part)
-  spec before = @nodes
   @nodes[id].children = children
   @nodes[id].end = @nodes.size
-  proof stay_linked(before, @nodes, id + 1)
-  prove is_linked(@nodes, id)
   id
 }
 
@@ -65,21 +62,15 @@ fn Numbering.add_children(edit self, id: NodeId, part: Part) -> List<NodeId> {
       var children = List<NodeId>()
       for done, child in inner {
         invariant @extends(old self) and @nodes.size == id + 1 + size_before(inner, done)
-        invariant children.size == done
-        invariant every at in 0..done { is_child(@nodes, id, part, children, at) }
 
-        spec before = @nodes
         children.push(@add(child, id, twins[done].map(at => children[at])))
-        proof stay_linked(before, @nodes, id + 1)
       }
 
       children
     }
     :repeat(body, redo) => {
       first = @add(body, id, none)
-      spec before = @nodes
       second = @add(redo, id, none)
-      proof stay_linked(before, @nodes, id + 1)
       [first, second]
     }
   }
@@ -119,9 +110,6 @@ fn twins_among(branches: [Part]) -> List<Size?> {
   for done, branch in branches {
     invariant every part, at in latest { at < done and branches[at] == part }
     invariant twins.size == done
-    invariant every at, twin in twins {
-      if twin is some(other) { other < at and branches[other] == branches[at] }
-    }
 
     twins.push(latest.put(branch, done))
   }

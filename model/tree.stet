@@ -148,19 +148,13 @@ pub fn cheapest_runs(nodes: [Node], prices: [Price]) -> List<Int> {
 
   var totals = List.filled(nodes.size, 0)
   for id, node in reverse nodes {
-    invariant totals.size == nodes.size and totals.all(total => total >= 0)
     invariant every later in id..nodes.size { is_cheapest(nodes[later], prices, totals, later) }
 
-    spec before = totals
     totals[id] = match node.kind {
       :step(name) => prices[name].skip
       :sequence | :parallel => node.children.sum(child => totals[child])
       :choice => node.children.map(child => totals[child]).min() else panic("no choice is empty")
       :repeat => totals[node.children[0]]
-    }
-
-    prove every later in id..nodes.size { is_cheapest(nodes[later], prices, totals, later) } by {
-      children_keep_their_totals(nodes, later, before, totals)
     }
   }
 
@@ -176,7 +170,6 @@ fn leads(nodes: [Node], skip_costs: [Int]) -> List<Int> {
     invariant totals.size == id and totals[0] == 0
     invariant every done in 1..id { is_lead(nodes, skip_costs, totals, done) }
 
-    proof is_a_child(nodes, root, id)
     parent = nodes[id].parent else panic("only the root has no parent")
     at = nodes[parent].position_toward(id)
     if at > 0 and nodes[parent].kind is :sequence | :repeat {

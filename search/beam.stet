@@ -86,7 +86,6 @@ fn Beam.next_layer(
 
   var next = Layer()
   for done, (progress, candidate) in take layer {
-    invariant has_not_looked_ahead(next)
     invariant every limit: Int {
       if any_can_beat(tree, (old layer)[..done], @outlook.events, limit) {
         @keeps_up(tree, next, @outlook.events[1..], limit)
@@ -97,11 +96,6 @@ fn Beam.next_layer(
   }
 
   var kept = next.into_list()
-  prove every limit: Int {
-    if any_can_beat(tree, old layer, @outlook.events, limit) {
-      @floor < limit or any_can_beat(tree, kept, @outlook.events[1..], limit)
-    }
-  }
 
   @outlook.pass(event)
   if kept.size > @options.width { @narrow(tree, edit kept, edit budget) }
@@ -179,12 +173,7 @@ fn Beam.offer_matches(
     @has_seen(layer, advance.progress, from.cost + advance.cost)
   }
 
-  for done, advance in take advances {
-    invariant improves(old layer, layer) and has_not_looked_ahead(layer)
-    invariant every earlier in (old advances)[..done] {
-      @has_seen(layer, earlier.progress, from.cost + earlier.cost)
-    }
-
+  for advance in take advances {
     cost = from.cost + advance.cost
     @offer(edit layer, take advance.progress, Candidate {
       cost,
@@ -246,12 +235,10 @@ fn look_ahead(
   claim if succeeds { have_true_floors(tree, layer, outlook.events) }
 
   for at in 0..layer.size {
-    invariant outlook.events == old outlook.events and have_same_costs(old layer, layer)
     invariant have_true_floors(tree, layer[..at], outlook.events)
 
     budget.spend(tree.nodes.size)
     floor = layer[at].1.cost + outlook.floor(tree, layer[at].0)
-    prove not can_beat(tree, layer[at].0, layer[at].1.cost, outlook.events, floor)
     layer[at].1.floor = floor
   }
 }
@@ -293,11 +280,7 @@ fn Beam.finish(self, tree: Tree, layer: [(Progress, Candidate)], edit budget: Bu
   }
 
   var lowest = @options.ceiling, winner: Candidate? = none
-  for done, (progress, candidate) in layer {
-    invariant every limit: Int {
-      if any_can_beat(tree, layer[..done], [], limit) { lowest < limit }
-    }
-
+  for (progress, candidate) in layer {
     budget.spend(work_per_candidate + progress.latest.size)
     cost = candidate.cost + progress.cost_to_finish(tree, trees.root, edit budget)
     prove every limit: Int {

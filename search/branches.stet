@@ -89,8 +89,9 @@ fn sweep_lane(
   spec var now = start
   proof sweep_begins(sweep, lanes, start)
   while cues.first() is some(first) and first.position < end {
-    invariant sweep.paths.lane == lane and start <= now <= max(start, end) and is_true(memo, lanes)
     invariant sweep.has_got_to(lanes, start, now) and sweep.has_saved(lanes, start, now)
+
+    // The cues that are left are just those from `now` on.
     invariant lanes.are_cues_from(lane, now, cues)
 
     position = first.position
@@ -196,7 +197,6 @@ fn Sweep.match_step(edit self, lanes: Lanes, cue: Cue, name: trees.NameId) {
   entry = @paths.to(before(cue.item))
   cost = entry.cost - lanes.prices[name].extra
   @arrive(cue.item, cost, entry.trail, :picked(:matched(cue.item, cue.position)))
-  prove @carries_on(old self, cue.position)
   prove every promise: Promise {
     if promise.item == cue.item
         and lanes.has_item(@paths.lane, cue.item)
@@ -207,8 +207,6 @@ fn Sweep.match_step(edit self, lanes: Lanes, cue: Cue, name: trees.NameId) {
     if promise.end <= cue.position {
       nothing_is_saved_at_once(lanes, cue.item, cue.position, promise.end)
     }
-
-    item_can_be_skipped(@paths, lanes, cue.item, entry.cost)
   }
 }
 
@@ -314,8 +312,6 @@ fn savings_of_branches(lanes: Lanes, cue: Cue, edit memo: Memo, edit budget: Bud
 
   var savings = List<Saving>()
   for done, branch in lanes.tree.nodes[cue.item].children {
-    invariant is_true(memo, lanes) and are_savings_of_branches(lanes, cue, done, savings)
-
     budget.spend(work_per_operation)
     key = look_up(lanes, branch, cue.position, edit memo, edit budget)
     proof one_more_branch(lanes, cue, done, savings, memo[key])

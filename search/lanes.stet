@@ -60,11 +60,6 @@ fn add_cues(edit cues: Cues, tree: Tree, event: Event, edit budget: Budget) fail
 
   steps = tree.name(event.name).steps
   for done, step in steps {
-    invariant only_gain(old cues, cues, event.position) and are_passed_up(tree, cues, none)
-    invariant every item in steps[..done] {
-      is_listed(tree, cues, Cue { position: event.position, item })
-    }
-
     var next: Cue? = Cue { position: event.position, item: step }
     while next is some(cue) {
       invariant only_gain(old cues, cues, event.position) and are_passed_up(tree, cues, next)

@@ -29,11 +29,7 @@ pub fn Outlook.new(tree: Tree, events: [Event]) -> Outlook {
   claim result.events == events
 
   var to_come = List.filled(tree.names.size, 0)
-  for done, event in events {
-    invariant every name, count in to_come { count == events_named(events[..done], name) }
-
-    to_come[event.name] += 1
-  }
+  for event in events { to_come[event.name] += 1 }
 
   Outlook { events: proof_only(events), to_come, demands: List.filled(tree.names.size, Demand {}) }
 }
@@ -42,7 +38,6 @@ pub fn Outlook.pass(edit self, event: Event) {
   proved require @events.first() == event
   claim @events == (old @events)[1..]
 
-  prove @events == [event] + @events[1..]
   @to_come[event.name] -= 1
   @events = proof_only(@events[1..])
 }
@@ -126,7 +121,6 @@ fn add_rest(
   if node.kind is :step(_) { return }
   if node.kind is :parallel {
     for done, branch in node.children {
-      invariant only_adds(old demands, demands, :certain)
       invariant every rest: Plan {
         if progress.is_valid(tree)
             and rest is :together(plans)
@@ -192,7 +186,6 @@ fn add_whole(
     }
     :sequence => add_turns(edit demands, tree, id, at_start, prospect, in_repeat)
     :parallel => for done, branch in node.children {
-      invariant only_adds(old demands, demands, prospect)
       invariant every whole: Plan {
         if is_plan(tree, id, at_start, whole) and whole is :together(plans) {
           covers(old demands, demands, in_repeat, :together(plans[..done]))
@@ -240,7 +233,6 @@ fn add_turns(
   }
 
   for done, child in tree.nodes[id].children[last + 1..] {
-    invariant only_adds(old demands, demands, prospect)
     invariant every whole: Plan {
       rest = without_first(whole, done)
       if is_plan(tree, id, last, whole) {
@@ -257,7 +249,6 @@ fn allow_repeats(edit demands: List<Demand>, tree: Tree, repeat: NodeId) {
   claim only_adds(old demands, demands, :possible) and can_all_repeat(tree, repeat, demands)
 
   for id in repeat..tree.nodes[repeat].end {
-    invariant only_adds(old demands, demands, :possible)
     invariant every inner, node in tree.nodes {
       if repeat <= inner < id and node.kind is :step(name) {
         name < demands.size and demands[name].can_repeat

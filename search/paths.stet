@@ -76,7 +76,6 @@ pub fn Paths.take_in(
     @offer(after(item), path)
   }
 
-  proof stay_tended(old self, self, lanes)
   @spread(lanes, edit trails, edit budget)
 }
 
@@ -87,6 +86,7 @@ pub fn Paths.spread(edit self, lanes: Lanes, edit trails: Trails<Deed>, edit bud
   claim if succeeds { @are_settled(lanes) and @are_no_dearer_than(old self) }
 
   while not @improved.is_empty() {
+    // Each point's cost has been passed on, or is in the queue.
     invariant @are_tended(lanes) and @are_no_dearer_than(old self)
 
     budget.spend(work_per_operation)
@@ -100,9 +100,6 @@ fn Paths.spread_cheapest(edit self, lanes: Lanes, edit trails: Trails<Deed>) {
 
   (cost, point) = @improved.pop(is_cheaper) else return
   path = @to(point)
-  prove every other: Point {
-    @is_tended(lanes, other) or (other == point and path.cost == cost)
-  }
 
   if path.cost < cost { return }
 
@@ -115,9 +112,6 @@ fn Paths.spread_cheapest(edit self, lanes: Lanes, edit trails: Trails<Deed>) {
   }
 
   prove @improve_on(popped) and @pass_on(lanes, point, path.cost)
-  prove every other: Point { @is_tended(lanes, other) } by {
-    stays_tended(popped, self, lanes, other)
-  }
 }
 
 fn Paths.go_into(edit self, lanes: Lanes, id: NodeId, path: Path) {
@@ -129,12 +123,7 @@ fn Paths.go_into(edit self, lanes: Lanes, id: NodeId, path: Path) {
       @offer(after(id), Path { ..path, cost: path.cost + lanes.skip_costs[id] })
     :sequence | :repeat =>
       @offer(node.children.first().map(first => before(first)) else after(id), path)
-    :choice => for done, option in node.children {
-      invariant @improve_on(old self)
-        and every earlier in node.children[..done] { @reach(before(earlier), path.cost) }
-
-      @offer(before(option), path)
-    }
+    :choice => for option in node.children { @offer(before(option), path) }
   }
 }
 

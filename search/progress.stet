@@ -68,10 +68,8 @@ pub fn Progress.cost_to_finish(self, tree: Tree, id: NodeId, edit budget: Budget
   if node.kind is :step(_) { return 0 }
 
   current = tree.child_toward(id, first)
-  proof finishing.branches_add_up(tree, @latest, id, node.children.size)
   proof trees.child_has_its_lead(tree, id, node.position_toward(first))
   proof trees.siblings_are_apart(tree, id, 0, node.position_toward(first))
-  proof trees.node_has_its_total(tree, tree.prices(), tree.skip_costs, id)
   match node.kind {
     :step(_) | :choice => @cost_to_finish(tree, current, edit budget)
     :sequence =>
@@ -98,8 +96,6 @@ pub fn Progress.advances_to(self, tree: Tree, step: NodeId, edit budget: Budget)
       }
     }
   }
-
-  proof if step < tree.nodes.size { trees.node_has_its_shape(tree, step) }
 
   // Each advance starts `child` afresh, and there the first of any twins may as well go first.
   var advances = List<Advance>(), child = step, is_first_twin = true
@@ -131,7 +127,6 @@ pub fn Progress.advances_to(self, tree: Tree, step: NodeId, edit budget: Budget)
     child = parent
   }
 
-  proof advancing.child_is_found(tree, child, step)
   if @latest.is_empty() {
     advances.push(Advance { progress: Progress { latest: [step] }, cost: tree.lead_costs[step] })
   }
@@ -242,14 +237,6 @@ fn Progress.replacing(self, tree: Tree, id: NodeId, step: NodeId) -> Progress {
   prove if @is_valid(tree) {
     @latest.filter(other => other < id) == @latest[..first]
       and @latest.filter(other => other >= id and not tree.holds(id, other)) == @latest[end..]
-  } by {
-    advancing.filter_keeps_a_range(@latest, 0, first, other => other < id)
-    advancing.filter_keeps_a_range(
-      @latest,
-      end,
-      @latest.size,
-      other => other >= id and not tree.holds(id, other),
-    )
   }
 
   var latest = List<NodeId>()

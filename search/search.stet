@@ -78,7 +78,6 @@ fn Answer.split_branches(edit self, tree: Tree, events: [Event], edit budget: Bu
   claim if is_floor(tree, events, old @floor) { is_floor(tree, events, @floor) }
   claim budget.left >= old budget.left / 2
 
-  proof counting.zero_is_a_floor(tree, events)
   share = budget.left / 2
   var allowance = Budget { left: share }
   outcome = branches.search(tree, events, edit allowance) catch _ {

@@ -110,34 +110,6 @@ spec fn is_lead(nodes: [Node], skip_costs: [Int], totals: [Int], id: NodeId) -> 
   }
 }
 
-// A node's links only depend on the nodes from it on.
-proof fn stay_linked(before: [Node], after: [Node], from: Int) {
-  require 0 <= from, before.size <= after.size
-  require every id in from..before.size {
-    is_linked(before, id) and identical(after[id], before[id])
-  }
-
-  claim every id in from..before.size { is_linked(after, id) } by {
-    stays_linked(before, after, id)
-  }
-}
-
-proof fn stays_linked(before: [Node], after: [Node], id: Int) {
-  require is_linked(before, id), 0 <= id, before.size <= after.size
-  require every other in id..before.size { identical(after[other], before[other]) }
-
-  claim is_linked(after, id)
-}
-
-proof fn sizes_grow(inner: [Part], fewer: Int, more: Int) {
-  require 0 <= fewer <= more <= inner.size
-  decreases more
-
-  claim size_before(inner, fewer) <= size_before(inner, more)
-
-  if fewer < more { sizes_grow(inner, fewer, more - 1) }
-}
-
 // A child lies inside its parent, and ends where the next one begins.
 proof fn child_lies_inside(nodes: [Node], id: Int, at: Int) {
   require is_numbered(nodes), 0 <= id < nodes.size, 0 <= at < nodes[id].children.size
@@ -149,9 +121,6 @@ proof fn child_lies_inside(nodes: [Node], id: Int, at: Int) {
   claim nodes[children[at]].end == (children.get(at + 1) else nodes[id].end)
 
   prove is_linked(nodes, id)
-  prove is_child(nodes, id, nodes[id].source, children, at)
-  prove is_linked(nodes, children[at])
-  sizes_grow(children_of(nodes[id].source), at + 1, children.size)
 }
 
 proof fn children_are_in_order(nodes: [Node], id: Int, earlier: Int, later: Int) {
@@ -163,22 +132,7 @@ proof fn children_are_in_order(nodes: [Node], id: Int, earlier: Int, later: Int)
   claim children[earlier] < nodes.size
     and children[earlier] < nodes[children[earlier]].end <= children[later]
 
-  child_lies_inside(nodes, id, later - 1)
   if earlier < later - 1 { children_are_in_order(nodes, id, earlier, later - 1) }
-}
-
-proof fn position_is_found(nodes: [Node], id: Int, at: Int, inner: NodeId) {
-  require is_numbered(nodes), 0 <= id < nodes.size, 0 <= at < nodes[id].children.size
-
-  spec children = nodes[id].children
-
-  require children[at] < nodes.size and children[at] <= inner < nodes[children[at]].end
-
-  claim nodes[id].position_toward(inner) == at
-
-  found = nodes[id].position_toward(inner)
-  if found > at { children_are_in_order(nodes, id, at, found) }
-  if found + 1 < at { children_are_in_order(nodes, id, found + 1, at) }
 }
 
 // Each node inside a part is one of its parent's children.
@@ -198,10 +152,7 @@ proof fn is_a_child(nodes: [Node], around: Int, id: NodeId) {
       nodes[parent].position_toward(id),
     )
 
-  prove is_linked(nodes, around)
-
   at = nodes[around].position_toward(id)
-  child_lies_inside(nodes, around, 0)
   child_lies_inside(nodes, around, at)
   if nodes[around].children[at] != id { is_a_child(nodes, nodes[around].children[at], id) }
 }
@@ -214,8 +165,6 @@ pub proof fn child_has_its_part(tree: Tree, id: Int, at: Int) {
   claim if tree.nodes[id].children.get(at) is some(child) {
     at < inner.size and child == id + 1 + size_before(inner, at) and tree.has_part(child, inner[at])
   }
-
-  prove is_linked(tree.nodes, id)
 }
 
 pub proof fn node_has_its_shape(tree: Tree, id: Int) {
@@ -225,8 +174,6 @@ pub proof fn node_has_its_shape(tree: Tree, id: Int) {
 
   claim id < node.end <= tree.nodes.size and node.end == id + size_of(node.source)
   claim is_kind_of(node.kind, node.source) and node.children.size == children_of(node.source).size
-
-  prove is_linked(tree.nodes, id)
 }
 
 pub proof fn path_leads_to_a_node(tree: Tree, from: Int, path: [Int]) {
@@ -239,27 +186,8 @@ pub proof fn path_leads_to_a_node(tree: Tree, from: Int, path: [Int]) {
     tree.has_part(id, part) and is_kind_of(tree.nodes[id].kind, part)
   }
 
-  node_has_its_shape(tree, from)
   if path.first() is some(at) and tree.nodes[from].children.get(at) is some(child) {
-    child_has_its_part(tree, from, at)
     path_leads_to_a_node(tree, child, path[1..])
-  }
-}
-
-proof fn children_keep_their_totals(nodes: [Node], id: Int, before: [Int], after: [Int]) {
-  require is_numbered(nodes),
-    0 <= id < nodes.size,
-    before.size == nodes.size,
-    after.size == nodes.size
-  require every later in id + 1..nodes.size { after[later] == before[later] }
-
-  spec children = nodes[id].children
-
-  claim every child in children { child < nodes.size and after[child] == before[child] }
-  claim total_of(children, after) == total_of(children, before)
-
-  prove every at, child in children { id < child < nodes.size } by {
-    child_lies_inside(nodes, id, at)
   }
 }
 
@@ -280,13 +208,7 @@ pub proof fn child_has_its_place(tree: Tree, id: Int, at: Int) {
       and tree.has_part(twin, tree.nodes[child].source)
   }
 
-  node_has_its_shape(tree, id)
   child_lies_inside(tree.nodes, id, at)
-  prove every other in 0..at {
-    tree.has_part(node.children[other], children_of(node.source)[other])
-  } by {
-    child_has_its_part(tree, id, other)
-  }
 }
 
 // Whether a node is another, or holds it.
@@ -302,7 +224,6 @@ pub proof fn child_holds_its_own(tree: Tree, id: Int, at: Int, inner: NodeId) {
   claim tree.holds(id, inner) and inner != id and tree.nodes[id].position_toward(inner) == at
 
   child_has_its_place(tree, id, at)
-  position_is_found(tree.nodes, id, at, inner)
 }
 
 pub proof fn siblings_are_apart(tree: Tree, id: Int, one: Int, other: Int) {
@@ -316,7 +237,6 @@ pub proof fn siblings_are_apart(tree: Tree, id: Int, one: Int, other: Int) {
   claim if one < other { tree.nodes[children[one]].end <= children[other] }
   claim if other < one { tree.nodes[children[other]].end <= children[one] }
 
-  child_has_its_place(tree, id, one)
   child_has_its_place(tree, id, other)
   if one != other {
     children_are_in_order(tree.nodes, id, min(one, other), max(one, other))
@@ -331,12 +251,6 @@ pub proof fn step_has_its_name(tree: Tree, id: NodeId) {
       and tree.names.position(text) == name
       and tree.name(name).steps.has(id)
   }
-}
-
-pub proof fn node_has_its_total(tree: Tree, prices: [Price], totals: [Int], id: NodeId) {
-  require are_cheapest(tree.nodes, prices, totals), id < tree.nodes.size
-
-  claim totals.size == tree.nodes.size and is_cheapest(tree.nodes[id], prices, totals, id)
 }
 
 pub spec fn Tree.skip_cost(self, id: NodeId) -> Int { @skip_costs.get(id) else 0 }
@@ -367,7 +281,6 @@ pub proof fn child_has_its_lead(tree: Tree, id: NodeId, at: Int) {
 
   child_has_its_place(tree, id, at)
   child_holds_its_own(tree, id, at, node.children[at])
-  prove is_lead(tree.nodes, tree.skip_costs, tree.lead_costs, node.children[at])
   if at > 0 { child_has_its_lead(tree, id, at - 1) }
 }
 
@@ -396,15 +309,4 @@ pub proof fn equal_parts_are_alike(tree: Tree, one: NodeId, other: NodeId) {
   }
 
   node_has_its_shape(tree, one)
-  node_has_its_shape(tree, other)
-  step_has_its_name(tree, one)
-  step_has_its_name(tree, other)
-  prove every at, child in node.children {
-    child - one == twin.children[at] - other
-      and child < tree.nodes.size
-      and tree.has_part(twin.children[at], tree.nodes[child].source)
-  } by {
-    child_has_its_part(tree, one, at)
-    child_has_its_part(tree, other, at)
-  }
 }

@@ -203,17 +203,10 @@ proof fn opens_now(
 
   claim opens(tree, id, last, :then(at, now, later), event, step, :then(at, rest, later))
 
-  child = tree.nodes[id].children[at]
   trees.child_has_its_place(tree, id, at)
   trees.child_holds_its_own(tree, id, at, step)
   trees.child_has_its_lead(tree, id, at)
-  if last != at_start {
-    trees.child_has_its_lead(tree, id, last)
-    trees.siblings_are_apart(tree, id, last, at)
-  }
-
-  prove cost_to_reach(tree, id, last, step)
-    == :costing(tree.lead_cost(step) - tree.lead_cost(child))
+  if last != at_start { trees.siblings_are_apart(tree, id, last, at) }
 }
 
 proof fn opens_later(
@@ -258,14 +251,10 @@ proof fn reach_goes_back(tree: Tree, id: NodeId, last: Int, at: Int, step: NodeI
 
   if child_with(tree, id, step) is none { return }
   own = node.position_toward(step)
-  prove every inner in 0..tree.nodes.size { tree.skip_cost(inner) >= 0 } by {
-    trees.node_has_its_total(tree, tree.prices(), tree.skip_costs, inner)
-  }
+  prove every inner in 0..tree.nodes.size { tree.skip_cost(inner) >= 0 }
 
   trees.node_has_its_shape(tree, id)
-  trees.child_has_its_lead(tree, id, at)
   trees.child_has_its_lead(tree, id, own)
-  trees.siblings_are_apart(tree, id, own, at)
   if last != at_start {
     trees.child_has_its_lead(tree, id, last)
     trees.siblings_are_apart(tree, id, last, at)
@@ -301,7 +290,6 @@ proof fn opens_branch(
   trees.child_holds_its_own(tree, id, at, step)
   trees.child_has_its_lead(tree, id, at)
   other_branches_stay(tree, [], [step], id, plans, at, rest)
-  rest_of_branches(tree, plans, at, event, tree.lead_cost(step) - tree.lead_cost(id), rest)
 }
 
 proof fn other_branches_stay(
@@ -325,7 +313,6 @@ proof fn other_branches_stay(
   claim finishes(tree, next, id, :together(plans.with_item_at(at, rest)))
 
   trees.child_has_its_place(tree, id, at)
-  prove has_begun(tree, next, id)
   prove every other, branch in plans {
     if other != at { finishes(tree, next, children[other], branch) }
   } by {
@@ -422,8 +409,6 @@ proof fn goes_on_now(
 
   trees.child_has_its_place(tree, id, at)
   trees.child_holds_its_own(tree, id, at, way.step)
-  next = latest_after(tree, latest, way.scope, way.step)
-  prove next.has(way.step) and has_begun(tree, next, id) and is_current(tree, next, id, at)
 }
 
 spec fn way_across(
@@ -491,9 +476,7 @@ proof fn goes_on_in_branch(
   next = latest_after(tree, latest, way.scope, way.step)
   trees.child_has_its_place(tree, id, at)
   trees.child_holds_its_own(tree, id, at, way.step)
-  prove next.has(way.step)
   other_branches_stay(tree, latest, next, id, plans, at, rest)
-  rest_of_branches(tree, plans, at, event, way.cost, rest)
 }
 
 spec fn way_into_branch(
@@ -555,21 +538,10 @@ pub proof fn child_is_found(tree: Tree, id: NodeId, step: NodeId) {
     id == trees.root
   }
 
-  trees.root_holds_all(tree)
   if id == trees.root { return }
   trees.node_has_a_parent(tree, id)
   if tree.nodes[id].parent is some(parent) {
     trees.child_holds_its_own(tree, parent, tree.nodes[parent].position_toward(id), step)
-  }
-}
-
-pub proof fn filter_keeps_a_range(ids: [NodeId], first: Int, end: Int, keeps: fn(NodeId) -> Bool) {
-  require 0 <= first <= end <= ids.size, every at, id in ids { keeps(id) == (first <= at < end) }
-
-  claim ids.filter(keeps) == ids[first..end]
-
-  prove every size in 0..ids.size + 1 {
-    ids[..size].filter(keeps) == ids[min(first, size)..min(end, size)]
   }
 }
 

@@ -93,10 +93,6 @@ proof fn seen_keeps_up(
   claim beam.keeps_up(tree, layer, events, limit)
 
   cost_is_below_limit(tree, progress, cost, events, limit)
-  if layer.get(progress) is some(known) and known.cost <= cost {
-    prove beats(tree, progress, known.cost, events, limit, rest)
-    prove can_beat(tree, progress, known.cost, events, limit)
-  }
 }
 
 // A plan either leaves the first event as an extra, or matches it in a way that's tried.
@@ -139,8 +135,6 @@ proof fn plan_is_followed(
   }
 
   (way, rest) = advancing.tried_way(tree, from.latest, whole, event)
-  trees.step_has_its_name(tree, way.step)
-  prove beam.has_tried(tree, layer, from, cost, way) and draws_on(rest, later)
   prove every advance: Advance {
     if advance.goes_by(tree, from, way)
         and beam.has_seen(layer, advance.progress, cost + advance.cost) {
@@ -155,8 +149,6 @@ proof fn nothing_beats_a_floor(tree: Tree, events: [Event], floor: Int) {
   require not can_beat(tree, Progress {}, 0, events, floor)
 
   claim is_floor(tree, events, floor)
-
-  prove every whole: Plan { not beats(tree, Progress {}, 0, events, floor, whole) }
 }
 
 spec fn have_same_costs(before: [(Progress, Candidate)], after: [(Progress, Candidate)]) -> Bool {

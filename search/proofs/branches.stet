@@ -167,9 +167,6 @@ proof fn item_can_be_skipped(known: Paths, lanes: Lanes, item: NodeId, cost: Int
     known.reach(before(item), cost)
 
   claim known.reach(after(item), cost + (lanes.skip_costs.get(item) else 0))
-
-  prove known.is_passed_on(lanes, before(item))
-    and paths.is_edge(lanes, known.lane, before(item), after(item))
 }
 
 // Entering earlier or more cheaply does no harm. Nor does entering later, if no cue is missed.
@@ -227,7 +224,6 @@ proof fn route_is_matched(
     } by {
       prove is_owed(lanes, lane, start, entry, Promise { item, end: to.time, cost: to.cost })
       nothing_is_saved_at_once(lanes, item, now, to.time)
-      item_can_be_skipped(sweep.paths, lanes, item, entry.cost)
     }
   }
 }
@@ -261,7 +257,6 @@ proof fn sweep_begins(sweep: Sweep, lanes: Lanes, start: Size) {
     }
   } by {
     routes.stop_is_after_start(lanes, lane, start, entry)
-    is_earned_too(lanes, lane, entry.time, entry.cost, promise, start, entry.cost)
   }
 
   prove every end: Size {
@@ -294,13 +289,11 @@ proof fn sweep_waits(sweep: Sweep, lanes: Lanes, start: Size, now: Size, next: S
     is_earned_too(lanes, lane, now, entry.cost, promise, next, entry.cost)
   }
 
-  prove sweep.has_got_to(lanes, start, next)
   prove every end: Size {
     if now <= end <= next and is_lane(lanes, lane) {
       saves_no_more(lanes, lane, start, end, saved_before(sweep.savings, end))
     }
   } by {
-    prove saved_before(sweep.savings, end) == sweep.savings.sum(saving => saving.amount)
     prove every whole: Plan {
       if is_plan(lanes.tree, lane, at_start, whole) and lanes.lies_in(whole, start, end) {
         sweep.paths.reach(after(lane), net(whole, lanes.prices))
@@ -322,15 +315,7 @@ proof fn entries_still_hold(earlier: Sweep, later: Sweep, lanes: Lanes, now: Siz
     if earlier.keeps(now, promise) { later.keeps(next, promise) }
   }
 
-  claim every item, cost in earlier.entry_costs { later.has_entered(lanes, next, item, cost) } by {
-    prove every promise: Promise {
-      if lanes.has_item(later.paths.lane, promise.item) and is_earned(lanes, next, cost, promise) {
-        is_earned(lanes, now, cost, promise)
-      }
-    } by {
-      is_earned_too(lanes, later.paths.lane, next, cost, promise, now, cost)
-    }
-  }
+  claim every item, cost in earlier.entry_costs { later.has_entered(lanes, next, item, cost) }
 }
 
 // Once each cue of an event has been taken and its arrivals passed on, the sweep has got past it.
@@ -361,11 +346,7 @@ proof fn sweep_moves_on(
   claim later.has_got_to(lanes, start, now + 1)
 
   lane = ready.paths.lane
-  prove every promise: Promise {
-    if cued.keeps(now, promise) { later.keeps(now + 1, promise) }
-  }
 
-  prove are_due(later.crossings, lanes, lane, now + 1)
   entries_still_hold(cued, later, lanes, now, now + 1)
   prove every entry: Stop {
     every promise: Promise {
@@ -374,9 +355,7 @@ proof fn sweep_moves_on(
       }
     }
   } by {
-    if entry.time > now {
-      is_earned_too(lanes, lane, entry.time, entry.cost, promise, now + 1, entry.cost)
-    } else {
+    if entry.time <= now {
       if lanes.has_cue(lane, Cue { position: now, item: promise.item }) {
         stop_is_matched(ready, lanes, start, now, entry)
         is_earned_too(
@@ -464,8 +443,6 @@ proof fn one_more_branch(lanes: Lanes, cue: Cue, count: Size, savings: [Saving],
   trees.child_has_its_place(lanes.tree, cue.item, count)
   prove every saving in more {
     lanes.has_cue(lanes.tree.nodes[cue.item].lane, Cue { ..cue, position: saving.position })
-  } by {
-    dealing.cue_is_passed_up(lanes, cue.item, count, saving.position)
   }
 
   prove every end: Size {
@@ -478,11 +455,7 @@ proof fn one_more_branch(lanes: Lanes, cue: Cue, count: Size, savings: [Saving],
       }
     }
   } by {
-    if whole is :together(own) {
-      plan.branch_takes_no_more(own, count)
-      prove lanes.lies_in(own[count], cue.position, end)
-      prove saves_no_more(lanes, children[count], cue.position, end, saved_before(more, end))
-    }
+    if whole is :together(own) { prove lanes.lies_in(own[count], cue.position, end) }
   }
 }
 
@@ -507,8 +480,6 @@ proof fn branches_make_the_part(lanes: Lanes, cue: Cue, savings: [Saving], sorte
   require is_permutation(sorted, savings), is_sorted(sorted)
 
   claim are_savings_of_part(lanes, cue, sorted)
-
-  prove every end: Size { saved_before(sorted, end) == saved_before(savings, end) }
 }
 
 // Whether crossings were only added or made cheaper, for these savings of one item.
@@ -558,14 +529,12 @@ proof fn savings_give_a_floor(lanes: Lanes, end: Size, savings: [Saving], floor:
 
   claim is_floor(lanes.tree, lanes.events, floor)
 
-  trees.root_holds_all(lanes.tree)
   prove saved_before(savings, end) == savings.sum(saving => saving.amount)
   prove every whole: Plan {
     if plan.explains(lanes.tree, lanes.events, whole) {
       floor <= plan.price(whole, lanes.events, lanes.tree.prices())
     }
   } by {
-    prove lanes.lies_in(whole, 0, end)
     counting.free_names_cost_less(
       whole,
       lanes.events,

@@ -57,7 +57,6 @@ proof fn matches_are_listed(whole: Plan, event: Event) {
   if halves_of(whole) is some((first, second)) {
     matches_are_listed(first, event)
     matches_are_listed(second, event)
-    prove matched_in(whole) == matched_in(first) + matched_in(second)
   }
 }
 
@@ -87,7 +86,6 @@ proof fn no_more_are_matched(matched: [Event], events: [Event], name: NameId) {
   claim events_named(matched, name) <= events_named(events, name)
 
   if matched.last() is some(last) {
-    prove matched.count_of(last) > 0 and events.has(last)
     at = events.find(last) else 0
     no_more_are_matched(matched[..matched.size - 1], events.without(at), name)
   }

@@ -101,7 +101,6 @@ pub proof fn plan_suits_level_part(
   trees.equal_parts_are_alike(tree, id, other)
   children = tree.nodes[id].children
   twins = tree.nodes[other].children
-  prove has_begun(tree, latest, id) == has_begun(tree, others, other)
   if not has_begun(tree, latest, id) {
     plan_suits_equal_part(tree, id, other, at_start, plan)
     return
@@ -110,7 +109,6 @@ pub proof fn plan_suits_level_part(
   if plan is :then(at, now, later) {
     children_are_level(tree, latest, id, others, other, at)
     plan_suits_level_part(tree, latest, children[at], others, twins[at], now)
-    plan_suits_equal_part(tree, id, other, at, later)
   }
 
   if plan is :together(plans) {
@@ -248,7 +246,6 @@ pub proof fn idle_plan_skips_what_is_left(tree: Tree, latest: [NodeId], id: Node
     prove every at, branch in plans {
       cost_left(tree, latest, children[at]) <= net(branch, tree.prices())
     } by {
-      plan.branch_takes_no_more(plans, at)
       idle_plan_skips_what_is_left(tree, latest, children[at], branch)
     }
   }

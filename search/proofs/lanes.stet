@@ -84,8 +84,6 @@ pub proof fn cue_is_passed_up(lanes: Lanes, item: NodeId, at: Int, position: Siz
   require lanes.has_cue_at(lanes.tree.nodes[item].children[at], position)
 
   claim lanes.has_cue(lanes.tree.nodes[item].lane, Cue { position, item })
-
-  trees.child_has_its_place(lanes.tree, item, at)
 }
 
 pub proof fn match_has_a_cue(lanes: Lanes, id: NodeId, last: Int, whole: Plan, event: Event) {
@@ -101,12 +99,10 @@ pub proof fn match_has_a_cue(lanes: Lanes, id: NodeId, last: Int, whole: Plan, e
   children = lanes.tree.nodes[id].children
   if whole is :matched(_) {
     trees.step_has_its_name(lanes.tree, id)
-    prove is_dealt(lanes.tree, lanes.cues, event)
     prove lanes.has_cue(lane, Cue { position: event.position, item: id })
   }
 
   if whole is :then(at, now, later) {
-    trees.child_has_its_place(lanes.tree, id, at)
     if takes(now, event) {
       match_has_a_cue(lanes, children[at], at_start, now, event)
     } else {
@@ -144,6 +140,4 @@ pub proof fn first_cues_are_of_one_event(
   claim start <= position and lanes.are_cues_from(lane, position, cues)
   claim lanes.are_cues_at(lane, position, cues[..count])
     and lanes.are_cues_from(lane, position + 1, cues[count..])
-
-  prove cues.has(cues[0])
 }

@@ -83,7 +83,6 @@ proof fn plan_has_own_names(
 
   claim steps_named(whole, name) == 0 or has_step_named(tree, id, name)
 
-  trees.node_has_its_shape(tree, id)
   children = tree.nodes[id].children
   if whole is :then(at, now, later) {
     trees.child_has_its_place(tree, id, at)

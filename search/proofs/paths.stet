@@ -84,19 +84,3 @@ pub spec fn Paths.improve_on(self, earlier: Paths) -> Bool {
       or (@cost_at(point) == earlier.cost_at(point) and not earlier.is_queued(point))
   }
 }
-
-proof fn stays_tended(earlier: Paths, later: Paths, lanes: Lanes, point: Point) {
-  require later.improve_on(earlier), Int.min_value() <= point <= Int.max_value()
-
-  claim if earlier.is_tended(lanes, point) { later.is_tended(lanes, point) }
-}
-
-proof fn stay_tended(earlier: Paths, later: Paths, lanes: Lanes) {
-  require later.improve_on(earlier), earlier.are_tended(lanes)
-
-  claim later.are_tended(lanes)
-
-  prove every point: Point { later.is_tended(lanes, point) } by {
-    stays_tended(earlier, later, lanes, point)
-  }
-}

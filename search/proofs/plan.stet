@@ -155,8 +155,6 @@ pub proof fn idle_plan_skips_all(
   claim 0 <= net(plan, prices) and cost_after(tree, totals, id, last) <= net(plan, prices)
 
   children = tree.nodes[id].children
-  trees.node_has_its_total(tree, prices, totals, id)
-  if plan is :matched(event) { prove takes(plan, event) }
   if plan is :then(at, now, later) {
     idle_plan_skips_all(tree, prices, totals, children[at], at_start, now)
     idle_plan_skips_all(tree, prices, totals, id, at, later)
@@ -166,7 +164,6 @@ pub proof fn idle_plan_skips_all(
     prove every at, branch in plans {
       max(0, totals.get(children[at]) else 0) <= net(branch, prices)
     } by {
-      branch_takes_no_more(plans, at)
       idle_plan_skips_all(tree, prices, totals, children[at], at_start, branch)
     }
   }

@@ -29,8 +29,6 @@ pub proof fn floor_holds_for(
     if is_plan(tree, trees.root, at_start, whole) and runs.stands_for(tree, whole, run, :done) {
       floor <= total_price(rival, costs)
     }
-  } by {
-    prove plan.explains(tree, events_of(tree, trace), whole)
   }
 }
 

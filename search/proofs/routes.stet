@@ -105,7 +105,6 @@ proof fn turns_are_edges(lanes: Lanes, lane: NodeId, id: NodeId, last: Int, next
     is_edge(lanes, lane, from, before(node.children[next])) and toll(lanes, from) == 0
   }
 
-  trees.node_has_its_shape(lanes.tree, id)
   if last != at_start { trees.child_has_its_place(lanes.tree, id, last) }
   if last + 1 < node.children.size { trees.child_has_its_place(lanes.tree, id, last + 1) }
 }
@@ -153,7 +152,6 @@ proof fn plan_extends_route(
     turns_are_edges(lanes, lane, id, last, at)
     one_more_hop(lanes, lane, start, from, entry)
     plan_extends_route(lanes, lane, start, child, at_start, now, entry, cut)
-    prove lanes.lies_in(later, cut, end)
     plan_extends_route(lanes, lane, start, id, at, later, exit, end)
     return
   }
@@ -163,8 +161,6 @@ proof fn plan_extends_route(
   } else {
     prove hops_across(lanes, lane, id, from, to)
   }
-
-  one_more_hop(lanes, lane, start, from, to)
 }
 
 pub proof fn plan_is_a_route(lanes: Lanes, lane: NodeId, start: Size, end: Size, whole: Plan) {

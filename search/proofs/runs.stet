@@ -135,12 +135,6 @@ proof fn end_is_planned(tree: Tree, id: NodeId, run: [Planned], cut: Int, later:
   claim if has_plan(tree, id, at_start, run[..cut], rest) {
     has_plan(tree, id, at_start, run, later)
   }
-
-  prove net_of(tree, run) == net_of(tree, run[..cut]) + net_of(tree, run[cut..])
-  prove every event: Event {
-    matches_in(tree, run, event)
-      == matches_in(tree, run[..cut], event) + matches_in(tree, run[cut..], event)
-  }
 }
 
 proof fn cut_in_two(run: [Planned], cut: Int, later: Plan) {
@@ -210,7 +204,6 @@ proof fn rounds_have_plan(
 
   claim goal
 
-  trees.node_has_its_shape(tree, id)
   if repeats == 0 {
     child_has_plan(tree, id, at_start, 0, run, later)
     return
@@ -269,14 +262,9 @@ proof fn branches_have_plan(
 
   claim goal
 
-  trees.node_has_its_shape(tree, id)
-  if count == 0 {
-    found(tree, id, at_start, run, :together(later), :together(later))
-    return
-  }
+  if count == 0 { return }
 
   child = tree.nodes[id].children[count - 1]
-  trees.child_has_its_part(tree, id, count - 1)
   prove every others: List<Step> {
     every last: List<Step> {
       if interleaves(others, last, steps_of(run))
