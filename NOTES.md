@@ -5,18 +5,25 @@
   SPEC.md lets a budget spoil the lowest cost, but not "costs zero exactly when it follows". No known
   method settles that quickly for every procedure. So `align` then fails with `Undecided`, and never
   gives a cost to a trace that may be faultless. The other reading is to search on past the budget.
+- **Does a budget of 0 mean no search at all?** No. A first pass gets a small allowance for each event,
+  so ordinary traces always get a useful alignment. If a procedure is too deep or wide for that
+  allowance, a budget of 0 usually gives `Undecided`.
 - **May a skipped or an extra step be free?** No, since a trace could then cost zero without following
   the procedure. Make the step optional, or leave the event out of the trace.
 - **Is a part used if an alignment only skips it?** No. Somebody has to have done one of its steps.
 
 ## Rules that must always hold
 1. The observed side of my alignment is my trace: nothing is dropped, added or moved.
-2. The model side is a run that my procedure allows, from its start to its end.
+2. The model side is a run that my procedure allows, from its start to its end, and each move
+   names the very step that this run takes.
 3. The cost is the sum of my prices for the skipped and extra steps that I'm shown.
-4. No legal run is cheaper, unless I'm told that the search ran out of budget.
+4. No legal run is cheaper, unless I'm told that the search ran out of budget. Then none is
+   cheaper than the floor that I'm given.
 5. My trace costs zero if it follows the procedure, and only then.
 6. A report counts each deviation in its alignments once, and calls a part unused exactly when they
    match no event to it.
+7. The search does no more work than my budget and a fixed allowance for each event, whatever the
+   procedure's shape.
 
 ## Other rules
 - Names are compared byte for byte. An event whose name no step has is an extra.

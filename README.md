@@ -85,7 +85,7 @@ budget. Laying out the answer isn't counted, and is quadratic in a parallel part
 take 0.2 s.
 
 The work that's needed is polynomial unless branches of one parallel part share a step name. Then it
-can be exponential. These times are from test/large.stet, with the default budget:
+can be exponential. These times are from the scripts in test/, with the default budget:
 
 | Procedure | Events | Faults | Result |
 |-|-:|-:|-|
@@ -99,16 +99,46 @@ can be exponential. These times are from test/large.stet, with the default budge
 
 For any procedure, costs, trace and budget, if `align` returns an alignment:
 - Its observed side is exactly the trace.
-- Its model side is a complete legal run, as model/legal.stet defines one.
+- Its model side is a complete legal run, as model/legal.stet defines one. That's true of the very
+  steps that the moves number, and not just of their names.
 - Its cost is the sum of your prices for its skipped and extra steps.
-- It costs more than zero if the trace doesn't follow the procedure.
+- If it says `:cheapest`, no alignment of the trace with any legal run costs less.
+- If it says `:out_of_budget(floor)`, none costs less than `floor`, which is above zero and below its cost.
+- It costs zero exactly when the trace follows the procedure.
 
-The searches aren't proved. They only propose matches, and it's checked on every call that those are
-in order, have the right names and cost what the search said. A bug there would be a panic.
+`align` only says `:out_of_budget`, or fails with `Undecided`, after its last search was given at
+least half of the budget and reported that it ran out.
+
+`path_to` returns a path to the part that has the step's number.
+
+A report agrees with what `align` returns for each of its traces:
+- Each trace has its own cost, marked as exact, as an upper limit or as undecided.
+- Each deviation is listed once, with the right `traces`, `times` and `cost`, and no other is. Those in
+  the most traces come first.
+- Each unused part is at its path and has no matched step, and each step that was never matched is in
+  one of them.
+
+The claims are in howfar.stet. To see why the floors are true, start at search/proofs/plan.stet.
+
+## What's checked on every call
+
+The proofs are about calls that return. The searches' floors are proved, but the matches that they
+propose aren't. It's checked on every call that those are in order, have the right names and cost what
+the search said, and that a branch's search starts from the cost of skipping it. A bug there would be
+a panic, and not a wrong answer.
 
 ## What's only tested
 
-- That `align` returns at all, that `:cheapest` and `floor` are true, and that a trace which follows
-  the procedure costs zero. These are compared with a slow, plain version, on every procedure of
-  three leaves over two names, and on over a thousand random ones.
-- Reports, and all that's printed.
+- That the calls return without a panic, that a budget is enough to settle a trace, and how close an
+  alignment and its floor are if it isn't. The tests compare them with two slow, plain versions, on:
+  - every procedure of three leaves over two names
+  - random ones of up to 20 steps, or up to 120 if parallel branches share no name
+  - random ones with seven branches, under budgets from 0 up
+  - the large cases in test/, of up to 100,000 events. Where neither plain version can cope, the
+    floor is only compared with the run that the trace was made from.
+- That the budget bounds the time. test/budget.stet tries deep and wide procedures against a limit on
+  processor time.
+- That `Procedure.new` refuses just the procedures that have an empty choice.
+- That the unused parts are the largest ones, have steps and don't overlap, and the order of
+  deviations that are in equally many traces.
+- All that's printed.
