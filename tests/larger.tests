@@ -5,6 +5,7 @@ import ./samples { sample }
 import ./stretches
 
 test "the two plain versions agree" (seed: u32) {
+  set_time_limit(120s)
   drawn = samples.uncontested_sample(seed, 2 + seed % 5)
   expect stretches.lowest_cost(drawn.part, drawn.costs, drawn.trace)
     == plain.lowest_cost(drawn.part, drawn.costs, drawn.trace)

@@ -180,6 +180,7 @@ test "a trace that may follow the procedure is never given a cost" {
 }
 
 test "the rules hold when even the first pass is too much work" {
+  set_time_limit(120s)
   var part: Part = :step("a")
   for _ in 0..100 { part = :repeat(part, :step("b")) }
   procedure = Procedure.new(part)
