@@ -38,6 +38,8 @@ fn main() {
     )
   }
 
+  settle("100 notifying branches", notifying_branches(100), 500, 0, :original_run)
+
   // These are too wide for the first pass, which is free of the budget.
   settle("2,000 branches", branches(2_000, 1), 2_000, 40, :original_run)
   follow_branches_in_turn(300)

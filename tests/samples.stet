@@ -1,5 +1,5 @@
 // Random procedures, and traces that more or less follow them.
-import howfar { Costs, Part }
+import howfar { Costs, Part, one_or_more, optional }
 import random { Rng }
 
 pub data Sample { part: Part, costs: Costs, run: List<Text>, trace: List<Text> }
@@ -29,6 +29,27 @@ pub fn wide_sample(seed: Int) -> Sample {
 
   part: Part = if rng.chance(0.3) { :repeat(branches, :step("s1")) } else { branches }
   Sample { part, costs, run, trace: damaged(edit rng, run, 1 + seed % 4) }
+}
+
+// Returns parallel branches that have the same steps, apart from one part that shows which is which.
+pub fn look_alike_branches(edit rng: Rng, count: Size) -> Part {
+  var common = List<Part>()
+  for at in 0..=rng.below(3) { common.push(:step("s{at}")) }
+
+  place = rng.below(common.size + 1)
+  wrapping = rng.below(4)
+  whole: Part = :parallel(List.filled_by(count, i => {
+    own: List<Part> = [:step("a{i}"), :step("b{i}")]
+    ways: List<Part> = [own[0], :choice(own), :parallel(own)]
+    branch: Part = :sequence(common[..place] + [ways[rng.below(3)]] + common[place..])
+    match wrapping {
+      0 => optional(branch)
+      1 => one_or_more(branch)
+      else => branch
+    }
+  }))
+
+  if wrapping == 2 { one_or_more(whole) } else { whole }
 }
 
 // Steps often share a name, but never across parallel branches. The trace has many faults.
