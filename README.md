@@ -85,13 +85,15 @@ budget. Laying out the answer isn't counted, and is quadratic in a parallel part
 take 0.2 s.
 
 The work that's needed is polynomial unless branches of one parallel part share a step name. Then it
-can be exponential. These times are from the scripts in test/, with the default budget:
+can be exponential, and it helps if each branch also has a name that no other has. These times are from
+the scripts in test/, with the default budget:
 
 | Procedure | Events | Faults | Result |
 |-|-:|-:|-|
 | 40 parallel branches of 5 steps | 214 | 40 | cheapest, in 1 ms |
 | Loops and parallel parts, nested 4 deep | 754 | 40 | cheapest, in 0.1 s |
 | A loop around 10 branches | 10,068 | 500 | cheapest, in 0.2 s |
+| 100 branches that share a name | 500 | 0 | cheapest, in 0.05 s |
 | A loop around 4 branches that share a name | 206 | 40 | cheapest, in 0.2 s |
 | A loop around 8 branches that share a name | 210 | 40 | cost 46 with a floor of 41, in 0.7 s |
 

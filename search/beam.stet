@@ -14,6 +14,7 @@ import ./proofs/advancing { Way, is_tried }
 import ./proofs/counting
 import ./proofs/finishing { finishes }
 import ./proofs/plan { Plan, draws_on, is_floor, price }
+import ./urgency { Urgencies }
 
 pub data Options {
   width: Size,
@@ -23,7 +24,8 @@ pub data Options {
 
 data Candidate {
   cost: Int,
-  floor: Int,  // With the rest of the trace, it will cost at least this much.
+  floor: Int,        // With the rest of the trace, it will cost at least this much.
+  urgency: Int = 0,  // The total for its matches. Where floors are equal, the highest is kept.
   trail: Trail = none,
 
   // The latest match is only added to the trail if the candidate is kept, since most aren't.
@@ -49,6 +51,7 @@ pub fn search(tree: Tree, events: [Event], options: Options, edit budget: Budget
 
   var beam = Beam { options, floor: options.ceiling, outlook: Outlook.new(tree, events) }
   var layer = [(Progress {}, Candidate { cost: 0, floor: 0 })].list()
+  var urgencies = Urgencies.new(events)
   for done, event in events {
     invariant beam.outlook.events == events[done..]
     invariant every limit: Int {
@@ -57,7 +60,8 @@ pub fn search(tree: Tree, events: [Event], options: Options, edit budget: Budget
       }
     }
 
-    layer = beam.next_layer(tree, event, layer, edit budget)
+    layer = beam.next_layer(tree, event, layer, edit urgencies, edit budget)
+    urgencies.pass_event()
   }
 
   outcome = beam.finish(tree, layer, edit budget)
@@ -71,6 +75,7 @@ fn Beam.next_layer(
   tree: Tree,
   event: Event,
   take layer: List<(Progress, Candidate)>,
+  edit urgencies: Urgencies,
   edit budget: Budget,
 ) -> List<(Progress, Candidate)> fails OutOfBudget {
   spec events = old @outlook.events
@@ -92,7 +97,7 @@ fn Beam.next_layer(
       }
     }
 
-    @expand(tree, event, progress, candidate, edit next, edit budget)
+    @expand(tree, event, progress, candidate, edit next, edit urgencies, edit budget)
   }
 
   var kept = next.into_list()
@@ -111,6 +116,7 @@ fn Beam.expand(
   take progress: Progress,
   from: Candidate,
   edit next: Layer,
+  edit urgencies: Urgencies,
   edit budget: Budget,
 ) fails OutOfBudget {
   spec events = @outlook.events
@@ -139,12 +145,20 @@ fn Beam.expand(
     }
 
     advances = progress.advances_to(tree, step, edit budget)
+    if advances.is_empty() { continue }
+
     budget.spend(work * advances.size)
-    @offer_matches(edit next, from, step, advances)
+    @offer_matches(edit next, from, step, urgencies.of(tree, step, edit budget), advances)
   }
 
   cost = from.cost + name.extra_cost
-  @offer(edit next, progress, Candidate { cost, floor: cost, trail: from.trail })
+  @offer(edit next, progress, Candidate {
+    cost,
+    floor: cost,
+    urgency: from.urgency,
+    trail: from.trail,
+  })
+
   prove every limit: Int {
     if can_beat(tree, old progress, from.cost, @outlook.events, limit) {
       @keeps_up(tree, next, @outlook.events[1..], limit)
@@ -165,6 +179,7 @@ fn Beam.offer_matches(
   edit layer: Layer,
   from: Candidate,
   step: NodeId,
+  urgency: Int,
   take advances: List<Advance>,
 ) {
   proved require has_not_looked_ahead(layer)
@@ -178,6 +193,7 @@ fn Beam.offer_matches(
     @offer(edit layer, take advance.progress, Candidate {
       cost,
       floor: cost,
+      urgency: from.urgency + urgency,
       trail: from.trail,
       matched: step,
       again: advance.again,
@@ -251,6 +267,8 @@ fn Beam.drop_least_promising(edit self, edit layer: List<(Progress, Candidate)>)
     layer.retain(((_, candidate)) => candidate.floor < @options.ceiling)
   }
 
+  // The sorts are stable, so the first one breaks the second one's ties.
+  layer.sort_by_int(((_, candidate)) => -candidate.urgency)
   layer.sort_by_int(((_, candidate)) => candidate.floor)
   if layer.get(@options.width) is some((_, best_lost)) { @floor = min(@floor, best_lost.floor) }
   layer.truncate(@options.width)

@@ -6,6 +6,13 @@ pub fn events(line: Str) -> List<Text> { line.words().map(word => "{word}") }
 // Returns the sequence of steps that are written with spaces between them.
 pub fn chain(line: Str) -> Part { howfar.steps(events(line)) }
 
+// Eight branches that go "open close0", "open close1" and so on. A ninth may take any one of the
+// closing events, so none of those shows for certain which branch was opened.
+pub fn branches_with_a_decoy() -> Part {
+  decoy = howfar.optional(:choice(List.filled_by(8, i => chain("close{i}"))))
+  :parallel(List.filled_by(8, i => chain("open close{i}")) + [decoy])
+}
+
 // Writes a skipped step as "-a", and an extra one as "+a".
 pub fn brief(alignment: Alignment) -> Text { alignment.moves.map(brief_move).join(" ") }
 

@@ -47,7 +47,7 @@ test "with no traces, the whole procedure is unused" {
 }
 
 test "a report says which traces the budget didn't settle" {
-  procedure = Procedure.new(:parallel(List.filled_by(8, i => chain("open close{i}"))))
+  procedure = Procedure.new(helpers.branches_with_a_decoy())
   fitting = events("open open open open close7 close6 close5 close4")
     + events("open open open open close0 close1 close2 close3")
   report = procedure.report([fitting, fitting + events("chat")], 0)

@@ -159,8 +159,8 @@ fn endings_of(drawn: Sample, trace: [Text]) -> Set<Ending> {
 test "they hold under short budgets for random procedures and costs too" {
   set_time_limit(120s)
   var counts = Map<Ending, Int>()
-  for seed in 0..130 {
-    drawn = wide_sample(seed)
+  for seed in 0..155 {
+    drawn = wide_sample(seed, seed >= 130)
     for trace in [drawn.run, drawn.trace] {
       for ending in endings_of(drawn, trace) { counts.increment(ending) }
     }
@@ -172,7 +172,7 @@ test "they hold under short budgets for random procedures and costs too" {
 
 test "a trace that may follow the procedure is never given a cost" {
   // Only the trace's second half shows which branches its first half began.
-  procedure = Procedure.new(:parallel(List.filled_by(8, i => chain("open close{i}"))))
+  procedure = Procedure.new(helpers.branches_with_a_decoy())
   trace = events("open open open open close7 close6 close5 close4")
     + events("open open open open close0 close1 close2 close3")
   expect procedure.align(trace, 0) fails Undecided { budget: 0 }

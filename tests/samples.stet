@@ -15,12 +15,14 @@ pub fn sample(seed: Int, size: Int, names: Int) -> Sample {
 }
 
 // The procedure has seven branches that begin alike. The run begins three of them before it shows
-// which those are, so a narrow beam often loses its way.
-pub fn wide_sample(seed: Int) -> Sample {
+// which those are. A decoy is an eighth that has their names, so a narrow beam often loses its way.
+pub fn wide_sample(seed: Int, has_decoy: Bool) -> Sample {
   var rng = random.new(seed), run = List<Text>()
   costs = any_costs(edit rng, 20)
   var endings = List.filled_by(7, _ => any_part(edit rng, 1, 20))
-  branches: Part = :parallel(endings.map(ending => Part.sequence([:step("s0"), ending])))
+  var alike = endings.map(ending => Part.sequence([:step("s0"), ending]))
+  if has_decoy { alike.push(optional(:choice(endings))) }
+  branches: Part = :parallel(alike)
   rng.shuffle(edit endings)
   for group in [endings[..3], endings[3..]] {
     run.grow_by(group.size, "s0")
@@ -31,7 +33,7 @@ pub fn wide_sample(seed: Int) -> Sample {
   Sample { part, costs, run, trace: damaged(edit rng, run, 1 + seed % 4) }
 }
 
-// Returns parallel branches that have the same steps, apart from one part that shows which is which.
+// The branches have the same steps, apart from one part that shows which is which.
 pub fn look_alike_branches(edit rng: Rng, count: Size) -> Part {
   var common = List<Part>()
   for at in 0..=rng.below(3) { common.push(:step("s{at}")) }

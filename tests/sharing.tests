@@ -1,8 +1,15 @@
 // Traces that follow a procedure whose parallel branches share names.
 import howfar { Part, Procedure }
 import random
-import ./helpers { chain }
+import ./helpers { chain, events }
 import ./samples { any_run }
+
+test "the first pass finds which branches were begun from the events that come later" {
+  procedure = Procedure.new(:parallel(List.filled_by(8, i => chain("open close{i}"))))
+  trace = events("open open open open close7 close6 close5 close4")
+    + events("open open open open close0 close1 close2 close3")
+  expect procedure.align(trace, 0).follows()
+}
 
 test "twenty branches that share three of their four names can be followed" {
   set_time_limit(120s)
