@@ -2,8 +2,8 @@
 import howfar { Part, Procedure, one_or_more, optional }
 import tasks
 
-// Each of these takes under half a second. Quadratic work takes over ten.
-const limit = 4s
+// Each of these takes under a second, and over ten if idle parts are laid out or copied past.
+const limit = 5s
 
 fn check(title: Str, part: Part, trace: [Text], expected: Int) {
   procedure = Procedure.new(part)
@@ -18,8 +18,32 @@ fn check(title: Str, part: Part, trace: [Text], expected: Int) {
   Console.print("{title}: {Clock.monotonic() - start}")
 }
 
-fn main() {
-  idle = List.filled_by(5_000, i => optional(:step("c{i}")))
+type Kind = sequence | choice | parallel
+
+fn Kind.of(self, take parts: List<Part>) -> Part {
+  match self {
+    :sequence => :sequence(parts)
+    :choice => :choice(parts)
+    :parallel => :parallel(parts)
+  }
+}
+
+fn check_wide(kind: Kind) {
+  a: Part = :step("a")
+  needed = List.filled_by(50_000, i => Part.step("c{i}"))
+  idle = needed[..5_000].map(optional)
   long = List<Text>.filled(100_000, "a")
-  check("a busy branch and idle ones", :parallel([one_or_more(:step("a"))] + idle), long, 0)
+  check("{kind}, busy at its start", kind.of([one_or_more(a)] + idle), long, 0)
+  check("{kind}, busy at its end", kind.of(idle + [one_or_more(a)]), long, 0)
+  check("{kind}, idle in each round", :repeat(a, kind.of(idle)), long, 0)
+  check("{kind}, skipped", kind.of(needed), [], if kind is :choice { 1 } else { needed.size })
+
+  // For a parallel part, the search itself has to look at each branch in each round.
+  if kind is not :parallel {
+    check("{kind}, mostly idle in each round", one_or_more(kind.of(idle + [a])), long, 0)
+  }
+}
+
+fn main() {
+  for kind in Kind.all { check_wide(kind) }
 }
