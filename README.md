@@ -81,8 +81,8 @@ the search can't yet tell whether the trace follows the procedure, `align` fails
 instead, so that a faultless trace is never blamed. Try again with a larger budget.
 
 One narrow pass comes first. It may spend 25,000 on each event, and once more at the end, on top of the
-budget. Laying out the answer isn't counted, and is quadratic in a parallel part's width: 5,000 branches
-take 0.2 s.
+budget. Laying out the answer isn't counted. That glances at each child of each part that the run goes
+through, so 100,000 rounds of a part that's 5,000 wide take under a second.
 
 The work that's needed is polynomial unless branches of one parallel part share a step name. Then it
 can be exponential, and it helps if each branch also has a name that no other has. These times are from

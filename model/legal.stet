@@ -89,6 +89,22 @@ pub proof fn one_more_in_turn(parts: [Part], first: Int, count: Int, before: [St
   prove (before + next)[..before.size] == before and (before + next)[before.size..] == next
 }
 
+pub proof fn one_more_together(
+  parts: [Part],
+  first: Int,
+  count: Int,
+  before: [Step],
+  next: [Step],
+  run: [Step],
+) {
+  require 0 <= count < parts.size,
+    is_run_together(parts, first, count, before),
+    is_run(parts[count], first + size_before(parts, count), next),
+    interleaves(before, next, run)
+
+  claim is_run_together(parts, first, count + 1, run)
+}
+
 pub proof fn one_more_repeat(
   body: Part,
   redo: Part,

@@ -2,8 +2,10 @@
 //
 // A search only says which events it matched to which steps. This module fills in the skipped steps
 // around those by following the procedure itself, so the run is legal whatever the search says.
-import ../model/legal { is_run }
-import ../model/parts { Part, Step }
+part proofs/layout
+
+import ../model/legal { interleaves, is_run }
+import ../model/parts { Part, Step, children_of, size_before }
 import ../model/tree as trees { NodeId, Tree }
 
 pub type Pick =
@@ -28,16 +30,20 @@ pub fn run_of(part: Part, tree: Tree, id: NodeId, picks: [Pick]) -> List<Planned
   proved require tree.has_part(id, part)
   claim is_run(part, id, steps_of(result))
   claim terminates
+  decreases (tree.nodes.size - id, tree.nodes[id].children.size + 1)
 
   match part {
     :step(name) => [Planned { step: Step { name, number: id }, event: event_of(picks) }]
-    :sequence(parts) => run_in_turn(parts, tree, id, picks)
+    :sequence(parts) | :parallel(parts) => {
+      run = run_of_children(parts, tree, id, 0, parts.size, picks)
+      proof whole_stretch_is_a_run(part, id, steps_of(run))
+      run
+    }
     :choice(parts) => {
       chosen = chosen_option(tree, id, picks)
       proof trees.child_has_its_part(tree, id, chosen)
       run_of(parts[chosen], tree, tree.nodes[id].children[chosen], picks)
     }
-    :parallel(parts) => run_together(parts, tree, id, picks)
     :repeat(body, redo) => run_in_rounds(body, redo, tree, id, picks)
   }
 }
@@ -56,39 +62,51 @@ fn chosen_option(tree: Tree, id: NodeId, picks: [Pick]) -> Int {
     else panic("no choice is empty")
 }
 
-fn run_in_turn(parts: [Part], tree: Tree, id: NodeId, picks: [Pick]) -> List<Planned> {
-  proved require tree.has_part(id, :sequence(parts))
-  claim legal.is_run_in_turn(parts, id + 1, parts.size, steps_of(result))
+// Returns the run of the children at `from..to` of a sequence or a parallel part. Going by halves
+// copies each step only a few times, and passes over idle children without laying them out.
+fn run_of_children(
+  parts: [Part],
+  tree: Tree,
+  id: NodeId,
+  from: Size,
+  to: Size,
+  picks: [Pick],
+) -> List<Planned> {
+  proved require tree.has_part(id, :sequence(parts)) or tree.has_part(id, :parallel(parts))
+  proved require from <= to <= parts.size
+  claim is_stretch(tree.nodes[id].source, id, from, to, steps_of(result))
+  decreases (tree.nodes.size - id, to - from)
 
-  shares = share_out(tree, id, picks)
-  var run = List<Planned>()
-  for at, part in parts {
-    proof trees.child_has_its_part(tree, id, at)
-    next = run_of(part, tree, tree.nodes[id].children[at], shares[at])
-    proof legal.one_more_in_turn(parts, id + 1, at, steps_of(run), steps_of(next))
-    run.append(next)
+  node = tree.nodes[id]
+  proof trees.node_has_its_shape(tree, id)
+  if picks.is_empty() and node.children[from..to].all(child => tree.skip_costs[child] == 0) {
+    proof free_children_can_idle(tree, id, from, to)
+    return []
   }
 
-  run
-}
-
-fn run_together(parts: [Part], tree: Tree, id: NodeId, picks: [Pick]) -> List<Planned> {
-  proved require tree.has_part(id, :parallel(parts))
-  claim legal.is_run_together(parts, id + 1, parts.size, steps_of(result))
-
-  shares = share_out(tree, id, picks)
-  var run = List<Planned>()
-  for at, part in parts {
-    proof trees.child_has_its_part(tree, id, at)
-    run = interleave(run, run_of(part, tree, tree.nodes[id].children[at], shares[at]))
+  if to - from <= 1 {
+    child = node.children[from..to][0]
+    proof trees.child_has_its_part(tree, id, from)
+    only = run_of(parts[from], tree, child, picks)
+    proof child_is_a_stretch(node.source, id, from, steps_of(only))
+    return only
   }
 
+  middle = (from + to) / 2
+  cut = node.children[middle]
+  left = run_of_children(parts, tree, id, from, middle, picks.filter(pick => pick.node() < cut))
+  right = run_of_children(parts, tree, id, middle, to, picks.filter(pick => pick.node() >= cut))
+  spec first = steps_of(left)
+  spec second = steps_of(right)
+  run = if node.kind is :parallel { interleave(left, right) } else { left + right }
+  proof stretches_join(node.source, id, from, middle, to, first, second, steps_of(run))
   run
 }
 
 fn run_in_rounds(body: Part, redo: Part, tree: Tree, id: NodeId, picks: [Pick]) -> List<Planned> {
   proved require tree.has_part(id, :repeat(body, redo))
   claim is_run(:repeat(body, redo), id, steps_of(result))
+  decreases (tree.nodes.size - id, 0)
 
   children = tree.nodes[id].children
   var rounds =

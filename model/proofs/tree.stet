@@ -71,7 +71,7 @@ spec fn prices_in(names: Map<Text, Name>) -> [Price] {
   names.entry_list().map(entry => entry.value.price())
 }
 
-// Whether no run of a node costs less than its total, when all of its steps are skipped.
+// Whether each node's total is the cost of its cheapest run, when all of its steps are skipped.
 pub spec fn are_cheapest(nodes: [Node], prices: [Price], totals: [Int]) -> Bool {
   opaque
 
@@ -84,6 +84,7 @@ pub spec fn is_cheapest(node: Node, prices: [Price], totals: [Int], id: Int) -> 
     :step(name) => name < prices.size and total == prices[name].skip
     :sequence | :parallel => total == total_of(node.children, totals)
     :choice => every child in node.children { child < totals.size and total <= totals[child] }
+      and any child in node.children { totals.get(child) == total }
     :repeat => node.children.first() is some(body) and totals.get(body) == total
   }
 }
