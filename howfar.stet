@@ -82,6 +82,7 @@ pub fn Procedure.align(self, trace: [Text], budget: Size = default_budget) -> Al
 
   // A trace that follows the procedure is never blamed.
   claim if succeeds and allows(@part, trace) { result.cost == 0 }
+  claim if succeeds { result.follows() == allows(@part, trace) }
 
   // No way to align the trace is cheaper than one that's called :cheapest, or than a floor.
   claim if succeeds {
@@ -92,8 +93,10 @@ pub fn Procedure.align(self, trace: [Text], budget: Size = default_budget) -> Al
 
   claim if succeeds and result.search is :out_of_budget(floor) { 0 < floor < result.cost }
 
-  // It only settles for less than the cheapest once the search has run out of budget.
+  // It only settles for less than the cheapest once a search has run out of half the budget or
+  // more.
   claim (succeeds and result.search is :cheapest) or search.Answer.widen failed _
+  claim before search.Answer.widen(_, _, _, _, share) { share.left >= budget / 2 }
 
   answer = search.cheapest(@tree, @costs, trace, budget)
   prove every rival: List<Move> {
@@ -152,6 +155,17 @@ pub fn Procedure.report(self, traces: [List<Text>], budget: Size = default_budge
 }
 
 fn Procedure.align_if_decided(self, trace: [Text], budget: Size) -> Alignment? {
+  // A report's claims are about this function, and these two tie it to `align`.
+  claim before Procedure.align(procedure, events, allowed) {
+    identical(procedure, self) and events == trace and allowed == budget
+  }
+
+  claim if result is some(alignment) {
+    Procedure.align returned alignment
+  } else {
+    Procedure.align failed _
+  }
+
   @align(trace, budget) catch Undecided(_) { none }
 }
 
