@@ -99,6 +99,8 @@ the scripts in test/, with the default budget:
 
 ## What's proved
 
+`Procedure.new` refuses just the procedures that have an empty choice, and gives the path to one.
+
 For any procedure, costs, trace and budget, if `align` returns an alignment:
 - Its observed side is exactly the trace.
 - Its model side is a complete legal run, as model/legal.stet defines one. That's true of the very
@@ -106,7 +108,7 @@ For any procedure, costs, trace and budget, if `align` returns an alignment:
 - Its cost is the sum of your prices for its skipped and extra steps.
 - If it says `:cheapest`, no alignment of the trace with any legal run costs less.
 - If it says `:out_of_budget(floor)`, none costs less than `floor`, which is above zero and below its cost.
-- It costs zero exactly when the trace follows the procedure.
+- It costs zero, and `follows()` is true, exactly when the trace follows the procedure.
 
 `align` only says `:out_of_budget`, or fails with `Undecided`, after its last search was given at
 least half of the budget and reported that it ran out.
@@ -140,7 +142,6 @@ a panic, and not a wrong answer.
     floor is only compared with the run that the trace was made from.
 - That the budget bounds the time. test/budget.stet tries deep and wide procedures against a limit on
   processor time.
-- That `Procedure.new` refuses just the procedures that have an empty choice.
 - That the unused parts are the largest ones, have steps and don't overlap, and the order of
   deviations that are in equally many traces.
 - All that's printed.

@@ -57,6 +57,10 @@ pub fn Procedure.new(take part: Part, take costs: Costs = Costs {}) -> Procedure
     result.part == old part and identical(result.costs, old costs)
   }
 
+  // It refuses just the procedures that have an empty choice, and says where one is.
+  claim fails == any path: List<Int> { parts.is_empty_choice_at(old part, path) }
+  claim if fails EmptyChoice(refusal) { parts.is_empty_choice_at(old part, refusal.path) }
+
   tree = Tree.new(part, costs)
   Procedure { part, costs, tree }
 }

@@ -86,6 +86,10 @@ pub spec fn found_at(part: Part, path: [Int]) -> Part? {
   found_at(try children_of(part).get(position), path[1..])
 }
 
+pub spec fn is_empty_choice_at(part: Part, path: [Int]) -> Bool {
+  found_at(part, path) is some(:choice(options)) and options.is_empty()
+}
+
 // The number of the part that a path leads to, if the one that it starts from is 0.
 pub spec fn number_at(part: Part, path: [Int]) -> Int {
   decreases path.size

@@ -62,16 +62,30 @@ pub EmptyChoice is Shown {
 
 pub fn Tree.new(part: Part, costs: Costs) -> Tree fails EmptyChoice {
   claim if succeeds { result.has_part(root, part) and result.has_costs(costs) }
+  claim if succeeds {
+    every path: List<Int> { not parts.is_empty_choice_at(part, path) }
+  }
+
+  claim if fails EmptyChoice(refusal) { parts.is_empty_choice_at(part, refusal.path) }
 
   Numbering { nodes, texts } = Numbering.of(part)
   if nodes.find_where(node => node.kind is :choice and node.children.is_empty()) is some(id) {
+    prove is_linked(nodes, id)
     fail EmptyChoice { path: path_in(nodes, id) }
   }
 
   names = describe_names(nodes, texts, costs)
   skip_costs = cheapest_runs(nodes, names.values().map(name => name.price()))
   lead_costs = leads(nodes, skip_costs)
-  Tree { nodes, names, skip_costs, lead_costs }
+  tree = Tree { nodes, names, skip_costs, lead_costs }
+  prove every path: List<Int> { not parts.is_empty_choice_at(part, path) } by {
+    path_leads_to_a_node(tree, root, path)
+    if parts.found_at(part, path) is not none {
+      node_has_its_shape(tree, parts.number_at(part, path))
+    }
+  }
+
+  tree
 }
 
 // Whether a node stands for a part.
