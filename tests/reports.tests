@@ -90,7 +90,8 @@ test "a report agrees with its traces' alignments" (seed: u32, count: u8) {
   expect report.costs.map(cost => if cost is :exactly(n) { n } else { -1 })
     == alignments.map(one => one.cost)
   expect report.deviations.sum(deviation => deviation.cost) == alignments.sum(one => one.cost)
-  expect report.deviations.map(deviation => -deviation.traces).is_sorted()
+  ranks = report.deviations.map(row => (-row.traces, -row.times, row.name, row.kind is :extra))
+  expect ranks.is_sorted()
   for deviation in report.deviations {
     counts = alignments.map(one => one.moves.count(move => match deviation.kind {
       :skipped => move is :skipped(step) and step.name == deviation.name
@@ -108,6 +109,7 @@ test "a report agrees with its traces' alignments" (seed: u32, count: u8) {
   }
 
   for unused in report.unused {
+    expect not step_paths(unused.part, []).is_empty()
     if unused.path.is_empty() { continue }
     expect used.any(path => is_under(path, unused.path[..unused.path.size - 1]))
   }

@@ -96,6 +96,15 @@ test "every procedure of three leaves, with every trace of up to four events" {
   }
 }
 
+test "parts with one child or none, at the lowest and the highest costs" {
+  a: Part = :step("a")
+  odd: List<Part> = [:parallel([]), :parallel([a]), :sequence([a]), :choice([a])]
+  costs = Costs { skip: each(1, 0xffff_ffff), extra: each(1, 0xffff_ffff) }
+  for part in combined(odd[each(0..4)], odd[each(0..4)]) {
+    for line in ["", "a", "a a", "a x a a"] { check_cheapest(part, costs, events(line)) }
+  }
+}
+
 test "random procedures get the cheapest alignment" {
   set_time_limit(120s)
   names = each(2, 5, 1000)
