@@ -319,9 +319,7 @@ fn savings_of_branches(lanes: Lanes, cue: Cue, edit memo: Memo, edit budget: Bud
   }
 
   budget.spend(savings.size * work_per_operation)
-  spec unsorted = savings
   savings.sort_by_int(saving => saving.position)
-  proof branches_make_the_part(lanes, cue, unsorted, savings)
   savings
 }
 

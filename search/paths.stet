@@ -69,12 +69,7 @@ pub fn Paths.take_in(
     every arrival in arrivals { @reach(after(arrival.0), arrival.1.cost) }
   }
 
-  for done, (item, path) in arrivals {
-    invariant @improve_on(old self)
-      and every arrival in arrivals[..done] { @reach(after(arrival.0), arrival.1.cost) }
-
-    @offer(after(item), path)
-  }
+  for (item, path) in arrivals { @offer(after(item), path) }
 
   @spread(lanes, edit trails, edit budget)
 }
@@ -103,15 +98,12 @@ fn Paths.spread_cheapest(edit self, lanes: Lanes, edit trails: Trails<Deed>) {
 
   if path.cost < cost { return }
 
-  spec popped = self
   id = point / 2
   if point == before(id) {
     @go_into(lanes, id, path)
   } else if id != @lane {
     @go_on_from(lanes, id, path, edit trails)
   }
-
-  prove @improve_on(popped) and @pass_on(lanes, point, path.cost)
 }
 
 fn Paths.go_into(edit self, lanes: Lanes, id: NodeId, path: Path) {

@@ -238,7 +238,6 @@ pub proof fn siblings_are_apart(tree: Tree, id: Int, one: Int, other: Int) {
   claim if one < other { tree.nodes[children[one]].end <= children[other] }
   claim if other < one { tree.nodes[children[other]].end <= children[one] }
 
-  child_has_its_place(tree, id, other)
   if one != other {
     children_are_in_order(tree.nodes, id, min(one, other), max(one, other))
   }

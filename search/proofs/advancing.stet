@@ -255,10 +255,7 @@ proof fn reach_goes_back(tree: Tree, id: NodeId, last: Int, at: Int, step: NodeI
 
   trees.node_has_its_shape(tree, id)
   trees.child_has_its_lead(tree, id, own)
-  if last != at_start {
-    trees.child_has_its_lead(tree, id, last)
-    trees.siblings_are_apart(tree, id, last, at)
-  }
+  if last != at_start { trees.siblings_are_apart(tree, id, last, at) }
 }
 
 proof fn opens_branch(

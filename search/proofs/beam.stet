@@ -127,7 +127,6 @@ proof fn plan_is_followed(
   event = events[0]
   later = events[1..]
   extra = tree.name(event.name).extra_cost
-  prove events == [event] + later and plan.extra_price(tree.prices(), event.name) == extra
   prove plan.all_extra(events, tree.prices()) == extra + plan.all_extra(later, tree.prices())
   if not plan.takes(whole, event) {
     seen_keeps_up(beam, tree, layer, from, cost + extra, later, limit, whole)

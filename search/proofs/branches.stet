@@ -474,14 +474,6 @@ spec fn is_sorted(savings: [Saving]) -> Bool {
   }
 }
 
-proof fn branches_make_the_part(lanes: Lanes, cue: Cue, savings: [Saving], sorted: [Saving]) {
-  require lanes.tree.nodes.get(cue.item) is some(node)
-    and are_savings_of_branches(lanes, cue, node.children.size, savings)
-  require is_permutation(sorted, savings), is_sorted(sorted)
-
-  claim are_savings_of_part(lanes, cue, sorted)
-}
-
 // Whether crossings were only added or made cheaper, for these savings of one item.
 spec fn only_adds(
   earlier: Map<Cue, Crossing>,

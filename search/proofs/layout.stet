@@ -42,6 +42,7 @@ proof fn child_is_a_stretch(part: Part, number: Int, at: Int, run: [Step]) {
       }
     }
   } by {
+    // Each kind of part defines its runs by adding one child at a time.
     if part is :parallel(_) {
       legal.one_more_together(parts, number + 1, at, before, run, whole)
     } else {
@@ -126,10 +127,12 @@ proof fn whole_stretch_is_a_run(part: Part, number: Int, run: [Step]) {
   claim is_run(part, number, run)
 
   nothing_interleaves(run, run)
+
+  // Nothing is done before the first child.
   prove is_run_up_to(part, number, 0, []) and joins(part, [], run, run)
 }
 
-// No step is free to skip, so a part that is has a run with no steps.
+// Every step costs something to skip, so a part that's free to skip has a run with no steps.
 proof fn free_part_can_idle(tree: Tree, id: NodeId) {
   require id < tree.nodes.size, tree.skip_costs.get(id) == 0
   decreases (tree.nodes.size - id, tree.nodes[id].children.size + 1)
@@ -139,17 +142,12 @@ proof fn free_part_can_idle(tree: Tree, id: NodeId) {
   claim is_run(node.source, id, [])
 
   trees.node_has_its_shape(tree, id)
-  trees.root_holds_all(tree)
   prove trees.is_cheapest(node, tree.prices(), tree.skip_costs, id)
   if node.kind is :sequence | :parallel {
     free_children_can_idle(tree, id, 0, node.children.size)
-    whole_stretch_is_a_run(node.source, id, [])
   } else if node.children.find_where(child => tree.skip_costs.get(child) == 0) is some(at) {
     trees.child_has_its_part(tree, id, at)
     free_part_can_idle(tree, node.children[at])
-    if node.source is :repeat(body, redo) {
-      prove legal.is_run_in_rounds(body, redo, id + 1, 0, [])
-    }
   }
 }
 
@@ -177,5 +175,7 @@ proof fn free_children_can_idle(tree: Tree, id: NodeId, from: Int, to: Int) {
   trees.child_has_its_part(tree, id, to - 1)
   free_part_can_idle(tree, node.children[to - 1])
   child_is_a_stretch(node.source, id, to - 1, [])
+
+  // The last child's empty run goes after that of the others.
   stretches_join(node.source, id, from, to - 1, to, [], [], [])
 }
