@@ -63,7 +63,7 @@ override them. A cost is from 1 to 2^32 - 1, and `Cost.of(n)` checks one that co
 
 `procedure.align(trace)` returns an `Alignment`:
 - `moves` are each `:matched(step)`, `:skipped(step)` or `:extra(name)`. `procedure.path_to(step)` says
-  where a step is, as a list of positions that count from 0.
+  where a step is, as a list of positions that count from 0. The step has to be from that procedure.
 - `cost` is their total, and `follows()` says whether it's zero.
 - `search` is `:cheapest`, or `:out_of_budget(floor)` if a cheaper alignment may exist. None costs less
   than `floor`.
@@ -73,6 +73,8 @@ override them. A cost is from 1 to 2^32 - 1, and `Cost.of(n)` checks one that co
 - `deviations` are those in the most traces first, each with its `traces`, `times` and `cost`.
 - `unused` has the largest parts in which no step matched an event, each with its `path`.
 
+The last two leave out undecided traces, and an `:at_most` trace can overstate them.
+
 ## The budget
 
 Both calls take a `budget` for each trace. It counts work, so answers don't depend on the machine. The
@@ -80,9 +82,13 @@ default of 100,000,000 is up to about a second. If it runs out, you get the best
 the search can't yet tell whether the trace follows the procedure, `align` fails with `Undecided`
 instead, so that a faultless trace is never blamed. Try again with a larger budget.
 
-One narrow pass comes first. It may spend 25,000 on each event, and once more at the end, on top of the
-budget. Laying out the answer isn't counted. That glances at each child of each part that the run goes
-through, so 100,000 rounds of a part that's 5,000 wide take under a second.
+One narrow pass comes first. On top of the budget, it gets 25,000 for each event and once more for the
+end, and may spend that anywhere in the trace. Laying out the answer isn't counted. That glances at each
+child of each part that the run goes through, so 100,000 rounds of a part that's 5,000 wide take under a
+second.
+
+Keep a procedure's nesting shallow, by listing parts side by side. Parallel parts that are nested 10,000
+deep take 4 s outside the budget, and at around 100,000 levels the stack runs out, which is a panic.
 
 The work that's needed is polynomial unless branches of one parallel part share a step name. Then it
 can be exponential, and it helps if each branch also has a name that no other has. These times are from
@@ -110,8 +116,8 @@ For any procedure, costs, trace and budget, if `align` returns an alignment:
 - If it says `:out_of_budget(floor)`, none costs less than `floor`, which is above zero and below its cost.
 - It costs zero, and `follows()` is true, exactly when the trace follows the procedure.
 
-`align` only says `:out_of_budget`, or fails with `Undecided`, after its last search was given at
-least half of the budget and reported that it ran out.
+`align` only says `:out_of_budget`, or fails with `Undecided`, after the last stage of its search was
+given at least half of the budget and reported that it ran out.
 
 `path_to` returns a path to the part that has the step's number.
 
@@ -140,8 +146,11 @@ a panic, and not a wrong answer.
   - random ones with seven branches, under budgets from 0 up
   - the large cases in test/, of up to 100,000 events. Where neither plain version can cope, the
     floor is only compared with the run that the trace was made from.
-- That the budget bounds the time. test/budget.stet tries deep and wide procedures against a limit on
-  processor time.
+- That the default budget recognizes a faultless trace of up to 60 look-alike branches, if each has a
+  name of its own.
+- That the budget bounds the search's time, and that laying out is quick. test/budget.stet and
+  test/layout.stet try deep and wide procedures against a limit on processor time.
+- That `steps`, `optional`, `one_or_more` and `zero_or_more` build the parts that their names say.
 - That the unused parts are the largest ones, have steps and don't overlap, and the order of
   deviations that are in equally many traces.
 - All that's printed.
