@@ -112,7 +112,7 @@ pub fn Procedure.align(self, trace: [Text], budget: Size = default_budget) -> Al
   proof if allows(@part, trace) { alignments.following_is_free(@part, trace, @costs) }
   if answer.floor == 0 and answer.best.cost > 0 { fail Undecided { budget } }
 
-  run = layout.run_of(@part, @tree, trees.root, answer.best.picks)
+  run = layout.run_of(@part, @tree, trees.root, answer.best.picks, :finished)
   moves = alignments.side_by_side(trace, run)
   proof alignments.model_side_has_their_names(moves)
   cost = alignments.total_cost(moves, @costs)

@@ -26,7 +26,7 @@ fn case_of(seed: Int, names: Int) -> Case {
 fn Case.check(self, outcome: Outcome) {
   expect outcome.floor <= @lowest
   best = outcome.best else return
-  run = layout.run_of(@drawn.part, @tree, trees.root, best.picks)
+  run = layout.run_of(@drawn.part, @tree, trees.root, best.picks, :finished)
   expect alignment.total_cost(alignment.side_by_side(@trace, run), @drawn.costs) == best.cost
 }
 

@@ -1,0 +1,4 @@
+// What the caller knows about a case.
+
+// An open trace's case is still under way, so more events may come.
+pub type Status = finished | open
