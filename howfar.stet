@@ -103,26 +103,23 @@ pub fn Procedure.align(self, trace: [Text], budget: Size = default_budget) -> Al
   claim before search.Answer.widen(_, _, _, _, share) { share.left >= budget / 2 }
 
   answer = search.cheapest(@tree, @costs, trace, budget)
+  floor = answer.floor.cost
   prove every rival: List<Move> {
-    if is_alignment(@part, trace, rival) { answer.floor <= total_price(rival, @costs) }
+    if is_alignment(@part, trace, rival) { floor <= total_price(rival, @costs) }
   } by {
-    rivals.floor_holds_for(@tree, @part, @costs, trace, answer.floor, rival)
+    rivals.floor_holds_for(@tree, @part, @costs, trace, floor, rival)
   }
 
   proof if allows(@part, trace) { alignments.following_is_free(@part, trace, @costs) }
-  if answer.floor == 0 and answer.best.cost > 0 { fail Undecided { budget } }
+  if floor == 0 and answer.best.score.cost > 0 { fail Undecided { budget } }
 
   run = layout.run_of(@part, @tree, trees.root, answer.best.picks, :finished)
   moves = alignments.side_by_side(trace, run)
   proof alignments.model_side_has_their_names(moves)
   cost = alignments.total_cost(moves, @costs)
-  if cost != answer.best.cost or cost < answer.floor { panic("the search mispriced an alignment") }
+  if cost != answer.best.score.cost or cost < floor { panic("the search mispriced an alignment") }
 
-  Alignment {
-    moves,
-    cost,
-    search: if cost == answer.floor { :cheapest } else { :out_of_budget(answer.floor) },
-  }
+  Alignment { moves, cost, search: if cost == floor { :cheapest } else { :out_of_budget(floor) } }
 }
 
 // Aligns each trace, and reports the most common deviations and the parts that nobody used. Each

@@ -31,11 +31,16 @@ pub spec fn cost_of_unknown(tree: Tree, costs: Costs, trace: [Text]) -> Int {
   trace.sum(text => if tree.names.has(text) { 0 } else { Int(costs.of_extra(text)) })
 }
 
-// The picks of an alignment, and its cost.
-pub data Solution { picks: List<Pick>, cost: Int }
+// Alignments are ranked by their cost, and then by what their remaining steps would cost to skip.
+pub data Score { cost: Int, remaining: Int = 0 }
 
-// The best alignment that a search found, if any, and a cost that no alignment is below.
-pub data Outcome { best: Solution?, floor: Int }
+pub Score is Ordered
+
+// The picks of an alignment, and its score.
+pub data Solution { picks: List<Pick>, score: Score }
+
+// The best alignment that a search found, if any, and a score that no alignment is below.
+pub data Outcome { best: Solution?, floor: Score }
 
 // The work that a search may still do. The charges are set so that a unit takes about the same time
 // wherever it's spent.

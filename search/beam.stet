@@ -6,7 +6,9 @@
 part proofs/beam
 
 import ../model/tree as trees { NodeId, Tree }
-import ./basics { Budget, Event, OutOfBudget, Outcome, Solution, Trail, Trails, are_in_order }
+import ./basics {
+  Budget, Event, OutOfBudget, Outcome, Score, Solution, Trail, Trails, are_in_order,
+}
 import ./layout { Pick }
 import ./outlook { Outlook }
 import ./progress { Advance, Progress }
@@ -18,13 +20,13 @@ import ./urgency { Urgencies }
 
 pub data Options {
   width: Size,
-  ceiling: Int = Int.max_value(),  // Only an alignment that costs less than this is wanted.
+  ceiling: Score = Score { cost: Int.max_value() },  // Only a lower score is wanted.
   looks_ahead: Bool = false,  // This judges candidates better, but walks the procedure for each.
 }
 
 data Candidate {
   cost: Int,
-  floor: Int,        // With the rest of the trace, it will cost at least this much.
+  floor: Score,      // With the rest of the trace, it will score at least this much.
   urgency: Int = 0,  // The total for its matches. Where floors are equal, the highest is kept.
   trail: Trail = none,
 
@@ -35,8 +37,8 @@ data Candidate {
 
 type Layer = Map<Progress, Candidate>
 
-type Beam { options: Options, floor: Int, outlook: Outlook, trails: Trails<Pick> = Trails.new() }
-  claim @floor <= @options.ceiling
+type Beam { options: Options, floor: Score, outlook: Outlook, trails: Trails<Pick> = Trails.new() }
+  claim @floor.cost <= @options.ceiling.cost
 
 // The charge for making a progress and looking it up, apart from what depends on its size.
 const work_per_candidate = 16
@@ -47,16 +49,16 @@ const work_per_step = 3
 pub fn search(tree: Tree, events: [Event], options: Options, edit budget: Budget) -> Outcome
     fails OutOfBudget {
   proved require are_in_order(events)
-  claim if succeeds { is_floor(tree, events, result.floor) }
+  claim if succeeds { is_floor(tree, events, result.floor.cost) }
 
   var beam = Beam { options, floor: options.ceiling, outlook: Outlook.new(tree, events) }
-  var layer = [(Progress {}, Candidate { cost: 0, floor: 0 })].list()
+  var layer = [(Progress {}, Candidate { cost: 0, floor: Score { cost: 0 } })].list()
   var urgencies = Urgencies.new(events)
   for done, event in events {
     invariant beam.outlook.events == events[done..]
     invariant every limit: Int {
       if can_beat(tree, Progress {}, 0, events, limit) {
-        beam.floor < limit or any_can_beat(tree, layer, events[done..], limit)
+        beam.floor.cost < limit or any_can_beat(tree, layer, events[done..], limit)
       }
     }
 
@@ -65,7 +67,7 @@ pub fn search(tree: Tree, events: [Event], options: Options, edit budget: Budget
   }
 
   outcome = beam.finish(tree, layer, edit budget)
-  proof nothing_beats_a_floor(tree, events, outcome.floor)
+  proof nothing_beats_a_floor(tree, events, outcome.floor.cost)
   outcome
 }
 
@@ -80,11 +82,14 @@ fn Beam.next_layer(
 ) -> List<(Progress, Candidate)> fails OutOfBudget {
   spec events = old @outlook.events
   proved require events.first() == event and are_in_order(events)
-  claim if succeeds { @outlook.events == events[1..] and @floor <= old @floor }
+  claim if succeeds {
+    @outlook.events == events[1..] and @floor.cost <= old @floor.cost
+  }
+
   claim if succeeds {
     every limit: Int {
       if any_can_beat(tree, old layer, events, limit) {
-        @floor < limit or any_can_beat(tree, result, events[1..], limit)
+        @floor.cost < limit or any_can_beat(tree, result, events[1..], limit)
       }
     }
   }
@@ -154,7 +159,7 @@ fn Beam.expand(
   cost = from.cost + name.extra_cost
   @offer(edit next, progress, Candidate {
     cost,
-    floor: cost,
+    floor: Score { cost },
     urgency: from.urgency,
     trail: from.trail,
   })
@@ -192,7 +197,7 @@ fn Beam.offer_matches(
     cost = from.cost + advance.cost
     @offer(edit layer, take advance.progress, Candidate {
       cost,
-      floor: cost,
+      floor: Score { cost },
       urgency: from.urgency + urgency,
       trail: from.trail,
       matched: step,
@@ -202,12 +207,11 @@ fn Beam.offer_matches(
 }
 
 fn Beam.offer(self, edit layer: Layer, take progress: Progress, candidate: Candidate) {
+  proved require candidate.floor.cost == candidate.cost
   claim improves(old layer, layer) and @has_seen(layer, old progress, candidate.cost)
-  claim if has_not_looked_ahead(old layer) and candidate.floor == candidate.cost {
-    has_not_looked_ahead(layer)
-  }
+  claim if has_not_looked_ahead(old layer) { has_not_looked_ahead(layer) }
 
-  if candidate.cost >= @options.ceiling { return }
+  if candidate.floor >= @options.ceiling { return }
   if layer.get(progress) is some(known) and known.cost <= candidate.cost { return }
   layer.put(progress, candidate)
 }
@@ -216,12 +220,12 @@ fn Beam.offer(self, edit layer: Layer, take progress: Progress, candidate: Candi
 fn Beam.narrow(edit self, tree: Tree, edit layer: List<(Progress, Candidate)>, edit budget: Budget)
     fails OutOfBudget {
   spec events = old @outlook.events
-  proved require layer.all(entry => entry.1.floor == entry.1.cost)
-  claim if succeeds { @outlook.events == events and @floor <= old @floor }
+  proved require layer.all(entry => entry.1.floor.cost == entry.1.cost)
+  claim if succeeds { @outlook.events == events and @floor.cost <= old @floor.cost }
   claim if succeeds {
     every limit: Int {
       if any_can_beat(tree, old layer, events, limit) {
-        @floor < limit or any_can_beat(tree, layer, events, limit)
+        @floor.cost < limit or any_can_beat(tree, layer, events, limit)
       }
     }
   }
@@ -229,7 +233,9 @@ fn Beam.narrow(edit self, tree: Tree, edit layer: List<(Progress, Candidate)>, e
   if @options.looks_ahead { look_ahead(edit @outlook, tree, edit layer, edit budget) }
   prove every limit: Int {
     every entry in layer {
-      if can_beat(tree, entry.0, entry.1.cost, @outlook.events, limit) { entry.1.floor < limit }
+      if can_beat(tree, entry.0, entry.1.cost, @outlook.events, limit) {
+        entry.1.floor.cost < limit
+      }
     }
   } by {
     cost_is_below_limit(tree, entry.0, entry.1.cost, @outlook.events, limit)
@@ -255,13 +261,13 @@ fn look_ahead(
 
     budget.spend(tree.nodes.size)
     floor = layer[at].1.cost + outlook.floor(tree, layer[at].0)
-    layer[at].1.floor = floor
+    layer[at].1.floor = Score { cost: floor }
   }
 }
 
 fn Beam.drop_least_promising(edit self, edit layer: List<(Progress, Candidate)>) {
-  claim @floor <= old @floor and @outlook.events == old @outlook.events
-  claim every entry in old layer { layer.has(entry) or @floor <= entry.1.floor }
+  claim @floor.cost <= old @floor.cost and @outlook.events == old @outlook.events
+  claim every entry in old layer { layer.has(entry) or @floor.cost <= entry.1.floor.cost }
 
   if @options.looks_ahead {
     layer.retain(((_, candidate)) => candidate.floor < @options.ceiling)
@@ -269,7 +275,7 @@ fn Beam.drop_least_promising(edit self, edit layer: List<(Progress, Candidate)>)
 
   // The sorts are stable, so the first one breaks the second one's ties.
   layer.sort_by_int(((_, candidate)) => -candidate.urgency)
-  layer.sort_by_int(((_, candidate)) => candidate.floor)
+  layer.sort_by_int(((_, candidate)) => candidate.floor.cost)
   if layer.get(@options.width) is some((_, best_lost)) { @floor = min(@floor, best_lost.floor) }
   layer.truncate(@options.width)
 }
@@ -294,7 +300,7 @@ fn Beam.record_match(edit self, edit candidate: Candidate, event: Event) {
 fn Beam.finish(self, tree: Tree, layer: [(Progress, Candidate)], edit budget: Budget) -> Outcome
     fails OutOfBudget {
   claim if succeeds {
-    result.floor <= @floor and not any_can_beat(tree, layer, [], result.floor)
+    result.floor.cost <= @floor.cost and not any_can_beat(tree, layer, [], result.floor.cost)
   }
 
   var lowest = @options.ceiling, winner: Candidate? = none
@@ -307,9 +313,10 @@ fn Beam.finish(self, tree: Tree, layer: [(Progress, Candidate)], edit budget: Bu
       finishing_beats_limit(tree, progress, candidate.cost, limit)
     }
 
-    if cost < lowest { (lowest, winner) = (cost, candidate) }
+    score = Score { cost }
+    if score < lowest { (lowest, winner) = (score, candidate) }
   }
 
-  best = winner.map(candidate => Solution { picks: @trails.items(candidate.trail), cost: lowest })
+  best = winner.map(candidate => Solution { picks: @trails.items(candidate.trail), score: lowest })
   Outcome { best, floor: min(@floor, lowest) }
 }

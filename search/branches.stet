@@ -15,7 +15,9 @@
 part proofs/branches
 
 import ../model/tree as trees { NodeId, Tree }
-import ./basics { Budget, Event, OutOfBudget, Outcome, Solution, Trail, Trails, are_in_order }
+import ./basics {
+  Budget, Event, OutOfBudget, Outcome, Score, Solution, Trail, Trails, are_in_order,
+}
 import ./lanes as dealing { Cue, Lanes, work_per_operation }
 import ./layout { Pick }
 import ./paths { Deed, Path, Paths, after, before }
@@ -43,7 +45,7 @@ type Sweep {
 
 pub fn search(tree: Tree, events: [Event], edit budget: Budget) -> Outcome fails OutOfBudget {
   proved require are_in_order(events)
-  claim if succeeds { is_floor(tree, events, result.floor) }
+  claim if succeeds { is_floor(tree, events, result.floor.cost) }
 
   left_out = Set.of(events.map(event => event.name).filter(name => tree.name(name).is_contested))
   prices = List.filled_by(tree.names.size, name => if left_out.has(name) {
@@ -60,11 +62,12 @@ pub fn search(tree: Tree, events: [Event], edit budget: Budget) -> Outcome fails
   paid = lanes.skip_costs[trees.root] + events.sum(event => Int(prices[event.name].extra))
   cost = paid - sweep.savings.sum(saving => saving.amount)
   proof savings_give_a_floor(lanes, end, sweep.savings, cost)
-  if not left_out.is_empty() { return Outcome { best: none, floor: cost } }
+  score = Score { cost }
+  if not left_out.is_empty() { return Outcome { best: none, floor: score } }
 
   Outcome {
-    best: Solution { picks: sweep.picks(lanes, edit memo, edit budget), cost },
-    floor: cost,
+    best: Solution { picks: sweep.picks(lanes, edit memo, edit budget), score },
+    floor: score,
   }
 }
 

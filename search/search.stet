@@ -3,15 +3,15 @@
 import ../model/costs { Costs }
 import ../model/tree as trees { Tree }
 import ./basics {
-  Budget, Event, OutOfBudget, Outcome, Solution, are_in_order, cost_of_unknown, events_of,
+  Budget, Event, OutOfBudget, Outcome, Score, Solution, are_in_order, cost_of_unknown, events_of,
 }
 import ./beam
 import ./branches
 import ./proofs/counting
 import ./proofs/plan { is_floor }
 
-// The best alignment that was found, and a cost that no alignment is below.
-pub data Answer { best: Solution, floor: Int } where floor >= 0
+// The best alignment that was found, and a score that no alignment is below.
+pub data Answer { best: Solution, floor: Score } where floor.cost >= 0
 
 const first_width = 16
 
@@ -20,10 +20,14 @@ const first_width = 16
 const free_work_per_event = 25_000
 
 pub fn cheapest(tree: Tree, costs: Costs, trace: [Text], budget: Size) -> Answer {
-  claim is_floor(tree, events_of(tree, trace), result.floor - cost_of_unknown(tree, costs, trace))
+  claim is_floor(
+    tree,
+    events_of(tree, trace),
+    result.floor.cost - cost_of_unknown(tree, costs, trace),
+  )
 
   // It only stops short once the beams have used up their share, which is at least half the budget.
-  claim result.floor == result.best.cost or Answer.widen failed _
+  claim result.floor == result.best.score or Answer.widen failed _
   claim before Answer.widen(_, _, _, _, share) { share.left >= budget / 2 }
 
   var events = List<Event>(), unknown_cost = 0
@@ -43,8 +47,8 @@ pub fn cheapest(tree: Tree, costs: Costs, trace: [Text], budget: Size) -> Answer
   var answer = first else unmatched(tree, events), work = Budget { left: budget }
   if not answer.is_settled() { answer.split_branches(tree, events, edit work) }
   answer.widen(tree, events, width, edit work) catch OutOfBudget(_) {}  // The answer still stands.
-  answer.best.cost += unknown_cost
-  answer.floor += unknown_cost
+  answer.best.score.cost += unknown_cost
+  answer.floor.cost += unknown_cost
   answer
 }
 
@@ -52,7 +56,7 @@ pub fn cheapest(tree: Tree, costs: Costs, trace: [Text], budget: Size) -> Answer
 // if the procedure makes even that pass expensive.
 fn first_answer(tree: Tree, events: [Event]) -> Answer? {
   proved require are_in_order(events)
-  claim if result is some(answer) { is_floor(tree, events, answer.floor) }
+  claim if result is some(answer) { is_floor(tree, events, answer.floor.cost) }
 
   var allowance = Budget { left: free_work_per_event * (events.size + 1) }
   outcome = beam.search(tree, events, beam.Options { width: first_width }, edit allowance) catch _ {
@@ -64,24 +68,24 @@ fn first_answer(tree: Tree, events: [Event]) -> Answer? {
 
 // The answer that takes no search: the cheapest run is skipped, and every event is extra.
 fn unmatched(tree: Tree, events: [Event]) -> Answer {
-  claim is_floor(tree, events, result.floor) by { counting.zero_is_a_floor(tree, events) }
+  claim is_floor(tree, events, result.floor.cost) by { counting.zero_is_a_floor(tree, events) }
 
   cost = tree.skip_costs[trees.root] + events.sum(event => tree.name(event.name).extra_cost)
-  Answer { best: Solution { picks: [], cost }, floor: 0 }
+  Answer { best: Solution { picks: [], score: Score { cost } }, floor: Score { cost: 0 } }
 }
 
-fn Answer.is_settled(self) -> Bool { @floor == @best.cost }
+fn Answer.is_settled(self) -> Bool { @floor == @best.score }
 
 // This gets only half of the budget, since a beam can be the quicker way through a very long trace.
 fn Answer.split_branches(edit self, tree: Tree, events: [Event], edit budget: Budget) {
   proved require are_in_order(events)
-  claim if is_floor(tree, events, old @floor) { is_floor(tree, events, @floor) }
+  claim if is_floor(tree, events, old @floor.cost) { is_floor(tree, events, @floor.cost) }
   claim budget.left >= old budget.left / 2
 
   share = budget.left / 2
   var allowance = Budget { left: share }
   outcome = branches.search(tree, events, edit allowance) catch _ {
-    Outcome { best: none, floor: 0 }
+    Outcome { best: none, floor: Score { cost: 0 } }
   }
 
   budget.left -= share - allowance.left
@@ -95,13 +99,13 @@ fn Answer.split_branches(edit self, tree: Tree, events: [Event], edit budget: Bu
 fn Answer.widen(edit self, tree: Tree, events: [Event], narrowest: Size, edit budget: Budget)
     fails OutOfBudget {
   proved require are_in_order(events)
-  claim if is_floor(tree, events, old @floor) { is_floor(tree, events, @floor) }
+  claim if is_floor(tree, events, old @floor.cost) { is_floor(tree, events, @floor.cost) }
 
   var width = narrowest, looks_ahead = false
   while not @is_settled() {
     options = beam.Options {
       width: if looks_ahead { width } else { 4 * width },
-      ceiling: @best.cost,
+      ceiling: @best.score,
       looks_ahead,
     }
 
@@ -113,5 +117,5 @@ fn Answer.widen(edit self, tree: Tree, events: [Event], narrowest: Size, edit bu
 
 fn Answer.learn(edit self, take outcome: Outcome) {
   @floor = max(@floor, outcome.floor)
-  if outcome.best is some(found) and found.cost < @best.cost { @best = found }
+  if outcome.best is some(found) and found.score < @best.score { @best = found }
 }

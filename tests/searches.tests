@@ -2,7 +2,7 @@
 // run each search by itself against the plain version.
 import ../alignment
 import ../model/tree as trees { Tree }
-import ../search/basics { Budget, Event, Outcome }
+import ../search/basics { Budget, Event, Outcome, Score }
 import ../search/beam
 import ../search/branches
 import ../search/layout
@@ -24,10 +24,10 @@ fn case_of(seed: Int, names: Int) -> Case {
 }
 
 fn Case.check(self, outcome: Outcome) {
-  expect outcome.floor <= @lowest
+  expect outcome.floor.cost <= @lowest
   best = outcome.best else return
   run = layout.run_of(@drawn.part, @tree, trees.root, best.picks, :finished)
-  expect alignment.total_cost(alignment.side_by_side(@trace, run), @drawn.costs) == best.cost
+  expect alignment.total_cost(alignment.side_by_side(@trace, run), @drawn.costs) == best.score.cost
 }
 
 test "splitting branches is exact if no name is contested, and otherwise gives a true floor" {
@@ -39,7 +39,7 @@ test "splitting branches is exact if no name is contested, and otherwise gives a
     outcome = branches.search(case.tree, case.events, edit budget)
     case.check(outcome)
     if not case.events.any(event => case.tree.name(event.name).is_contested) {
-      expect outcome.floor == case.lowest and outcome.best?.cost == case.lowest
+      expect outcome.floor.cost == case.lowest and outcome.best?.score.cost == case.lowest
     }
   }
 }
@@ -57,7 +57,7 @@ test "a beam of any width gives a true floor, and a wide one is exact" {
           beam.search(
             case.tree,
             case.events,
-            beam.Options { width, ceiling, looks_ahead },
+            beam.Options { width, ceiling: Score { cost: ceiling }, looks_ahead },
             edit budget,
           )
         )
@@ -71,6 +71,6 @@ test "a beam of any width gives a true floor, and a wide one is exact" {
       edit budget,
     )
     case.check(wide)
-    expect wide.floor == case.lowest and wide.best?.cost == case.lowest
+    expect wide.floor.cost == case.lowest and wide.best?.score.cost == case.lowest
   }
 }

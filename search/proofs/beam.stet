@@ -32,13 +32,13 @@ spec fn any_can_beat(
 }
 
 spec fn Beam.keeps_up(self, tree: Tree, layer: Layer, events: [Event], limit: Int) -> Bool {
-  @options.ceiling < limit
+  @options.ceiling.cost < limit
     or any progress, candidate in layer { can_beat(tree, progress, candidate.cost, events, limit) }
 }
 
 // Whether a layer has a progress at no more than this cost, unless that cost isn't wanted.
 spec fn Beam.has_seen(self, layer: Layer, progress: Progress, cost: Int) -> Bool {
-  cost >= @options.ceiling or (layer.get(progress) is some(known) and known.cost <= cost)
+  cost >= @options.ceiling.cost or (layer.get(progress) is some(known) and known.cost <= cost)
 }
 
 spec fn improves(before: Layer, after: Layer) -> Bool {
@@ -46,7 +46,7 @@ spec fn improves(before: Layer, after: Layer) -> Bool {
 }
 
 spec fn has_not_looked_ahead(layer: Layer) -> Bool {
-  every _, candidate in layer { candidate.floor == candidate.cost }
+  every _, candidate in layer { candidate.floor.cost == candidate.cost }
 }
 
 spec fn Beam.has_tried(
@@ -158,7 +158,7 @@ spec fn have_same_costs(before: [(Progress, Candidate)], after: [(Progress, Cand
 // Whether no candidate's floor is too high.
 spec fn have_true_floors(tree: Tree, layer: [(Progress, Candidate)], events: [Event]) -> Bool {
   every entry in layer {
-    not can_beat(tree, entry.0, entry.1.cost, events, entry.1.floor)
+    not can_beat(tree, entry.0, entry.1.cost, events, entry.1.floor.cost)
   }
 }
 
