@@ -9,6 +9,7 @@ import ./alignment as alignments {
 import ./model/costs as pricing
 import ./model/legal { allows, is_run }
 import ./model/parts
+import ./model/traces as recording
 import ./model/tree as trees { Tree }
 import ./report as reports
 import ./search/layout
@@ -22,6 +23,10 @@ pub type Part = parts.Part
 pub type Cost = pricing.Cost
 pub type Costs = pricing.Costs
 pub type EmptyChoice = trees.EmptyChoice
+
+// Whether a trace is :finished, or :open because its case is still under way.
+pub type Status = recording.Status
+
 pub type Alignment = alignments.Alignment
 pub type Move = alignments.Move
 pub type Step = parts.Step

@@ -1,5 +1,6 @@
 // What the searches have in common.
 import ../model/costs { Costs }
+import ../model/traces { Status }
 import ../model/tree { NameId, Tree }
 import ./layout { Pick }
 
@@ -35,6 +36,14 @@ pub spec fn cost_of_unknown(tree: Tree, costs: Costs, trace: [Text]) -> Int {
 pub data Score { cost: Int, remaining: Int = 0 }
 
 pub Score is Ordered
+
+// Returns the score of a run that has paid `cost`, and hasn't done steps that are worth `undone`.
+pub fn score_of(cost: Int, undone: Int, status: Status) -> Score {
+  match status {
+    :finished => Score { cost: cost + undone }
+    :open => Score { cost, remaining: undone }
+  }
+}
 
 // The picks of an alignment, and its score.
 pub data Solution { picks: List<Pick>, score: Score }

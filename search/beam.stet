@@ -5,9 +5,10 @@
 // lose the best alignment, but it's known that none of those that were lost beats the `floor`.
 part proofs/beam
 
+import ../model/traces { Status }
 import ../model/tree as trees { NodeId, Tree }
 import ./basics {
-  Budget, Event, OutOfBudget, Outcome, Score, Solution, Trail, Trails, are_in_order,
+  Budget, Event, OutOfBudget, Outcome, Score, Solution, Trail, Trails, are_in_order, score_of,
 }
 import ./layout { Pick }
 import ./outlook { Outlook }
@@ -37,7 +38,13 @@ data Candidate {
 
 type Layer = Map<Progress, Candidate>
 
-type Beam { options: Options, floor: Score, outlook: Outlook, trails: Trails<Pick> = Trails.new() }
+type Beam {
+  status: Status,
+  options: Options,
+  floor: Score,
+  outlook: Outlook,
+  trails: Trails<Pick> = Trails.new(),
+}
   claim @floor.cost <= @options.ceiling.cost
 
 // The charge for making a progress and looking it up, apart from what depends on its size.
@@ -46,12 +53,17 @@ const work_per_candidate = 16
 // The charge for finding out whether a step can come next, apart from what depends on its depth.
 const work_per_step = 3
 
-pub fn search(tree: Tree, events: [Event], options: Options, edit budget: Budget) -> Outcome
-    fails OutOfBudget {
+pub fn search(
+  tree: Tree,
+  events: [Event],
+  status: Status,
+  options: Options,
+  edit budget: Budget,
+) -> Outcome fails OutOfBudget {
   proved require are_in_order(events)
   claim if succeeds { is_floor(tree, events, result.floor.cost) }
 
-  var beam = Beam { options, floor: options.ceiling, outlook: Outlook.new(tree, events) }
+  var beam = Beam { status, options, floor: options.ceiling, outlook: Outlook.new(tree, events) }
   var layer = [(Progress {}, Candidate { cost: 0, floor: Score { cost: 0 } })].list()
   var urgencies = Urgencies.new(events)
   for done, event in events {
@@ -66,7 +78,11 @@ pub fn search(tree: Tree, events: [Event], options: Options, edit budget: Budget
     urgencies.pass_event()
   }
 
-  outcome = beam.finish(tree, layer, edit budget)
+  outcome = beam.finish(tree, layer, edit budget) catch problem {
+    if status is :finished { fail problem }
+    beam.finish_in_haste(proof_only(tree), layer)
+  }
+
   proof nothing_beats_a_floor(tree, events, outcome.floor.cost)
   outcome
 }
@@ -230,7 +246,10 @@ fn Beam.narrow(edit self, tree: Tree, edit layer: List<(Progress, Candidate)>, e
     }
   }
 
-  if @options.looks_ahead { look_ahead(edit @outlook, tree, edit layer, edit budget) }
+  if @options.looks_ahead {
+    look_ahead(edit @outlook, tree, @status, edit layer, edit budget)
+  }
+
   prove every limit: Int {
     every entry in layer {
       if can_beat(tree, entry.0, entry.1.cost, @outlook.events, limit) {
@@ -247,6 +266,7 @@ fn Beam.narrow(edit self, tree: Tree, edit layer: List<(Progress, Candidate)>, e
 fn look_ahead(
   edit outlook: Outlook,
   tree: Tree,
+  status: Status,
   edit layer: List<(Progress, Candidate)>,
   edit budget: Budget,
 ) fails OutOfBudget {
@@ -260,8 +280,8 @@ fn look_ahead(
     invariant have_true_floors(tree, layer[..at], outlook.events)
 
     budget.spend(tree.nodes.size)
-    floor = layer[at].1.cost + outlook.floor(tree, layer[at].0)
-    layer[at].1.floor = Score { cost: floor }
+    ahead = outlook.floor(tree, layer[at].0, status)
+    layer[at].1.floor = Score { ..ahead, cost: layer[at].1.cost + ahead.cost }
   }
 }
 
@@ -273,8 +293,12 @@ fn Beam.drop_least_promising(edit self, edit layer: List<(Progress, Candidate)>)
     layer.retain(((_, candidate)) => candidate.floor < @options.ceiling)
   }
 
-  // The sorts are stable, so the first one breaks the second one's ties.
+  // The sorts are stable, so each one breaks the next one's ties.
   layer.sort_by_int(((_, candidate)) => -candidate.urgency)
+  if @status is :open {
+    layer.sort_by_int(((_, candidate)) => candidate.floor.remaining)
+  }
+
   layer.sort_by_int(((_, candidate)) => candidate.floor.cost)
   if layer.get(@options.width) is some((_, best_lost)) { @floor = min(@floor, best_lost.floor) }
   layer.truncate(@options.width)
@@ -306,17 +330,31 @@ fn Beam.finish(self, tree: Tree, layer: [(Progress, Candidate)], edit budget: Bu
   var lowest = @options.ceiling, winner: Candidate? = none
   for (progress, candidate) in layer {
     budget.spend(work_per_candidate + progress.latest.size)
-    cost = candidate.cost + progress.cost_to_finish(tree, trees.root, edit budget)
+    undone = progress.cost_to_finish(tree, trees.root, edit budget)
+    score = score_of(candidate.cost, undone, @status)
     prove every limit: Int {
-      if can_beat(tree, progress, candidate.cost, [], limit) { cost < limit }
+      if can_beat(tree, progress, candidate.cost, [], limit) { score.cost < limit }
     } by {
       finishing_beats_limit(tree, progress, candidate.cost, limit)
     }
 
-    score = Score { cost }
     if score < lowest { (lowest, winner) = (score, candidate) }
   }
 
   best = winner.map(candidate => Solution { picks: @trails.items(candidate.trail), score: lowest })
   Outcome { best, floor: min(@floor, lowest) }
+}
+
+// An open trace's cost is known once its events have been taken, even with no budget left to see
+// which candidate has the least to do.
+fn Beam.finish_in_haste(self, tree: ProofOnly<Tree>, layer: [(Progress, Candidate)]) -> Outcome {
+  claim result.floor.cost <= @floor.cost and not any_can_beat(tree, layer, [], result.floor.cost)
+
+  (_, cheapest) = layer.min_by(entry => entry.1.cost)
+    else return Outcome { best: none, floor: @floor }
+  at_worst = Score { cost: cheapest.cost, remaining: Int.max_value() }
+  Outcome {
+    best: Solution { picks: @trails.items(cheapest.trail), score: at_worst },
+    floor: min(@floor, Score { cost: cheapest.cost }),
+  }
 }

@@ -1,12 +1,14 @@
 // Puts a floor under what the rest of a trace will cost, by counting names and ignoring their
 // order.
 //
-// If a name is needed more often than it's still to come, the difference will have to be skipped.
-// If it's to come more often than there's room for, the difference will be extra.
+// If a name is needed more often than it's still to come, the difference will have to be skipped,
+// or may remain if the trace is open. If it's to come more often than there's room for, the
+// difference will be extra.
 part proofs/outlook
 
+import ../model/traces { Status }
 import ../model/tree as trees { NodeId, Tree }
-import ./basics { Event }
+import ./basics { Event, Score, score_of }
 import ./progress { Progress }
 import ./proofs/counting { events_named, steps_named }
 import ./proofs/finishing { finishes }
@@ -42,26 +44,26 @@ pub fn Outlook.pass(edit self, event: Event) {
   @events = proof_only(@events[1..])
 }
 
-// Returns a cost that no way of going on from `progress` is below.
-pub fn Outlook.floor(edit self, tree: Tree, progress: Progress) -> Int {
+// Returns a score that no way of going on from `progress` is below.
+pub fn Outlook.floor(edit self, tree: Tree, progress: Progress, status: Status) -> Score {
   claim @events == old @events
   claim every rest: Plan {
     if progress.is_valid(tree)
         and finishes(tree, progress.latest, trees.root, rest)
         and draws_on(rest, @events) {
-      result <= price(rest, @events, tree.prices())
+      result.cost <= price(rest, @events, tree.prices())
     }
   }
 
   @demands.fill(Demand {})
   add_rest(edit @demands, tree, progress, trees.root, false)
-  @cost_of_demands(tree)
+  @cost_of_demands(tree, status)
 }
 
-fn Outlook.cost_of_demands(self, tree: Tree) -> Int {
+fn Outlook.cost_of_demands(self, tree: Tree, status: Status) -> Score {
   claim every rest: Plan {
     if meets(rest, @demands) and draws_on(rest, @events) {
-      result <= price(rest, @events, tree.prices())
+      result.cost <= price(rest, @events, tree.prices())
     }
   }
 
@@ -69,33 +71,35 @@ fn Outlook.cost_of_demands(self, tree: Tree) -> Int {
     counting.no_names_cost_nothing(rest, @events)
   }
 
-  var total = 0
+  var total = Score { cost: 0 }
   for name in 0..tree.names.size {
     invariant every rest: Plan {
       if meets(rest, @demands) and draws_on(rest, @events) {
-        total <= price(rest, @events, tree.prices()[..name])
+        total.cost <= price(rest, @events, tree.prices()[..name])
       }
     }
 
-    cost = @demands[name].cost(@to_come[name], tree.name(name).price())
+    score = @demands[name].score(@to_come[name], tree.name(name).price(), status)
     prove every rest: Plan {
       if meets(rest, @demands) and draws_on(rest, @events) {
-        price(rest, @events, tree.prices()[..name]) + cost
+        price(rest, @events, tree.prices()[..name]) + score.cost
           <= price(rest, @events, tree.prices()[..name + 1])
       }
     } by {
       demand_is_paid_for(rest, @events, tree.prices(), name, @demands[name])
     }
 
-    total += cost
+    total.cost += score.cost
+    total.remaining += score.remaining
   }
 
   total
 }
 
-fn Demand.cost(self, to_come: Int, each: trees.Price) -> Int {
-  if @needed > to_come { return (@needed - to_come) * each.skip }
-  if to_come > @room and not @can_repeat { (to_come - @room) * each.extra } else { 0 }
+fn Demand.score(self, to_come: Int, each: trees.Price, status: Status) -> Score {
+  if @needed > to_come { return score_of(0, (@needed - to_come) * each.skip, status) }
+  surplus = if to_come > @room and not @can_repeat { to_come - @room } else { 0 }
+  Score { cost: surplus * each.extra }
 }
 
 // Adds the steps that are left of a part which has to be finished. Only the outermost repeat marks

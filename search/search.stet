@@ -59,7 +59,13 @@ fn first_answer(tree: Tree, events: [Event]) -> Answer? {
   claim if result is some(answer) { is_floor(tree, events, answer.floor.cost) }
 
   var allowance = Budget { left: free_work_per_event * (events.size + 1) }
-  outcome = beam.search(tree, events, beam.Options { width: first_width }, edit allowance) catch _ {
+  outcome = beam.search(
+    tree,
+    events,
+    :finished,
+    beam.Options { width: first_width },
+    edit allowance,
+  ) catch _ {
     return none
   }
 
@@ -109,7 +115,7 @@ fn Answer.widen(edit self, tree: Tree, events: [Event], narrowest: Size, edit bu
       looks_ahead,
     }
 
-    @learn(beam.search(tree, events, options, edit budget))
+    @learn(beam.search(tree, events, :finished, options, edit budget))
     if looks_ahead { width *= 4 }
     looks_ahead = not looks_ahead
   }

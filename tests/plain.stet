@@ -1,6 +1,6 @@
 // A slow, plain version of SPEC.md, which calls none of the package's code. It treats a part as
 // what remains to be done, and tries every move in every state.
-import howfar { Costs, Part }
+import howfar { Costs, Part, Status }
 
 fn can_stop(part: Part) -> Bool {
   match part {
@@ -87,10 +87,20 @@ fn Remainders.moves_from(edit self, number: Size) -> Set<(Text, Size)> {
   found
 }
 
-pub fn is_legal(part: Part, run: [Text]) -> Bool { cost_within(0, part, Costs {}, run) is not none }
+// An open run only has to be the beginning of a legal one.
+pub fn is_legal(part: Part, run: [Text], status: Status = :finished) -> Bool {
+  score_within(0, part, Costs {}, run, status) is not none
+}
 
 pub fn lowest_cost(part: Part, costs: Costs, trace: [Text]) -> Int {
-  cost_within(Int.max_value(), part, costs, trace) else panic("every procedure has a run")
+  lowest_score(part, costs, trace, :finished).0
+}
+
+// A cost, and what the remaining steps would cost to skip.
+pub type Score = (Int, Int)
+
+pub fn lowest_score(part: Part, costs: Costs, trace: [Text], status: Status) -> Score {
+  score_within(Int.max_value(), part, costs, trace, status) else panic("every procedure has a run")
 }
 
 pub fn skip_price(costs: Costs, name: Text) -> Int { costs.skip_by_name.get(name) else costs.skip }
@@ -99,27 +109,30 @@ pub fn extra_price(costs: Costs, name: Text) -> Int {
   costs.extra_by_name.get(name) else costs.extra
 }
 
-// A cost, the number of events that are left, and the part that remains.
-type State = (Int, Size, Size)
+// A score, the number of events that are left, and the part that remains.
+type State = (Score, Size, Size)
 
 fn is_cheaper(a: State, b: State) -> Bool { a < b }
 
-// Returns the lowest cost, unless it's above the limit. This is Dijkstra's algorithm.
-fn cost_within(limit: Int, part: Part, costs: Costs, trace: [Text]) -> Int? {
+// Returns the lowest score, unless its cost is above the limit. This is Dijkstra's algorithm.
+fn score_within(limit: Int, part: Part, costs: Costs, trace: [Text], status: Status) -> Score? {
   var remainders = Remainders {}, queue = Heap<State>(), seen = Set<(Size, Size)>()
-  queue.push((0, trace.size, remainders.number_of(part)), is_cheaper)
-  while queue.pop(is_cheaper) is some((cost, left, remaining)) and cost <= limit {
+  queue.push(((0, 0), trace.size, remainders.number_of(part)), is_cheaper)
+  while queue.pop(is_cheaper) is some(((cost, to_do), left, remaining)) and cost <= limit {
     if not seen.add((left, remaining)) { continue }
     event = trace.get(trace.size - left)
     if event is some(name) {
-      queue.push((cost + extra_price(costs, name), left - 1, remaining), is_cheaper)
+      queue.push(((cost + extra_price(costs, name), to_do), left - 1, remaining), is_cheaper)
     } else if remainders.is_complete(remaining) {
-      return cost
+      return (cost, to_do)
     }
 
+    is_to_come = status is :open and left == 0
     for (name, rest) in remainders.moves_from(remaining) {
-      queue.push((cost + skip_price(costs, name), left, rest), is_cheaper)
-      if event == name { queue.push((cost, left - 1, rest), is_cheaper) }
+      price = skip_price(costs, name)
+      score = if is_to_come { (cost, to_do + price) } else { (cost + price, to_do) }
+      queue.push((score, left, rest), is_cheaper)
+      if event == name { queue.push(((cost, to_do), left - 1, rest), is_cheaper) }
     }
   }
 

@@ -1,8 +1,19 @@
 // Random procedures, and traces that more or less follow them.
-import howfar { Costs, Part, one_or_more, optional }
+import howfar { Costs, Part, Status, one_or_more, optional }
 import random { Rng }
 
 pub data Sample { part: Part, costs: Costs, run: List<Text>, trace: List<Text> }
+
+// An open sample's run and trace each lose anything from none of their events to all of them.
+pub fn Sample.recorded_as(take self, status: Status, seed: Int) -> Sample {
+  if status is :open {
+    var rng = random.new(seed + 1)
+    @run.truncate(rng.below(@run.size + 1))
+    @trace.truncate(max(rng.below(@trace.size + 1), rng.below(@trace.size + 1)))
+  }
+
+  self
+}
 
 // The procedure has about `size` steps. The fewer `names` there are, the more steps share one.
 pub fn sample(seed: Int, size: Int, names: Int) -> Sample {

@@ -1,6 +1,7 @@
 // The first narrow beam settles most small cases before another search gets a turn. So these tests
 // run each search by itself against the plain version.
 import ../alignment
+import ../model/traces { Status }
 import ../model/tree as trees { Tree }
 import ../search/basics { Budget, Event, Outcome, Score }
 import ../search/beam
@@ -9,10 +10,17 @@ import ../search/layout
 import ./plain
 import ./samples { Sample, sample }
 
-data Case { drawn: Sample, tree: Tree, trace: List<Text>, events: List<Event>, lowest: Int }
+data Case {
+  drawn: Sample,
+  tree: Tree,
+  trace: List<Text>,
+  status: Status,
+  events: List<Event>,
+  lowest: Score,
+}
 
-fn case_of(seed: Int, names: Int) -> Case {
-  drawn = sample(seed, 2 + seed % 8, names)
+fn case_of(seed: Int, names: Int, status: Status) -> Case {
+  drawn = sample(seed, 2 + seed % 8, names).recorded_as(status, seed)
   tree = Tree.new(drawn.part, drawn.costs)
   trace = drawn.trace.filter(name => tree.names.has(name))
   var events = List<Event>()
@@ -20,26 +28,36 @@ fn case_of(seed: Int, names: Int) -> Case {
     events.push(Event { position, name: tree.names.position(text) else panic("it's a step") })
   }
 
-  Case { drawn, tree, trace, events, lowest: plain.lowest_cost(drawn.part, drawn.costs, trace) }
+  (cost, remaining) = plain.lowest_score(drawn.part, drawn.costs, trace, status)
+  Case { drawn, tree, trace, status, events, lowest: Score { cost, remaining } }
 }
 
 fn Case.check(self, outcome: Outcome) {
-  expect outcome.floor.cost <= @lowest
+  expect outcome.floor <= @lowest
   best = outcome.best else return
-  run = layout.run_of(@drawn.part, @tree, trees.root, best.picks, :finished)
-  expect alignment.total_cost(alignment.side_by_side(@trace, run), @drawn.costs) == best.score.cost
+  run = layout.run_of(@drawn.part, @tree, trees.root, best.picks, @status)
+  passed = layout.count_passed(run, @status)
+  expect best.score == Score {
+    cost: alignment.total_cost(alignment.side_by_side(@trace, run[..passed]), @drawn.costs),
+    remaining: run[passed..].sum(planned => Int(@drawn.costs.of_skipping(planned.step.name))),
+  }
+}
+
+fn Case.search_by_beam(self, options: beam.Options, work: Size = Size.largest()) -> Outcome {
+  var budget = Budget { left: work }
+  beam.search(@tree, @events, @status, options, edit budget)
 }
 
 test "splitting branches is exact if no name is contested, and otherwise gives a true floor" {
   set_time_limit(120s)
   names = each(3, 12, 1000)
   for seed in 0..300 {
-    case = case_of(seed, names)
+    case = case_of(seed, names, :finished)
     var budget = Budget { left: Int.max_value() }
     outcome = branches.search(case.tree, case.events, edit budget)
     case.check(outcome)
     if not case.events.any(event => case.tree.name(event.name).is_contested) {
-      expect outcome.floor.cost == case.lowest and outcome.best?.score.cost == case.lowest
+      expect outcome.floor == case.lowest and outcome.best?.score == case.lowest
     }
   }
 }
@@ -48,29 +66,34 @@ test "a beam of any width gives a true floor, and a wide one is exact" {
   set_time_limit(120s)
   names = each(3, 12, 1000)
   looks_ahead = each(false, true)
+  status = each(Status.all)
   for seed in 0..300 {
-    case = case_of(seed, names)
-    var budget = Budget { left: Int.max_value() }
+    case = case_of(seed, names, status)
     for width in 1..=4 {
-      for ceiling in [case.lowest + 1, Int.max_value()] {
-        case.check(
-          beam.search(
-            case.tree,
-            case.events,
-            beam.Options { width, ceiling: Score { cost: ceiling }, looks_ahead },
-            edit budget,
-          )
-        )
+      for cost in [case.lowest.cost + 1, Int.max_value()] {
+        case.check(case.search_by_beam(beam.Options {
+          width,
+          ceiling: Score { cost },
+          looks_ahead,
+        }))
       }
     }
 
-    wide = beam.search(
-      case.tree,
-      case.events,
-      beam.Options { width: 1_000_000, looks_ahead },
-      edit budget,
-    )
+    wide = case.search_by_beam(beam.Options { width: 1_000_000, looks_ahead })
     case.check(wide)
-    expect wide.floor.cost == case.lowest and wide.best?.score.cost == case.lowest
+    expect wide.floor == case.lowest and wide.best?.score == case.lowest
+  }
+}
+
+test "a beam with just the budget for an open trace's events still finds its cost" {
+  set_time_limit(120s)
+  for seed in 0..40 by 8 {
+    case = case_of(seed, 3, :open)
+    for work in 0..Size.largest() {
+      hasty = case.search_by_beam(beam.Options { width: 1_000 }, work) catch _ { continue }
+      expect hasty.floor == Score { cost: case.lowest.cost }
+      expect hasty.best?.score == Score { ..case.lowest, remaining: Int.max_value() }
+      break
+    }
   }
 }
