@@ -37,6 +37,10 @@ pub data Score { cost: Int, remaining: Int = 0 }
 
 pub Score is Ordered
 
+pub fn Score.plus(self, other: Score) -> Score {
+  Score { cost: @cost + other.cost, remaining: @remaining + other.remaining }
+}
+
 // Returns the score of a run that has paid `cost`, and hasn't done steps that are worth `undone`.
 pub fn score_of(cost: Int, undone: Int, status: Status) -> Score {
   match status {

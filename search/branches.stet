@@ -10,10 +10,14 @@
 // Costs here are *net*: every event is paid for as an extra in advance, and a match refunds that.
 // So a lane can ignore the events that aren't its own.
 //
+// An open trace's run can *pause* right after a match, or inside a parallel part, where each branch
+// pauses by itself. Skipping any further would only cost more.
+//
 // Contested names break the premise, so their events are left out and their steps are free. If the
 // trace has any, the result is only a floor.
 part proofs/branches
 
+import ../model/traces { Status }
 import ../model/tree as trees { NodeId, Tree }
 import ./basics {
   Budget, Event, OutOfBudget, Outcome, Score, Solution, Trail, Trails, are_in_order,
@@ -28,8 +32,15 @@ import ./proofs/routes { Route, Stop, is_reached }
 // A lane's lowest cost falls by `amount` once the event at `position` is included.
 data Saving { position: Size, amount: Int }
 
-// The savings that are known, for a lane and the position that it starts from.
-type Memo = Map<(NodeId, Size), List<Saving>>
+// What a part can do with all of the events from some start. If it needn't be finished, its lowest
+// net score is `paused`.
+data Summary { savings: List<Saving>, paused: Score }
+
+// The summaries that are known, for a lane and the position that it starts from.
+type Memo = Map<(NodeId, Size), Summary>
+
+// A path that enters one last item at a cue, and goes no further. With no cue, it never began.
+data Pause { score: Score, trail: Trail = none, last: Cue? = none }
 
 // A path that entered a parallel part at position `start`, and leaves it at a later event.
 data Crossing { cost: Int, trail: Trail, start: Size }
@@ -41,9 +52,11 @@ type Sweep {
   crossings: Map<Cue, Crossing> = Map(),  // For a part and the last event that it takes.
   trails: Trails<Deed> = Trails.new(),
   savings: List<Saving> = [],
+  pause: Pause,  // The best so far.
 }
 
-pub fn search(tree: Tree, events: [Event], edit budget: Budget) -> Outcome fails OutOfBudget {
+pub fn search(tree: Tree, events: [Event], status: Status, edit budget: Budget) -> Outcome
+    fails OutOfBudget {
   proved require are_in_order(events)
   claim if succeeds { is_floor(tree, events, result.floor.cost) }
 
@@ -59,14 +72,18 @@ pub fn search(tree: Tree, events: [Event], edit budget: Budget) -> Outcome fails
   var memo = Memo()
   end = (events.last()?.position else 0) + 1
   sweep = sweep_lane(lanes, trees.root, 0, end, edit memo, edit budget)
-  paid = lanes.skip_costs[trees.root] + events.sum(event => Int(prices[event.name].extra))
-  cost = paid - sweep.savings.sum(saving => saving.amount)
+  paid = events.sum(event => Int(prices[event.name].extra))
+  cost = paid + lanes.skip_costs[trees.root] - sweep.savings.sum(saving => saving.amount)
   proof savings_give_a_floor(lanes, end, sweep.savings, cost)
-  score = Score { cost }
+  score = match status {
+    :finished => Score { cost }
+    :open => sweep.pause.score.plus(Score { cost: paid })
+  }
+
   if not left_out.is_empty() { return Outcome { best: none, floor: score } }
 
   Outcome {
-    best: Solution { picks: sweep.picks(lanes, edit memo, edit budget), score },
+    best: Solution { picks: sweep.picks(lanes, status, edit memo, edit budget), score },
     floor: score,
   }
 }
@@ -117,7 +134,8 @@ fn Sweep.new(lanes: Lanes, lane: NodeId, edit budget: Budget) -> Sweep fails Out
     panic("a lane starts at the cost of skipping it")
   }
 
-  Sweep { paths: known, trails }
+  idle = Pause { score: Score { cost: 0, remaining: lanes.skip_costs[lane] } }
+  Sweep { paths: known, trails, pause: idle }
 }
 
 fn Sweep.take_event(
@@ -200,6 +218,7 @@ fn Sweep.match_step(edit self, lanes: Lanes, cue: Cue, name: trees.NameId) {
   entry = @paths.to(before(cue.item))
   cost = entry.cost - lanes.prices[name].extra
   @arrive(cue.item, cost, entry.trail, :picked(:matched(cue.item, cue.position)))
+  @pause_in(lanes, cue, entry, Score { cost: cost - entry.cost })
   prove every promise: Promise {
     if promise.item == cue.item
         and lanes.has_item(@paths.lane, cue.item)
@@ -236,6 +255,12 @@ fn Sweep.arrive(edit self, item: NodeId, cost: Int, trail: Trail, deed: Deed) {
   @arrivals.push((item, Path { cost, trail: @trails.extend(trail, deed) }))
 }
 
+// Notes a path that enters an item and pauses there, if that's the best so far.
+fn Sweep.pause_in(edit self, lanes: Lanes, cue: Cue, entry: Path, inside: Score) {
+  score = inside.plus(Score { cost: entry.cost, remaining: lanes.tail_costs[cue.item] })
+  if score < @pause.score { @pause = Pause { score, trail: entry.trail, last: cue } }
+}
+
 // Notes each event after which a path that enters a parallel part at this cue could leave it.
 fn Sweep.enter_parallel(edit self, lanes: Lanes, cue: Cue, edit memo: Memo, edit budget: Budget)
     fails OutOfBudget {
@@ -256,7 +281,8 @@ fn Sweep.enter_parallel(edit self, lanes: Lanes, cue: Cue, edit memo: Memo, edit
   entry = @paths.to(before(cue.item))
   if @entry_costs.get(cue.item) == entry.cost { return }
 
-  savings = savings_of_branches(lanes, cue, edit memo, edit budget)
+  Summary { savings, paused } = summary_of_branches(lanes, cue, edit memo, edit budget)
+  @pause_in(lanes, cue, entry, paused)
   cost = entry.cost + lanes.skip_costs[cue.item]
   add_crossings(
     edit @crossings,
@@ -305,28 +331,30 @@ fn add_crossings(
   }
 }
 
-// Returns the savings of all of a parallel part's branches from a cue on, in the trace's order.
-fn savings_of_branches(lanes: Lanes, cue: Cue, edit memo: Memo, edit budget: Budget) -> List<Saving>
+// Adds up all of a parallel part's branches from a cue on. The savings are in the trace's order.
+fn summary_of_branches(lanes: Lanes, cue: Cue, edit memo: Memo, edit budget: Budget) -> Summary
     fails OutOfBudget {
   proved require is_true(memo, lanes)
   claim if succeeds {
-    is_true(memo, lanes) and are_savings_of_part(lanes, cue, result)
+    is_true(memo, lanes) and are_savings_of_part(lanes, cue, result.savings)
   }
 
-  var savings = List<Saving>()
+  var savings = List<Saving>(), paused = Score { cost: 0 }
   for done, branch in lanes.tree.nodes[cue.item].children {
     budget.spend(work_per_operation)
     key = look_up(lanes, branch, cue.position, edit memo, edit budget)
-    proof one_more_branch(lanes, cue, done, savings, memo[key])
-    savings.extend(memo[key])
+    own = memo[key]
+    proof one_more_branch(lanes, cue, done, savings, own.savings)
+    savings.extend(own.savings)
+    paused = paused.plus(own.paused)
   }
 
   budget.spend(savings.size * work_per_operation)
   savings.sort_by_int(saving => saving.position)
-  savings
+  Summary { savings, paused }
 }
 
-// Returns the memo's key for a lane's savings from a position on, and adds them if they're new.
+// Returns the memo's key for a lane's summary from a position on, and adds it if it's new.
 fn look_up(
   lanes: Lanes,
   lane: NodeId,
@@ -337,37 +365,58 @@ fn look_up(
   proved require is_true(memo, lanes)
   claim if succeeds {
     is_true(memo, lanes)
-      and memo.get(result) is some(savings)
-      and are_all_savings(lanes, lane, position, savings)
+      and memo.get(result) is some(summary)
+      and are_all_savings(lanes, lane, position, summary.savings)
   }
 
   start = lanes.cues_from(lane, position).first()?.position else Size.largest()
   if not memo.has((lane, start)) {
-    found = sweep_lane(lanes, lane, start, Size.largest(), edit memo, edit budget).savings
-    memo[(lane, start)] = found
+    found = sweep_lane(lanes, lane, start, Size.largest(), edit memo, edit budget)
+    memo[(lane, start)] = Summary { savings: take found.savings, paused: found.pause.score }
   }
 
-  proof savings_hold_earlier(lanes, lane, position, start, memo[(lane, start)])
+  proof savings_hold_earlier(lanes, lane, position, start, memo[(lane, start)].savings)
   (lane, start)
 }
 
-// Returns the picks of the best path through a lane, including those in its parallel parts.
+// Returns the picks of the best path through a lane, or of its best pause if it's open. They
+// include those in its parallel parts.
 // allow(may-not-terminate): each call is for a lane inside the one before.
-fn Sweep.picks(self, lanes: Lanes, edit memo: Memo, edit budget: Budget) -> List<Pick>
-    fails OutOfBudget {
+fn Sweep.picks(
+  self,
+  lanes: Lanes,
+  status: Status,
+  edit memo: Memo,
+  edit budget: Budget,
+) -> List<Pick> fails OutOfBudget {
   proved require is_true(memo, lanes)
   claim if succeeds { is_true(memo, lanes) }
 
   var picks = List<Pick>()
-  for deed in @trails.items(@through().trail) {
+  deeds = @deeds(lanes, status)
+  for at, deed in deeds {
+    own_status = if at == deeds.size - 1 { status } else { Status.finished }
     match deed {
       :picked(pick) => picks.push(pick)
       :covered(part, start, end) => for branch in lanes.tree.nodes[part].children {
         inner = sweep_lane(lanes, branch, start, end, edit memo, edit budget)
-        picks.append(inner.picks(lanes, edit memo, edit budget))
+        picks.append(inner.picks(lanes, own_status, edit memo, edit budget))
       }
     }
   }
 
   picks
+}
+
+fn Sweep.deeds(self, lanes: Lanes, status: Status) -> List<Deed> {
+  if status is :finished { return @trails.items(@through().trail) }
+
+  Cue { position, item } = @pause.last else return []
+  last: Deed = if lanes.tree.nodes[item].kind is :step(_) {
+    :picked(:matched(item, position))
+  } else {
+    :covered(item, position, Size.largest())
+  }
+
+  @trails.items(@pause.trail) + [last]
 }

@@ -19,6 +19,7 @@ pub type Lanes {
   pub readonly events: ProofOnly<List<Event>>,
   pub readonly prices: List<Price>,
   pub readonly skip_costs: List<Int>,  // For each node, at those prices.
+  pub readonly tail_costs: List<Int>,  // The same, for what has to come after it in its lane.
   cues: Cues,
 }
   claim trees.are_cheapest(@tree.nodes, @prices, @skip_costs)
@@ -44,7 +45,24 @@ pub fn Lanes.new(tree: Tree, events: [Event], prices: [Price], edit budget: Budg
   }
 
   skip_costs = trees.cheapest_runs(tree.nodes, prices)
-  Lanes { tree, events: proof_only(events), prices, skip_costs, cues }
+  tail_costs = tails(tree, skip_costs)
+  Lanes { tree, events: proof_only(events), prices, skip_costs, tail_costs, cues }
+}
+
+fn tails(tree: Tree, skip_costs: [Int]) -> List<Int> {
+  var totals = List.filled(tree.nodes.size, 0)
+  for id, node in tree.nodes {
+    var total = if node.kind is :parallel { 0 } else { totals[id] }
+    for child in reverse node.children {
+      totals[child] = total
+      if node.kind is :sequence { total += skip_costs[child] }
+    }
+
+    // A repeat can't end in its second part.
+    if node.kind is :repeat { totals[node.children[1]] += skip_costs[node.children[0]] }
+  }
+
+  totals
 }
 
 pub const free = Price { skip: 0, extra: 0 }

@@ -89,8 +89,7 @@ fn Outlook.cost_of_demands(self, tree: Tree, status: Status) -> Score {
       demand_is_paid_for(rest, @events, tree.prices(), name, @demands[name])
     }
 
-    total.cost += score.cost
-    total.remaining += score.remaining
+    total = total.plus(score)
   }
 
   total

@@ -90,7 +90,7 @@ fn Answer.split_branches(edit self, tree: Tree, events: [Event], edit budget: Bu
 
   share = budget.left / 2
   var allowance = Budget { left: share }
-  outcome = branches.search(tree, events, edit allowance) catch _ {
+  outcome = branches.search(tree, events, :finished, edit allowance) catch _ {
     Outcome { best: none, floor: Score { cost: 0 } }
   }
 

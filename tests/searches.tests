@@ -51,10 +51,11 @@ fn Case.search_by_beam(self, options: beam.Options, work: Size = Size.largest())
 test "splitting branches is exact if no name is contested, and otherwise gives a true floor" {
   set_time_limit(120s)
   names = each(3, 12, 1000)
+  status = each(Status.all)
   for seed in 0..300 {
-    case = case_of(seed, names, :finished)
+    case = case_of(seed, names, status)
     var budget = Budget { left: Int.max_value() }
-    outcome = branches.search(case.tree, case.events, edit budget)
+    outcome = branches.search(case.tree, case.events, status, edit budget)
     case.check(outcome)
     if not case.events.any(event => case.tree.name(event.name).is_contested) {
       expect outcome.floor == case.lowest and outcome.best?.score == case.lowest

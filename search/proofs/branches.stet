@@ -137,7 +137,7 @@ spec fn are_all_savings(lanes: Lanes, lane: NodeId, start: Size, savings: [Savin
 }
 
 spec fn is_true(memo: Memo, lanes: Lanes) -> Bool {
-  every key, savings in memo { are_all_savings(lanes, key.0, key.1, savings) }
+  every key, summary in memo { are_all_savings(lanes, key.0, key.1, summary.savings) }
 }
 
 // Whether the savings so far account for the cost of the best path through the lane.
