@@ -1,8 +1,10 @@
 // A trace and a legal run, side by side.
+import printf
 import unicode
 import ./model/costs { Costs }
 import ./model/legal { allows, is_run }
 import ./model/parts { Part, Step }
+import ./model/traces { Status }
 import ./search/layout { Planned }
 
 pub type Move =
@@ -14,10 +16,21 @@ pub type Move =
 // less than the number that it gives.
 pub type Search = cheapest | out_of_budget(Int)
 
-pub data Alignment { moves: List<Move>, cost: Int, search: Search }
+pub data Alignment {
+  moves: List<Move>,
+  cost: Int,
+  search: Search,
+  status: Status = :finished,
+  remaining: List<Step> = [],  // The steps that would complete an open trace's run, in order.
+}
 
-// Whether the trace follows the procedure. This is exact even if the search ran out of budget.
-pub fn Alignment.follows(self) -> Bool { @cost == 0 }
+// Whether the trace is finished, and follows the procedure. This is exact even if the search ran
+// out of budget.
+pub fn Alignment.follows(self) -> Bool { @status is :finished and @cost == 0 }
+
+// Whether the trace is open, and some further events, or none, would make it follow the procedure.
+// This is exact too.
+pub fn Alignment.is_on_track(self) -> Bool { @status is :open and @cost == 0 }
 
 // The cost that the search says no alignment is below.
 pub spec fn Alignment.floor(self) -> Int {
@@ -37,20 +50,29 @@ pub Alignment is Shown {
       })
     }
 
-    unicode.format_table(rows, [:right]) + @conclusion()
+    unicode.format_table(rows, [:right]) + @remaining_line() + @conclusion()
   }
+}
+
+fn Alignment.remaining_line(self) -> Text {
+  if @status is :finished { return "" }
+  if @remaining.is_empty() { return "The trace is open, and no steps remain.\n" }
+
+  names = @remaining.map(step => step.name).join(", ")
+  "The trace is open. Remaining steps: {printf.replace_control_chars(names)}\n"
 }
 
 fn Alignment.conclusion(self) -> Text {
   match @search {
     :cheapest if @follows() => "Cost 0: the trace follows the procedure."
+    :cheapest if @is_on_track() => "Cost 0: the trace is on track."
     :cheapest => "Cost {@cost}, which is the lowest possible."
     :out_of_budget(floor) =>
       "Cost {@cost}. The search ran out of budget, and the lowest is at least {floor}."
   }
 }
 
-// The budget ran out before it was known whether the trace follows the procedure.
+// The budget ran out before it was known whether the trace follows the procedure, or is on track.
 pub data Undecided { budget: Size }
 
 pub Undecided is Shown {
@@ -114,7 +136,17 @@ pub spec fn total_price(moves: [Move], costs: Costs) -> Int {
   moves.sum(move => price_of(move, costs))
 }
 
-// Whether these moves are one of the ways to align a trace with a procedure.
+// Whether these moves align a trace with the beginning of a run, which the other steps complete.
+pub spec fn is_open_alignment(
+  procedure: Part,
+  trace: [Text],
+  moves: [Move],
+  remaining: [Step],
+) -> Bool {
+  observed_side(moves) == trace and is_run(procedure, 0, steps_taken(moves) + remaining)
+}
+
+// Whether these moves are one of the ways to align a finished trace with a procedure.
 pub spec fn is_alignment(procedure: Part, trace: [Text], moves: [Move]) -> Bool {
   observed_side(moves) == trace and is_run(procedure, 0, steps_taken(moves))
 }

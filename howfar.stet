@@ -70,28 +70,41 @@ pub fn Procedure.new(take part: Part, take costs: Costs = Costs {}) -> Procedure
   Procedure { part, costs, tree }
 }
 
-// Finds the legal run that's closest to a trace, and lays the two side by side.
+// Finds the legal run that's closest to a trace, and lays the two side by side. If the trace is
+// :open, only a beginning of the run is laid beside it, and the rest remains at no cost.
 //
 // The budget counts work and not time, so the same call always gives the same answer. If it runs
 // out, the result is the best alignment so far, and its `search` says so. But a trace is never
-// given a cost while it might still follow the procedure. The call fails instead.
-pub fn Procedure.align(self, trace: [Text], budget: Size = default_budget) -> Alignment
-    fails Undecided {
+// given a cost while it might still be faultless. The call fails instead.
+pub fn Procedure.align(
+  self,
+  trace: [Text],
+  budget: Size = default_budget,
+  status: Status = :finished,
+) -> Alignment fails Undecided {
   claim if succeeds { observed_side(result.moves) == trace }
-  claim if succeeds { allows(@part, model_side(result.moves)) }
+  claim if succeeds and status is :finished { allows(@part, model_side(result.moves)) }
   claim if succeeds {
     result.cost == result.moves.sum(move => price_of(move, @costs))
   }
 
   // Each move's step is the one that the run takes, and not just one of the same name.
-  claim if succeeds { is_run(@part, 0, steps_taken(result.moves)) }
+  claim if succeeds {
+    is_run(@part, 0, steps_taken(result.moves) + result.remaining)
+  }
+
+  claim if succeeds {
+    result.status == status and (status is :open or result.remaining.is_empty())
+  }
 
   // A trace that breaks the procedure never passes for free.
-  claim if succeeds and not allows(@part, trace) { result.cost > 0 }
+  claim if succeeds and status is :finished and not allows(@part, trace) { result.cost > 0 }
 
   // A trace that follows the procedure is never blamed.
   claim if succeeds and allows(@part, trace) { result.cost == 0 }
-  claim if succeeds { result.follows() == allows(@part, trace) }
+  claim if succeeds {
+    result.follows() == (status is :finished and allows(@part, trace))
+  }
 
   // No way to align the trace is cheaper than one that's called :cheapest, or than a floor.
   claim if succeeds {
@@ -105,9 +118,9 @@ pub fn Procedure.align(self, trace: [Text], budget: Size = default_budget) -> Al
   // It only settles for less than the cheapest once a search has run out of half the budget or
   // more.
   claim (succeeds and result.search is :cheapest) or search.Answer.widen failed _
-  claim before search.Answer.widen(_, _, _, _, share) { share.left >= budget / 2 }
+  claim before search.Answer.widen(_, _, _, _, _, share) { share.left >= budget / 2 }
 
-  answer = search.cheapest(@tree, @costs, trace, budget)
+  answer = search.cheapest(@tree, @costs, trace, status, budget)
   floor = answer.floor.cost
   prove every rival: List<Move> {
     if is_alignment(@part, trace, rival) { floor <= total_price(rival, @costs) }
@@ -118,13 +131,20 @@ pub fn Procedure.align(self, trace: [Text], budget: Size = default_budget) -> Al
   proof if allows(@part, trace) { alignments.following_is_free(@part, trace, @costs) }
   if floor == 0 and answer.best.score.cost > 0 { fail Undecided { budget } }
 
-  run = layout.run_of(@part, @tree, trees.root, answer.best.picks, :finished)
-  moves = alignments.side_by_side(trace, run)
+  run = layout.run_of(@part, @tree, trees.root, answer.best.picks, status)
+  passed = layout.count_passed(run, status)
+  moves = alignments.side_by_side(trace, run[..passed])
   proof alignments.model_side_has_their_names(moves)
   cost = alignments.total_cost(moves, @costs)
   if cost != answer.best.score.cost or cost < floor { panic("the search mispriced an alignment") }
 
-  Alignment { moves, cost, search: if cost == floor { :cheapest } else { :out_of_budget(floor) } }
+  Alignment {
+    moves,
+    cost,
+    search: if cost == floor { :cheapest } else { :out_of_budget(floor) },
+    status,
+    remaining: run[passed..].map(planned => planned.step),
+  }
 }
 
 // Aligns each trace, and reports the most common deviations and the parts that nobody used. Each
@@ -162,8 +182,8 @@ pub fn Procedure.report(self, traces: [List<Text>], budget: Size = default_budge
 
 fn Procedure.align_if_decided(self, trace: [Text], budget: Size) -> Alignment? {
   // A report's claims are about this function, and these two tie it to `align`.
-  claim before Procedure.align(procedure, events, allowed) {
-    identical(procedure, self) and events == trace and allowed == budget
+  claim before Procedure.align(procedure, events, allowed, status) {
+    identical(procedure, self) and events == trace and allowed == budget and status is :finished
   }
 
   claim if result is some(alignment) {

@@ -8,6 +8,11 @@ pub spec fn allows(procedure: Part, names: [Text]) -> Bool {
   }
 }
 
+// Whether some further steps, or none, would make these carry out the procedure.
+pub spec fn allows_so_far(procedure: Part, names: [Text]) -> Bool {
+  any further: List<Text> { allows(procedure, names + further) }
+}
+
 // Whether doing these very steps in this order carries out a part, from its start to its end. The
 // part's number is how many others are written before it.
 pub spec fn is_run(part: Part, number: Int, run: [Step]) -> Bool {

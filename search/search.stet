@@ -1,9 +1,11 @@
-// Decides which searches to run, until an alignment is known to be the cheapest or the budget is
-// gone.
+// Decides which searches to run, until an alignment is known to have the lowest score or the
+// budget is gone.
 import ../model/costs { Costs }
+import ../model/traces { Status }
 import ../model/tree as trees { Tree }
 import ./basics {
   Budget, Event, OutOfBudget, Outcome, Score, Solution, are_in_order, cost_of_unknown, events_of,
+  score_of,
 }
 import ./beam
 import ./branches
@@ -19,7 +21,7 @@ const first_width = 16
 // parallel branches, and takes about a quarter of a millisecond.
 const free_work_per_event = 25_000
 
-pub fn cheapest(tree: Tree, costs: Costs, trace: [Text], budget: Size) -> Answer {
+pub fn cheapest(tree: Tree, costs: Costs, trace: [Text], status: Status, budget: Size) -> Answer {
   claim is_floor(
     tree,
     events_of(tree, trace),
@@ -28,7 +30,7 @@ pub fn cheapest(tree: Tree, costs: Costs, trace: [Text], budget: Size) -> Answer
 
   // It only stops short once the beams have used up their share, which is at least half the budget.
   claim result.floor == result.best.score or Answer.widen failed _
-  claim before Answer.widen(_, _, _, _, share) { share.left >= budget / 2 }
+  claim before Answer.widen(_, _, _, _, _, share) { share.left >= budget / 2 }
 
   var events = List<Event>(), unknown_cost = 0
   for position, text in trace {
@@ -42,11 +44,13 @@ pub fn cheapest(tree: Tree, costs: Costs, trace: [Text], budget: Size) -> Answer
     }
   }
 
-  first = first_answer(tree, events)
+  first = first_answer(tree, events, status)
   width = if first is none { 1 } else { first_width }
-  var answer = first else unmatched(tree, events), work = Budget { left: budget }
-  if not answer.is_settled() { answer.split_branches(tree, events, edit work) }
-  answer.widen(tree, events, width, edit work) catch OutOfBudget(_) {}  // The answer still stands.
+  var answer = first else unmatched(tree, events, status), work = Budget { left: budget }
+  if not answer.is_settled() { answer.split_branches(tree, events, status, edit work) }
+
+  // The answer still stands.
+  answer.widen(tree, events, status, width, edit work) catch OutOfBudget(_) {}
   answer.best.score.cost += unknown_cost
   answer.floor.cost += unknown_cost
   answer
@@ -54,7 +58,7 @@ pub fn cheapest(tree: Tree, costs: Costs, trace: [Text], budget: Size) -> Answer
 
 // One narrow pass is free of the budget, so that there's a good alignment to show. It returns none
 // if the procedure makes even that pass expensive.
-fn first_answer(tree: Tree, events: [Event]) -> Answer? {
+fn first_answer(tree: Tree, events: [Event], status: Status) -> Answer? {
   proved require are_in_order(events)
   claim if result is some(answer) { is_floor(tree, events, answer.floor.cost) }
 
@@ -62,7 +66,7 @@ fn first_answer(tree: Tree, events: [Event]) -> Answer? {
   outcome = beam.search(
     tree,
     events,
-    :finished,
+    status,
     beam.Options { width: first_width },
     edit allowance,
   ) catch _ {
@@ -72,25 +76,32 @@ fn first_answer(tree: Tree, events: [Event]) -> Answer? {
   Answer { best: outcome.best else panic("any progress can be finished"), floor: outcome.floor }
 }
 
-// The answer that takes no search: the cheapest run is skipped, and every event is extra.
-fn unmatched(tree: Tree, events: [Event]) -> Answer {
+// The answer that takes no search: none of the cheapest run is done, and every event is extra.
+fn unmatched(tree: Tree, events: [Event], status: Status) -> Answer {
   claim is_floor(tree, events, result.floor.cost) by { counting.zero_is_a_floor(tree, events) }
 
-  cost = tree.skip_costs[trees.root] + events.sum(event => tree.name(event.name).extra_cost)
-  Answer { best: Solution { picks: [], score: Score { cost } }, floor: Score { cost: 0 } }
+  extras = events.sum(event => tree.name(event.name).extra_cost)
+  score = score_of(extras, tree.skip_costs[trees.root], status)
+  Answer { best: Solution { picks: [], score }, floor: Score { cost: 0 } }
 }
 
 fn Answer.is_settled(self) -> Bool { @floor == @best.score }
 
 // This gets only half of the budget, since a beam can be the quicker way through a very long trace.
-fn Answer.split_branches(edit self, tree: Tree, events: [Event], edit budget: Budget) {
+fn Answer.split_branches(
+  edit self,
+  tree: Tree,
+  events: [Event],
+  status: Status,
+  edit budget: Budget,
+) {
   proved require are_in_order(events)
   claim if is_floor(tree, events, old @floor.cost) { is_floor(tree, events, @floor.cost) }
   claim budget.left >= old budget.left / 2
 
   share = budget.left / 2
   var allowance = Budget { left: share }
-  outcome = branches.search(tree, events, :finished, edit allowance) catch _ {
+  outcome = branches.search(tree, events, status, edit allowance) catch _ {
     Outcome { best: none, floor: Score { cost: 0 } }
   }
 
@@ -102,8 +113,14 @@ fn Answer.split_branches(edit self, tree: Tree, events: [Event], edit budget: Bu
 //
 // Looking ahead saves a great deal on some procedures, and only takes time on others, such as one
 // that's all inside a repeat. So the beams take turns, and those that don't look ahead are wider.
-fn Answer.widen(edit self, tree: Tree, events: [Event], narrowest: Size, edit budget: Budget)
-    fails OutOfBudget {
+fn Answer.widen(
+  edit self,
+  tree: Tree,
+  events: [Event],
+  status: Status,
+  narrowest: Size,
+  edit budget: Budget,
+) fails OutOfBudget {
   proved require are_in_order(events)
   claim if is_floor(tree, events, old @floor.cost) { is_floor(tree, events, @floor.cost) }
 
@@ -111,14 +128,19 @@ fn Answer.widen(edit self, tree: Tree, events: [Event], narrowest: Size, edit bu
   while not @is_settled() {
     options = beam.Options {
       width: if looks_ahead { width } else { 4 * width },
-      ceiling: @best.score,
+      ceiling: @score_to_beat(),
       looks_ahead,
     }
 
-    @learn(beam.search(tree, events, :finished, options, edit budget))
+    @learn(beam.search(tree, events, status, options, edit budget))
     if looks_ahead { width *= 4 }
     looks_ahead = not looks_ahead
   }
+}
+
+// Ties wait until the cost is settled, so that they never use up the budget that it needs.
+fn Answer.score_to_beat(self) -> Score {
+  if @floor.cost < @best.score.cost { Score { cost: @best.score.cost } } else { @best.score }
 }
 
 fn Answer.learn(edit self, take outcome: Outcome) {

@@ -23,3 +23,13 @@ fn brief_move(move: Move) -> Text {
     :extra(name) => "+{name}"
   }
 }
+
+// README.md's procedure.
+pub fn order_handling() -> Part {
+  :sequence([
+    :step("receive"),
+    :parallel([chain("invoice payment"), :step("pack")]),
+    howfar.optional(:step("gift_wrap")),
+    :step("ship"),
+  ])
+}
