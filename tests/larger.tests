@@ -9,6 +9,10 @@ test "the two plain versions agree" (seed: u32) {
   drawn = samples.uncontested_sample(seed, 2 + seed % 5)
   expect stretches.lowest_cost(drawn.part, drawn.costs, drawn.trace)
     == plain.lowest_cost(drawn.part, drawn.costs, drawn.trace)
+
+  begun = drawn.recorded_as(:open, seed)
+  expect stretches.lowest_open_score(begun.part, begun.costs, begun.trace)
+    == plain.lowest_score(begun.part, begun.costs, begun.trace, :open)
 }
 
 test "procedures of 20 to 120 steps get the lowest cost, and a true floor with no budget" {
@@ -44,5 +48,27 @@ test "procedures of 10 to 20 steps get the lowest cost when their branches share
     alignment = Procedure.new(drawn.part, drawn.costs).align(drawn.trace)
     expect alignment.search == :cheapest
     expect alignment.cost == plain.lowest_cost(drawn.part, drawn.costs, drawn.trace)
+  }
+}
+
+fn open_score(drawn: samples.Sample) -> plain.Score {
+  alignment = Procedure.new(drawn.part, drawn.costs).align(drawn.trace, status: :open)
+  expect alignment.search == :cheapest
+  (alignment.cost, alignment.remaining.sum(step => plain.skip_price(drawn.costs, step.name)))
+}
+
+test "open traces of 20 to 120 steps get the lowest cost, and leave the least to do" {
+  set_time_limit(120s)
+  for seed in 0..=100 by 2 {
+    drawn = samples.uncontested_sample(seed, 20 + seed).recorded_as(:open, seed)
+    expect open_score(drawn) == stretches.lowest_open_score(drawn.part, drawn.costs, drawn.trace)
+  }
+}
+
+test "so do those of 10 to 20 steps whose branches share names" {
+  set_time_limit(120s)
+  for seed in 0..110 {
+    drawn = sample(seed, 10 + seed % 11, 8).recorded_as(:open, seed)
+    expect open_score(drawn) == plain.lowest_score(drawn.part, drawn.costs, drawn.trace, :open)
   }
 }

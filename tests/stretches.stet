@@ -3,6 +3,7 @@
 //
 // It aligns parallel branches separately, so it's only for those that have no name in common.
 import howfar { Costs, Part }
+import ./plain { Score }
 
 // For each start and end, the lowest net cost on the events between them. That's the price of the
 // skipped steps, less what the matched events would have cost as extras.
@@ -12,6 +13,63 @@ type Table = List<List<Int>>
 pub fn lowest_cost(part: Part, costs: Costs, trace: [Text]) -> Int? {
   _ = try names_in(part)
   trace.sum(name => extra_price(costs, name)) + table_of(part, costs, trace)[0][trace.size]
+}
+
+// The lowest cost of an open trace, and then of skipping its remaining steps.
+pub fn lowest_open_score(part: Part, costs: Costs, trace: [Text]) -> Score? {
+  _ = try names_in(part)
+  (net, remaining) = open_scores(part, costs, trace)[0]
+  (trace.sum(name => extra_price(costs, name)) + net, remaining)
+}
+
+// For each start, the lowest net score of a beginning of the part on all the events from there.
+// allow(may-not-terminate): each call is for a part of the one before.
+fn open_scores(part: Part, costs: Costs, trace: [Text]) -> List<Score> {
+  nothing: Part = :sequence([])
+  var ways = List<List<Score>>()
+  match part {
+    :step(_) => ways.push(table_of(part, costs, trace).map(row => (row[trace.size], 0)))
+    :choice(parts) => for option in parts { ways.push(open_scores(option, costs, trace)) }
+    :parallel(parts) => {
+      all = parts.map(branch => open_scores(branch, costs, trace))
+      ways.push(
+        List.filled_by(trace.size + 1, at => (all.sum(own => own[at].0), all.sum(own => own[at].1)))
+      )
+    }
+    :sequence(parts) => for at, inner in parts {
+      ways.push(
+        stopping_in(:sequence(parts[..at]), inner, :sequence(parts[at + 1..]), costs, trace)
+      )
+    }
+    :repeat(body, redo) => {
+      ways.push(
+        stopping_in(:choice([nothing, :sequence([part, redo])]), body, nothing, costs, trace)
+      )
+      ways.push(stopping_in(part, redo, body, costs, trace))
+    }
+  }
+
+  var lowest: List<Score> = List.filled(trace.size + 1, (0, table_of(part, costs, [])[0][0]))
+  for way in ways {
+    for at, score in way { lowest[at] = min(lowest[at], score) }
+  }
+
+  lowest
+}
+
+// The same, for doing one part, beginning a second and leaving a third.
+fn stopping_in(done: Part, begun: Part, left: Part, costs: Costs, trace: [Text]) -> List<Score> {
+  first = table_of(done, costs, trace)
+  second = open_scores(begun, costs, trace)
+  third = table_of(left, costs, [])[0][0]
+  var lowest = List<Score>.filled(first.size, (Int.max_value(), 0))
+  for cut, (net, remaining) in second {
+    for start in 0..=cut {
+      lowest[start] = min(lowest[start], (first[start][cut] + net, remaining + third))
+    }
+  }
+
+  lowest
 }
 
 fn extra_price(costs: Costs, name: Text) -> Int { costs.extra_by_name.get(name) else costs.extra }
