@@ -27,6 +27,7 @@ pub type EmptyChoice = trees.EmptyChoice
 // Whether a trace is :finished, or :open because its case is still under way.
 pub type Status = recording.Status
 
+pub type Trace = recording.Trace
 pub type Alignment = alignments.Alignment
 pub type Move = alignments.Move
 pub type Step = parts.Step
@@ -37,6 +38,7 @@ pub type TraceCost = reports.TraceCost
 pub type Deviation = reports.Deviation
 pub type DeviationKind = reports.DeviationKind
 pub type Unused = reports.Unused
+pub type ToDo = reports.ToDo
 
 // The work that's allowed for one trace, unless the caller says otherwise. It takes about a second.
 pub const default_budget: Size = 100_000_000
@@ -147,29 +149,56 @@ pub fn Procedure.align(
   }
 }
 
-// Aligns each trace, and reports the most common deviations and the parts that nobody used. Each
-// trace gets the whole budget, and equal traces are only aligned once.
+// Aligns each finished trace, and reports the most common deviations and the parts that nobody
+// used. Each trace gets the whole budget, and equal traces are only aligned once.
 pub fn Procedure.report(self, traces: [List<Text>], budget: Size = default_budget) -> Report {
-  spec aligned = traces.map(trace => @align_if_decided(trace, budget))
+  claim @is_report_on(traces.map(events => Case { events, status: :finished }), budget, result)
 
-  claim result.costs.size == traces.size
-    and every at, cost in result.costs { tallies.is_cost_of(cost, aligned[at]) }
-  claim tallies.are_deviations_of(result.deviations, aligned, @costs)
-  claim every at in 1..result.deviations.size {
-    result.deviations[at - 1].traces >= result.deviations[at].traces
-  }
+  @report_on(traces.map(events => Case { events, status: :finished }), budget)
+}
 
-  claim tallies.are_unused_parts(result.unused, @part, aligned)
+// The same for open and finished traces together. It also reports the work that's still to do.
+pub fn Procedure.report_mixed(self, traces: [Trace], budget: Size = default_budget) -> Report {
+  claim @is_report_on(
+    traces.map(trace => Case { events: trace.events, status: trace.status }),
+    budget,
+    result,
+  )
 
-  copies = positions_of_each(traces)
-  var tally = Tally.new(traces.size)
-  for trace, positions in copies {
-    invariant tally.aligned.size == traces.size
+  @report_on(traces.map(trace => Case { events: trace.events, status: trace.status }), budget)
+}
+
+// A Trace whose events are borrowed, so that a log isn't copied.
+data Case { events: [Text], status: Status }
+
+// Whether a report agrees with what `align` returns for each case.
+spec fn Procedure.is_report_on(self, cases: [Case], budget: Size, report: Report) -> Bool {
+  aligned = cases.map(case => @align_if_decided(case, budget))
+  report.costs.size == cases.size
+    and every at, cost in report.costs { tallies.is_cost_of(cost, aligned[at]) }
+    and report.open == range_list(0, cases.size).filter(at => cases[at].status is :open)
+    and tallies.are_deviations_of(report.deviations, aligned, @costs)
+    and every at in 1..report.deviations.size {
+      report.deviations[at - 1].traces >= report.deviations[at].traces
+    }
+    and tallies.are_unused_parts(report.unused, @part, aligned)
+    and tallies.is_work_of(report.to_do, aligned)
+    and every at in 1..report.to_do.size { report.to_do[at - 1].traces >= report.to_do[at].traces }
+}
+
+fn Procedure.report_on(self, cases: [Case], budget: Size) -> Report {
+  claim @is_report_on(cases, budget, result)
+
+  spec aligned = cases.map(case => @align_if_decided(case, budget))
+  copies = positions_of_each(cases)
+  var tally = Tally.new(cases.size)
+  for case, positions in copies {
+    invariant tally.aligned.size == cases.size
     invariant every at, one in tally.aligned {
-      if _rest.has(traces[at]) { one is none } else { one == aligned[at] }
+      if _rest.has(cases[at]) { one is none } else { one == aligned[at] }
     }
 
-    if @align_if_decided(trace, budget) is some(alignment) { tally.add(alignment, positions) }
+    if @align_if_decided(case, budget) is some(alignment) { tally.add(alignment, positions) }
   }
 
   prove tally.aligned == aligned
@@ -177,13 +206,18 @@ pub fn Procedure.report(self, traces: [List<Text>], budget: Size = default_budge
     costs: tally.costs,
     deviations: tally.ranked_deviations(@costs),
     unused: tally.unused_parts(@part, @tree),
+    open: positions_of_open(cases),
+    to_do: tally.ranked_work(),
   }
 }
 
-fn Procedure.align_if_decided(self, trace: [Text], budget: Size) -> Alignment? {
+fn Procedure.align_if_decided(self, case: Case, budget: Size) -> Alignment? {
   // A report's claims are about this function, and these two tie it to `align`.
   claim before Procedure.align(procedure, events, allowed, status) {
-    identical(procedure, self) and events == trace and allowed == budget and status is :finished
+    identical(procedure, self)
+      and events == case.events
+      and allowed == budget
+      and status == case.status
   }
 
   claim if result is some(alignment) {
@@ -192,31 +226,42 @@ fn Procedure.align_if_decided(self, trace: [Text], budget: Size) -> Alignment? {
     Procedure.align failed _
   }
 
-  @align(trace, budget) catch Undecided(_) { none }
+  @align(case.events, budget, case.status) catch Undecided(_) { none }
 }
 
-fn positions_of_each(traces: [List<Text>]) -> Map<[Text], List<Size>> {
-  claim are_positions(result, traces, traces.size)
+fn positions_of_open(cases: [Case]) -> List<Size> {
+  claim result == range_list(0, cases.size).filter(at => cases[at].status is :open)
 
-  var copies = Map<[Text], List<Size>>()
-  for at, trace in traces {
-    invariant are_positions(copies, traces, at)
+  var positions = List<Size>()
+  for at, case in cases {
+    if case.status is :open { positions.push(at) }
+  }
 
-    copies.get_or_insert(trace, []).push(at)
+  positions
+}
+
+fn positions_of_each(cases: [Case]) -> Map<Case, List<Size>> {
+  claim are_positions(result, cases, cases.size)
+
+  var copies = Map<Case, List<Size>>()
+  for at, case in cases {
+    invariant are_positions(copies, cases, at)
+
+    copies.get_or_insert(case, []).push(at)
   }
 
   copies
 }
 
-// Whether each of the first `count` traces has its position listed once, under that trace.
-spec fn are_positions(copies: Map<[Text], List<Size>>, traces: [List<Text>], count: Size) -> Bool {
-  count <= traces.size
+// Whether each of the first `count` cases has its position listed once, under that case.
+spec fn are_positions(copies: Map<Case, List<Size>>, cases: [Case], count: Size) -> Bool {
+  count <= cases.size
     and every at in 0..count {
-      copies.get(traces[at]) is some(positions) and positions.has(at)
+      copies.get(cases[at]) is some(positions) and positions.has(at)
     }
-    and every trace, positions in copies {
+    and every case, positions in copies {
       not positions.is_empty() and every j, at in positions {
-        at < count and traces[at] == trace and every i in 0..j { positions[i] != at }
+        at < count and cases[at] == case and every i in 0..j { positions[i] != at }
       }
     }
 }

@@ -1,9 +1,9 @@
 // Adds up alignments for a Report.
 import ./alignment { Alignment, Move }
 import ./model/costs { Costs }
-import ./model/parts { Part, found_at, number_at, size_of }
+import ./model/parts { Part, Step, found_at, number_at, size_of }
 import ./model/tree as trees { NodeId, Tree }
-import ./report { Deviation, DeviationKind, TraceCost, Unused }
+import ./report { Deviation, DeviationKind, ToDo, TraceCost, Unused }
 
 type Fault = (DeviationKind, Text)
 
@@ -95,6 +95,28 @@ spec fn has_match(moves: [Move], number: Int) -> Bool {
   moves.any(move => move is :matched(step) and step.number == number)
 }
 
+// Whether each name that remains in an alignment is listed once, with the number of alignments that
+// it remains in, and no other is.
+pub spec fn is_work_of(listed: [ToDo], aligned: [Alignment?]) -> Bool {
+  every row in listed {
+    row.traces > 0 and row.traces == traces_awaiting(aligned, row.name)
+  }
+    and every j in 0..listed.size {
+      every i in 0..j { listed[i].name != listed[j].name }
+    }
+    and every name: Text {
+      if traces_awaiting(aligned, name) > 0 {
+        any row in listed { row.name == name }
+      }
+    }
+}
+
+spec fn traces_awaiting(aligned: [Alignment?], name: Text) -> Int {
+  aligned.count(one => one is some(alignment) and has_name(alignment.remaining, name))
+}
+
+spec fn has_name(steps: [Step], name: Text) -> Bool { steps.any(step => step.name == name) }
+
 data Count { traces: Int = 0, times: Int = 0 }
 
 type Counts = Map<Fault, Count>
@@ -106,6 +128,7 @@ pub type Tally {
   pub readonly costs: List<TraceCost>,
   counts: Counts = Map(),
   used: Set<NodeId> = Set(),
+  awaited: Map<Text, Int> = Map(),  // The number of traces in which each name remains.
 }
   claim @costs.size == @aligned.size and every at, cost in @costs { is_cost_of(cost, @aligned[at]) }
   claim every _, count in @counts { count.times > 0 }
@@ -116,6 +139,10 @@ pub type Tally {
     count_of(@counts, fault).traces == traces_with(@aligned, fault)
   }
   claim every id: NodeId { @used.has(id) == is_matched(@aligned, id) }
+  claim every _, traces in @awaited { traces > 0 }
+  claim every name: Text {
+    (@awaited.get(name) else 0) == traces_awaiting(@aligned, name)
+  }
 
 pub fn Tally.new(traces: Size) -> Tally {
   claim result.aligned.size == traces and result.aligned.all(one => one is none)
@@ -139,6 +166,7 @@ pub fn Tally.add(edit self, alignment: Alignment, positions: [Size]) {
   }
 
   count_moves(edit @counts, edit @used, alignment.moves, positions.size)
+  count_remaining(edit @awaited, alignment.remaining, positions.size)
   for done, position in positions {
     invariant @aligned.size == old @aligned.size and @costs.size == @aligned.size
     invariant every at, one in @aligned {
@@ -160,6 +188,12 @@ pub fn Tally.add(edit self, alignment: Alignment, positions: [Size]) {
     invariant every id: NodeId {
       is_matched(@aligned, id)
         == (is_matched(old @aligned, id) or (done > 0 and has_match(alignment.moves, id)))
+    }
+
+    invariant every name: Text {
+      traces_awaiting(@aligned, name)
+        == traces_awaiting(old @aligned, name)
+          + if has_name(alignment.remaining, name) { done } else { 0 }
     }
 
     prove @aligned[position] is none
@@ -210,6 +244,29 @@ fn count_moves(edit counts: Counts, edit used: Set<NodeId>, moves: [Move], copie
 spec fn has_grown(before: Count, after: Count, times: Int, copies: Int) -> Bool {
   after.times == before.times + copies * times
     and after.traces == before.traces + if times > 0 { copies } else { 0 }
+}
+
+fn count_remaining(edit awaited: Map<Text, Int>, steps: [Step], copies: Size) {
+  proved require copies > 0 and every _, traces in awaited { traces > 0 }
+  claim every _, traces in awaited { traces > 0 }
+  claim every name: Text {
+    (awaited.get(name) else 0)
+      == ((old awaited).get(name) else 0) + if has_name(steps, name) { copies } else { 0 }
+  }
+
+  var seen = Set<Text>()
+  for step in steps {
+    if seen.add(step.name) { awaited.get_or_insert(step.name, 0) += copies }
+  }
+}
+
+pub fn Tally.ranked_work(self) -> List<ToDo> {
+  claim is_work_of(result, @aligned)
+  claim every at in 1..result.size { result[at - 1].traces >= result[at].traces }
+
+  var rows = @awaited.entry_list().map(entry => ToDo { name: entry.key, traces: entry.value })
+  rows.sort_by(row => (-row.traces, row.name[..]))
+  rows
 }
 
 pub fn Tally.ranked_deviations(self, costs: Costs) -> List<Deviation> {

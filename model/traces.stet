@@ -2,3 +2,5 @@
 
 // An open trace's case is still under way, so more events may come.
 pub type Status = finished | open
+
+pub data Trace { events: List<Text>, status: Status = :finished }

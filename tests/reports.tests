@@ -1,6 +1,6 @@
-import howfar { Costs, Part, Procedure, Unused, nothing, optional }
+import howfar { Costs, Part, Procedure, ToDo, Trace, Unused, nothing, optional }
 import random
-import ./helpers { chain, events }
+import ./helpers { chain, events, order_handling }
 import ./samples { any_run, damaged, sample }
 
 fn orders() -> Procedure {
@@ -75,18 +75,32 @@ fn step_paths(part: Part, path: [Int]) -> List<List<Int>> {
 
 fn is_under(path: [Int], outer: [Int]) -> Bool { path.first_items(outer.size) == outer }
 
-test "a report agrees with its traces' alignments" (seed: u32, count: u8) {
+test "a report agrees with its traces' alignments" (seed: u32, count: u8, has_open: Bool) {
   drawn = sample(seed, 8, 6)
   procedure = Procedure.new(drawn.part, drawn.costs)
-  var rng = random.new(seed), traces = List<List<Text>>()
+  var rng = random.new(seed), traces = List<Trace>()
   for at in 0..count % 6 {
     run = any_run(edit rng, drawn.part).first_items(12).list()
     trace = damaged(edit rng, run, at)
-    for _ in 0..=at % 2 { traces.push(trace) }
+    for _ in 0..=at % 2 { traces.push(Trace { events: trace }) }
+    if has_open {
+      begun = Trace { events: trace[..rng.below(trace.size + 1)], status: :open }
+      for _ in 0..rng.below(3) { traces.insert(rng.below(traces.size + 1), begun) }
+    }
   }
 
-  report = procedure.report(traces)
-  alignments = traces.map(trace => procedure.align(trace))
+  report = procedure.report_mixed(traces)
+  expect has_open or procedure.report(traces.map(trace => copy trace.events)) == report
+  expect report.open
+    == List<Size>.filled_by(traces.size, at => at).filter(at => traces[at].status is :open)
+
+  alignments = traces.map(trace => procedure.align(trace.events, status: trace.status))
+  work = List.filled_by(6, i => ToDo {
+    name: "s{i}",
+    traces: alignments.count(one => one.remaining.any(step => step.name == "s{i}")),
+  })
+
+  expect report.to_do == work.filter(row => row.traces > 0).sorted_by(row => -row.traces)
   expect report.costs.map(cost => if cost is :exactly(n) { n } else { -1 })
     == alignments.map(one => one.cost)
   expect report.deviations.sum(deviation => deviation.cost) == alignments.sum(one => one.cost)
@@ -120,4 +134,60 @@ test "ties go by the number of times, then by name, and then skipped before extr
   report = procedure.report([events("z z c d b a")])
   ranked = report.deviations.map(deviation => "{deviation.kind.name} {deviation.name}")
   expect ranked == ["extra z", "extra a", "skipped b", "extra b"]
+}
+
+fn finished(line: Str) -> Trace { Trace { events: events(line) } }
+
+fn open(line: Str) -> Trace { Trace { events: events(line), status: :open } }
+
+test "open and finished traces are counted separately, even with the same events" {
+  report = Procedure.new(order_handling()).report_mixed([
+    finished("receive invoice"),
+    open("receive invoice"),
+    open("receive payment"),
+    finished("receive invoice payment pack ship"),
+  ])
+
+  expect report.costs == [:exactly(3), :exactly(0), :exactly(1), :exactly(0)]
+    and report.open == [1, 2]
+  expect "{report}" == """
+    Finished traces that follow the procedure: 1 of 2
+    Open traces that are on track: 1 of 2
+
+    deviation        traces  times  cost
+    skipped invoice       1      1     1
+    skipped pack          1      1     1
+    skipped payment       1      1     1
+    skipped ship          1      1     1
+
+    still to do  traces
+    pack              2
+    ship              2
+    payment           1
+
+    Nobody used:
+      choice(gift_wrap, nothing) at [2]
+    """
+}
+
+test "a remaining step is no deviation, and doesn't make a part used" {
+  report = Procedure.new(order_handling()).report_mixed([open("receive invoice")])
+  expect report.deviations.is_empty()
+  expect report.to_do == events("pack payment ship").map(name => ToDo { name, traces: 1 })
+  expect report.unused.map(unused => "{unused.part}")
+    == ["payment", "pack", "choice(gift_wrap, nothing)", "ship"]
+}
+
+test "a name that remains twice counts once for each trace" {
+  procedure = Procedure.new(chain("a b b"))
+  expect procedure.report_mixed([open("a"), open("a")]).to_do == [ToDo { name: "b", traces: 2 }]
+  expect "{procedure.report_mixed([open("a b b")])}".ends_with("1 of 1\n\nStill to do: nothing")
+}
+
+test "an undecided open trace has no work listed, and one that's out of budget has" {
+  line = "open open open open close7 close6 close5 close4"
+  report = Procedure.new(helpers.branches_with_a_decoy())
+    .report_mixed([open(line), open("{line} chat")], 0)
+  expect report.costs is [:undecided, :at_most(_)] and report.open == [0, 1]
+  expect not report.to_do.is_empty() and report.to_do.all(row => row.traces == 1)
 }
