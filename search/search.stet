@@ -48,8 +48,9 @@ pub fn cheapest(tree: Tree, costs: Costs, trace: [Text], status: Status, budget:
   width = if first is none { 1 } else { first_width }
   var answer = first else unmatched(tree, events, status), work = Budget { left: budget }
   if not answer.is_settled() { answer.split_branches(tree, events, status, edit work) }
+  if status is :open { answer.count_what_remains(tree, events) }
 
-  // The answer still stands.
+  // If the budget runs out, the answer still stands.
   answer.widen(tree, events, status, width, edit work) catch OutOfBudget(_) {}
   answer.best.score.cost += unknown_cost
   answer.floor.cost += unknown_cost
@@ -107,6 +108,13 @@ fn Answer.split_branches(
 
   budget.left -= share - allowance.left
   @learn(outcome)
+}
+
+// No run costs less to skip than the cheapest one, so what the events and the skipped steps can't
+// cover has to remain. That often spares the beams from trying every tie among look-alike branches.
+fn Answer.count_what_remains(edit self, tree: Tree, events: [Event]) {
+  covered = events.sum(event => Int(tree.name(event.name).skip_cost)) + @floor.cost
+  @floor.remaining = max(@floor.remaining, tree.skip_costs[trees.root] - covered)
 }
 
 // Tries ever wider beams. One that's wide enough loses nothing, and so settles the answer.

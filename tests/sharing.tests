@@ -1,6 +1,8 @@
 // Traces that follow a procedure whose parallel branches share names.
-import howfar { Part, Procedure }
+import howfar { Costs, Part, Procedure }
 import random
+import ../model/tree { Tree }
+import ../search/search
 import ./helpers { chain, events }
 import ./samples { any_run }
 
@@ -25,4 +27,12 @@ test "so can any number, if each has a step of its own that shows which it is" {
     part = samples.look_alike_branches(edit rng, count)
     expect Procedure.new(part).align(any_run(edit rng, part)).follows()
   }
+}
+
+test "an open trace's ties are settled by counting, if it keeps to a cheapest run" {
+  branches =
+    List.filled_by(20, i => Part.sequence([chain("open"), :choice([chain("a{i}"), chain("b{i}")])]))
+  tree = Tree.new(:parallel(branches), Costs {})
+  answer = search.cheapest(tree, Costs {}, events("open ".repeat(10)), :open, 0)
+  expect answer.floor == answer.best.score and answer.floor.remaining == 30
 }
