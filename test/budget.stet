@@ -1,5 +1,5 @@
 // Checks that the budget bounds the work, on procedures whose shapes make each event expensive.
-import howfar { Part, Procedure, Undecided, optional }
+import howfar { Part, Procedure, Status, Undecided, optional }
 import random
 import tasks
 
@@ -29,13 +29,17 @@ fn any_trace() -> List<Text> {
 
 fn check(title: Str, part: Part) {
   procedure = Procedure.new(part)
+  for status in Status.all { check_as(status, "{title}, {status}", procedure) }
+}
+
+fn check_as(status: Status, title: Str, procedure: Procedure) {
   trace = any_trace()
   for budget in [0, 20_000_000] {
     work = budget + free_work_per_event * trace.size
     limit = Duration.from_ms(work / units_per_millisecond)
     start = Clock.monotonic()
     ending = tasks.isolated(limits: tasks.Limits { cpu: :total(limit) }, () => {
-      ending_of(procedure, trace, budget)
+      ending_of(procedure, trace, budget, status)
     }) catch _ {
       panic("{title} took over {limit}, or panicked, with a budget of {budget}")
     }
@@ -44,8 +48,8 @@ fn check(title: Str, part: Part) {
   }
 }
 
-fn ending_of(procedure: Procedure, trace: [Text], budget: Size) -> Text {
-  alignment = procedure.align(trace, budget) catch Undecided(_) { return "undecided" }
+fn ending_of(procedure: Procedure, trace: [Text], budget: Size, status: Status) -> Text {
+  alignment = procedure.align(trace, budget, status) catch Undecided(_) { return "undecided" }
   "cost {alignment.cost}, {alignment.search}"
 }
 

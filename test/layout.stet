@@ -1,5 +1,5 @@
 // Checks that laying out an answer, which no budget covers, is quick when the search is.
-import howfar { Part, Procedure, one_or_more, optional }
+import howfar { Part, Procedure, Status, one_or_more, optional }
 import tasks
 
 // Each of these takes under a second, and over ten if idle parts are laid out or copied past.
@@ -7,9 +7,14 @@ const limit = 5s
 
 fn check(title: Str, part: Part, trace: [Text], expected: Int) {
   procedure = Procedure.new(part)
+  check_as(:finished, title, procedure, trace, expected)
+  check_as(:open, "{title}, open", procedure, trace, 0)
+}
+
+fn check_as(status: Status, title: Str, procedure: Procedure, trace: [Text], expected: Int) {
   start = Clock.monotonic()
   cost = tasks.isolated(limits: tasks.Limits { cpu: :total(limit) }, () => {
-    procedure.align(trace, 0).cost
+    procedure.align(trace, 0, status).cost
   }) catch _ {
     panic("{title} took over {limit}, or got no alignment")
   }
