@@ -255,7 +255,13 @@ fn count_remaining(edit awaited: Map<Text, Int>, steps: [Step], copies: Size) {
   }
 
   var seen = Set<Text>()
-  for step in steps {
+  for done, step in steps {
+    invariant every name: Text { seen.has(name) == has_name(steps[..done], name) }
+    invariant every name: Text {
+      (awaited.get(name) else 0)
+        == ((old awaited).get(name) else 0) + if seen.has(name) { copies } else { 0 }
+    }
+
     if seen.add(step.name) { awaited.get_or_insert(step.name, 0) += copies }
   }
 }

@@ -38,7 +38,13 @@ fn open_scores(part: Part, costs: Costs, trace: [Text]) -> List<Score> {
     }
     :sequence(parts) => for at, inner in parts {
       ways.push(
-        stopping_in(:sequence(parts[..at]), inner, :sequence(parts[at + 1..]), costs, trace)
+        stopping_in(
+          :sequence(copy parts[..at]),
+          inner,
+          :sequence(copy parts[at + 1..]),
+          costs,
+          trace,
+        )
       )
     }
     :repeat(body, redo) => {
