@@ -127,7 +127,7 @@ pub fn Procedure.align(
   prove every rival: List<Move> {
     if is_alignment(@part, trace, rival) { floor <= total_price(rival, @costs) }
   } by {
-    rivals.floor_holds_for(@tree, @part, @costs, trace, floor, rival)
+    rivals.floor_holds_later(@tree, @part, @costs, trace, status, floor, [], rival)
   }
 
   proof if allows(@part, trace) { alignments.following_is_free(@part, trace, @costs) }

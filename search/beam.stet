@@ -16,7 +16,7 @@ import ./progress { Advance, Progress }
 import ./proofs/advancing { Way, is_tried }
 import ./proofs/counting
 import ./proofs/finishing { finishes }
-import ./proofs/plan { Plan, draws_on, is_floor, price }
+import ./proofs/plan { Plan, draws_on, is_future, price, stays_a_floor }
 import ./urgency { Urgencies }
 
 pub data Options {
@@ -61,7 +61,7 @@ pub fn search(
   edit budget: Budget,
 ) -> Outcome fails OutOfBudget {
   proved require are_in_order(events)
-  claim if succeeds { is_floor(tree, events, result.floor.cost) }
+  claim if succeeds { stays_a_floor(tree, events, status, result.floor.cost) }
 
   var beam = Beam { status, options, floor: options.ceiling, outlook: Outlook.new(tree, events) }
   var layer = [(Progress {}, Candidate { cost: 0, floor: Score { cost: 0 } })].list()
@@ -69,8 +69,8 @@ pub fn search(
   for done, event in events {
     invariant beam.outlook.events == events[done..]
     invariant every limit: Int {
-      if can_beat(tree, Progress {}, 0, events, limit) {
-        beam.floor.cost < limit or any_can_beat(tree, layer, events[done..], limit)
+      if can_beat(tree, status, Progress {}, 0, events, limit) {
+        beam.floor.cost < limit or any_can_beat(tree, status, layer, events[done..], limit)
       }
     }
 
@@ -83,7 +83,7 @@ pub fn search(
     beam.finish_in_haste(proof_only(tree), layer)
   }
 
-  proof nothing_beats_a_floor(tree, events, outcome.floor.cost)
+  proof nothing_beats_a_floor(tree, status, events, outcome.floor.cost)
   outcome
 }
 
@@ -104,8 +104,8 @@ fn Beam.next_layer(
 
   claim if succeeds {
     every limit: Int {
-      if any_can_beat(tree, old layer, events, limit) {
-        @floor.cost < limit or any_can_beat(tree, result, events[1..], limit)
+      if any_can_beat(tree, @status, old layer, events, limit) {
+        @floor.cost < limit or any_can_beat(tree, @status, result, events[1..], limit)
       }
     }
   }
@@ -113,7 +113,7 @@ fn Beam.next_layer(
   var next = Layer()
   for done, (progress, candidate) in take layer {
     invariant every limit: Int {
-      if any_can_beat(tree, (old layer)[..done], @outlook.events, limit) {
+      if any_can_beat(tree, @status, (old layer)[..done], @outlook.events, limit) {
         @keeps_up(tree, next, @outlook.events[1..], limit)
       }
     }
@@ -145,7 +145,7 @@ fn Beam.expand(
   claim if succeeds { has_not_looked_ahead(next) }
   claim if succeeds {
     every limit: Int {
-      if can_beat(tree, old progress, from.cost, events, limit)
+      if can_beat(tree, @status, old progress, from.cost, events, limit)
           or @keeps_up(tree, old next, events[1..], limit) {
         @keeps_up(tree, next, events[1..], limit)
       }
@@ -180,19 +180,7 @@ fn Beam.expand(
     trail: from.trail,
   })
 
-  prove every limit: Int {
-    if can_beat(tree, old progress, from.cost, @outlook.events, limit) {
-      @keeps_up(tree, next, @outlook.events[1..], limit)
-    }
-  } by {
-    prove every whole: Plan {
-      if beats(tree, old progress, from.cost, @outlook.events, limit, whole) {
-        @keeps_up(tree, next, @outlook.events[1..], limit)
-      }
-    } by {
-      plan_is_followed(self, tree, next, old progress, from.cost, @outlook.events, limit, whole)
-    }
-  }
+  proof candidate_is_followed(self, tree, next, old progress, from.cost, event, events)
 }
 
 fn Beam.offer_matches(
@@ -240,8 +228,8 @@ fn Beam.narrow(edit self, tree: Tree, edit layer: List<(Progress, Candidate)>, e
   claim if succeeds { @outlook.events == events and @floor.cost <= old @floor.cost }
   claim if succeeds {
     every limit: Int {
-      if any_can_beat(tree, old layer, events, limit) {
-        @floor.cost < limit or any_can_beat(tree, layer, events, limit)
+      if any_can_beat(tree, @status, old layer, events, limit) {
+        @floor.cost < limit or any_can_beat(tree, @status, layer, events, limit)
       }
     }
   }
@@ -252,12 +240,12 @@ fn Beam.narrow(edit self, tree: Tree, edit layer: List<(Progress, Candidate)>, e
 
   prove every limit: Int {
     every entry in layer {
-      if can_beat(tree, entry.0, entry.1.cost, @outlook.events, limit) {
+      if can_beat(tree, @status, entry.0, entry.1.cost, @outlook.events, limit) {
         entry.1.floor.cost < limit
       }
     }
   } by {
-    cost_is_below_limit(tree, entry.0, entry.1.cost, @outlook.events, limit)
+    cost_is_below_limit(tree, @status, entry.0, entry.1.cost, @outlook.events, limit)
   }
 
   @drop_least_promising(edit layer)
@@ -274,10 +262,10 @@ fn look_ahead(
     outlook.events == old outlook.events and have_same_costs(old layer, layer)
   }
 
-  claim if succeeds { have_true_floors(tree, layer, outlook.events) }
+  claim if succeeds { have_true_floors(tree, status, layer, outlook.events) }
 
   for at in 0..layer.size {
-    invariant have_true_floors(tree, layer[..at], outlook.events)
+    invariant have_true_floors(tree, status, layer[..at], outlook.events)
 
     budget.spend(tree.nodes.size)
     ahead = outlook.floor(tree, layer[at].0, status)
@@ -324,7 +312,8 @@ fn Beam.record_match(edit self, edit candidate: Candidate, event: Event) {
 fn Beam.finish(self, tree: Tree, layer: [(Progress, Candidate)], edit budget: Budget) -> Outcome
     fails OutOfBudget {
   claim if succeeds {
-    result.floor.cost <= @floor.cost and not any_can_beat(tree, layer, [], result.floor.cost)
+    result.floor.cost <= @floor.cost
+      and not any_can_beat(tree, @status, layer, [], result.floor.cost)
   }
 
   var lowest = @options.ceiling, winner: Candidate? = none
@@ -333,9 +322,9 @@ fn Beam.finish(self, tree: Tree, layer: [(Progress, Candidate)], edit budget: Bu
     undone = progress.cost_to_finish(tree, trees.root, edit budget)
     score = score_of(candidate.cost, undone, @status)
     prove every limit: Int {
-      if can_beat(tree, progress, candidate.cost, [], limit) { score.cost < limit }
+      if can_beat(tree, @status, progress, candidate.cost, [], limit) { score.cost < limit }
     } by {
-      finishing_beats_limit(tree, progress, candidate.cost, limit)
+      finishing_beats_limit(tree, @status, progress, candidate.cost, limit)
     }
 
     if score < lowest { (lowest, winner) = (score, candidate) }
@@ -348,7 +337,16 @@ fn Beam.finish(self, tree: Tree, layer: [(Progress, Candidate)], edit budget: Bu
 // An open trace's cost is known once its events have been taken, even with no budget left to see
 // which candidate has the least to do.
 fn Beam.finish_in_haste(self, tree: ProofOnly<Tree>, layer: [(Progress, Candidate)]) -> Outcome {
-  claim result.floor.cost <= @floor.cost and not any_can_beat(tree, layer, [], result.floor.cost)
+  claim result.floor.cost <= @floor.cost
+    and not any_can_beat(tree, @status, layer, [], result.floor.cost)
+
+  prove every limit: Int {
+    every entry in layer {
+      if can_beat(tree, @status, entry.0, entry.1.cost, [], limit) { entry.1.cost < limit }
+    }
+  } by {
+    cost_is_below_limit(tree, @status, entry.0, entry.1.cost, [], limit)
+  }
 
   (_, cheapest) = layer.min_by(entry => entry.1.cost)
     else return Outcome { best: none, floor: @floor }

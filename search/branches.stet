@@ -26,7 +26,8 @@ import ./lanes as dealing { Cue, Lanes, work_per_operation }
 import ./layout { Pick }
 import ./paths { Deed, Path, Paths, after, before }
 import ./proofs/counting
-import ./proofs/plan { Plan, at_start, is_floor, is_plan, net }
+import ./proofs/pausing { pauses_no_lower }
+import ./proofs/plan { Plan, at_start, is_plan, net, stays_a_floor }
 import ./proofs/routes { Route, Stop, is_reached }
 
 // A lane's lowest cost falls by `amount` once the event at `position` is included.
@@ -58,7 +59,7 @@ type Sweep {
 pub fn search(tree: Tree, events: [Event], status: Status, edit budget: Budget) -> Outcome
     fails OutOfBudget {
   proved require are_in_order(events)
-  claim if succeeds { is_floor(tree, events, result.floor.cost) }
+  claim if succeeds { stays_a_floor(tree, events, status, result.floor.cost) }
 
   left_out = Set.of(events.map(event => event.name).filter(name => tree.name(name).is_contested))
   prices = List.filled_by(tree.names.size, name => if left_out.has(name) {
@@ -75,6 +76,7 @@ pub fn search(tree: Tree, events: [Event], status: Status, edit budget: Budget) 
   paid = events.sum(event => Int(prices[event.name].extra))
   cost = paid + lanes.skip_costs[trees.root] - sweep.savings.sum(saving => saving.amount)
   proof savings_give_a_floor(lanes, end, sweep.savings, cost)
+  proof pausing.pause_gives_a_floor(lanes, end, sweep.pause.score.cost)
   score = match status {
     :finished => Score { cost }
     :open => sweep.pause.score.plus(Score { cost: paid })
@@ -105,6 +107,10 @@ fn sweep_lane(
       and result.savings.all(saving => saving.position < end)
   }
 
+  claim if succeeds and start <= end and pausing.is_past_all(lanes, end) and is_lane(lanes, lane) {
+    pauses_no_lower(lanes, lane, start, result.pause.score.cost)
+  }
+
   var sweep = Sweep.new(lanes, lane, edit budget), cues = lanes.cues_from(lane, start)
   spec var now = start
   proof sweep_begins(sweep, lanes, start)
@@ -123,7 +129,11 @@ fn sweep_lane(
     spec now = position + 1
   }
 
-  proof if start <= end { sweep_waits(sweep, lanes, start, now, end) }
+  proof if start <= end {
+    sweep_waits(sweep, lanes, start, now, end)
+    pausing.lane_pauses_no_lower(lanes, lane, start, end, sweep.pause.score.cost)
+  }
+
   sweep
 }
 
@@ -339,12 +349,19 @@ fn summary_of_branches(lanes: Lanes, cue: Cue, edit memo: Memo, edit budget: Bud
     is_true(memo, lanes) and are_savings_of_part(lanes, cue, result.savings)
   }
 
+  claim if succeeds and lanes.tree.nodes.get(cue.item)?.kind == :parallel {
+    pauses_no_lower(lanes, cue.item, cue.position, result.paused.cost)
+  }
+
   var savings = List<Saving>(), paused = Score { cost: 0 }
   for done, branch in lanes.tree.nodes[cue.item].children {
+    invariant pausing.branches_pause_no_lower(lanes, cue, done, paused.cost)
+
     budget.spend(work_per_operation)
     key = look_up(lanes, branch, cue.position, edit memo, edit budget)
     own = memo[key]
     proof one_more_branch(lanes, cue, done, savings, own.savings)
+    proof pausing.one_more_branch(lanes, cue, done, paused.cost, own.paused.cost)
     savings.extend(own.savings)
     paused = paused.plus(own.paused)
   }
@@ -366,7 +383,7 @@ fn look_up(
   claim if succeeds {
     is_true(memo, lanes)
       and memo.get(result) is some(summary)
-      and are_all_savings(lanes, lane, position, summary.savings)
+      and is_summary(lanes, lane, position, summary)
   }
 
   start = lanes.cues_from(lane, position).first()?.position else Size.largest()
@@ -375,7 +392,7 @@ fn look_up(
     memo[(lane, start)] = Summary { savings: take found.savings, paused: found.pause.score }
   }
 
-  proof savings_hold_earlier(lanes, lane, position, start, memo[(lane, start)].savings)
+  proof summary_holds_earlier(lanes, lane, position, start, memo[(lane, start)])
   (lane, start)
 }
 

@@ -12,7 +12,7 @@ import ./basics { Event, Score, score_of }
 import ./progress { Progress }
 import ./proofs/counting { events_named, steps_named }
 import ./proofs/finishing { finishes }
-import ./proofs/plan { Plan, at_start, draws_on, is_plan, price }
+import ./proofs/plan { Plan, at_start, draws_on, is_future, is_plan, price }
 
 // What the rest of a run can do with one name.
 data Demand { needed: Int = 0, room: Int = 0, can_repeat: Bool = false }
@@ -48,10 +48,8 @@ pub fn Outlook.pass(edit self, event: Event) {
 pub fn Outlook.floor(edit self, tree: Tree, progress: Progress, status: Status) -> Score {
   claim @events == old @events
   claim every rest: Plan {
-    if progress.is_valid(tree)
-        and finishes(tree, progress.latest, trees.root, rest)
-        and draws_on(rest, @events) {
-      result.cost <= price(rest, @events, tree.prices())
+    if progress.is_valid(tree) and finishes(tree, progress.latest, trees.root, rest) {
+      costs_at_least(rest, @events, status, tree.prices(), result.cost)
     }
   }
 
@@ -62,31 +60,37 @@ pub fn Outlook.floor(edit self, tree: Tree, progress: Progress, status: Status) 
 
 fn Outlook.cost_of_demands(self, tree: Tree, status: Status) -> Score {
   claim every rest: Plan {
-    if meets(rest, @demands) and draws_on(rest, @events) {
-      result.cost <= price(rest, @events, tree.prices())
+    if meets(rest, @demands) {
+      costs_at_least(rest, @events, status, tree.prices(), result.cost)
     }
   }
 
-  prove every rest: Plan { price(rest, @events, tree.prices()[..0]) == 0 } by {
-    counting.no_names_cost_nothing(rest, @events)
+  prove every rest: Plan {
+    every future: List<Event> { price(rest, @events + future, tree.prices()[..0]) == 0 }
+  } by {
+    counting.no_names_cost_nothing(rest, @events + future)
   }
 
   var total = Score { cost: 0 }
   for name in 0..tree.names.size {
     invariant every rest: Plan {
-      if meets(rest, @demands) and draws_on(rest, @events) {
-        total.cost <= price(rest, @events, tree.prices()[..name])
+      if meets(rest, @demands) {
+        costs_at_least(rest, @events, status, tree.prices()[..name], total.cost)
       }
     }
 
     score = @demands[name].score(@to_come[name], tree.name(name).price(), status)
     prove every rest: Plan {
-      if meets(rest, @demands) and draws_on(rest, @events) {
-        price(rest, @events, tree.prices()[..name]) + score.cost
-          <= price(rest, @events, tree.prices()[..name + 1])
+      every future: List<Event> {
+        if meets(rest, @demands)
+            and is_future(@events, status, future)
+            and draws_on(rest, @events + future) {
+          price(rest, @events + future, tree.prices()[..name]) + score.cost
+            <= price(rest, @events + future, tree.prices()[..name + 1])
+        }
       }
     } by {
-      demand_is_paid_for(rest, @events, tree.prices(), name, @demands[name])
+      demand_is_paid_for(rest, @events, future, tree.prices(), name, @demands[name])
     }
 
     total = total.plus(score)

@@ -10,7 +10,7 @@ import ./basics {
 import ./beam
 import ./branches
 import ./proofs/counting
-import ./proofs/plan { is_floor }
+import ./proofs/plan { stays_a_floor }
 
 // The best alignment that was found, and a score that no alignment is below.
 pub data Answer { best: Solution, floor: Score } where floor.cost >= 0
@@ -22,9 +22,10 @@ const first_width = 16
 const free_work_per_event = 25_000
 
 pub fn cheapest(tree: Tree, costs: Costs, trace: [Text], status: Status, budget: Size) -> Answer {
-  claim is_floor(
+  claim stays_a_floor(
     tree,
     events_of(tree, trace),
+    status,
     result.floor.cost - cost_of_unknown(tree, costs, trace),
   )
 
@@ -61,7 +62,7 @@ pub fn cheapest(tree: Tree, costs: Costs, trace: [Text], status: Status, budget:
 // if the procedure makes even that pass expensive.
 fn first_answer(tree: Tree, events: [Event], status: Status) -> Answer? {
   proved require are_in_order(events)
-  claim if result is some(answer) { is_floor(tree, events, answer.floor.cost) }
+  claim if result is some(answer) { stays_a_floor(tree, events, status, answer.floor.cost) }
 
   var allowance = Budget { left: free_work_per_event * (events.size + 1) }
   outcome = beam.search(
@@ -79,7 +80,9 @@ fn first_answer(tree: Tree, events: [Event], status: Status) -> Answer? {
 
 // The answer that takes no search: none of the cheapest run is done, and every event is extra.
 fn unmatched(tree: Tree, events: [Event], status: Status) -> Answer {
-  claim is_floor(tree, events, result.floor.cost) by { counting.zero_is_a_floor(tree, events) }
+  claim stays_a_floor(tree, events, status, result.floor.cost) by {
+    counting.zero_stays_a_floor(tree, events, status)
+  }
 
   extras = events.sum(event => tree.name(event.name).extra_cost)
   score = score_of(extras, tree.skip_costs[trees.root], status)
@@ -97,7 +100,10 @@ fn Answer.split_branches(
   edit budget: Budget,
 ) {
   proved require are_in_order(events)
-  claim if is_floor(tree, events, old @floor.cost) { is_floor(tree, events, @floor.cost) }
+  claim if stays_a_floor(tree, events, status, old @floor.cost) {
+    stays_a_floor(tree, events, status, @floor.cost)
+  }
+
   claim budget.left >= old budget.left / 2
 
   share = budget.left / 2
@@ -130,7 +136,9 @@ fn Answer.widen(
   edit budget: Budget,
 ) fails OutOfBudget {
   proved require are_in_order(events)
-  claim if is_floor(tree, events, old @floor.cost) { is_floor(tree, events, @floor.cost) }
+  claim if stays_a_floor(tree, events, status, old @floor.cost) {
+    stays_a_floor(tree, events, status, @floor.cost)
+  }
 
   var width = narrowest, looks_ahead = false
   while not @is_settled() {

@@ -2,11 +2,24 @@
 // get under it, or the floor is already below it.
 part of beam
 
-// Whether a run that has paid `cost` so far can take the events and finish for less than `limit`.
-spec fn can_beat(tree: Tree, progress: Progress, cost: Int, events: [Event], limit: Int) -> Bool {
+// Whether a run that has paid `cost` so far can take the events and some future, and finish for
+// less than `limit`.
+spec fn can_beat(
+  tree: Tree,
+  status: Status,
+  progress: Progress,
+  cost: Int,
+  events: [Event],
+  limit: Int,
+) -> Bool {
   opaque
 
-  progress.is_valid(tree) and any rest: Plan { beats(tree, progress, cost, events, limit, rest) }
+  progress.is_valid(tree) and any future: List<Event> {
+    any rest: Plan {
+      is_future(events, status, future)
+        and beats(tree, progress, cost, events + future, limit, rest)
+    }
+  }
 }
 
 spec fn beats(
@@ -24,16 +37,18 @@ spec fn beats(
 
 spec fn any_can_beat(
   tree: Tree,
+  status: Status,
   layer: [(Progress, Candidate)],
   events: [Event],
   limit: Int,
 ) -> Bool {
-  any entry in layer { can_beat(tree, entry.0, entry.1.cost, events, limit) }
+  any entry in layer { can_beat(tree, status, entry.0, entry.1.cost, events, limit) }
 }
 
 spec fn Beam.keeps_up(self, tree: Tree, layer: Layer, events: [Event], limit: Int) -> Bool {
-  @options.ceiling.cost < limit
-    or any progress, candidate in layer { can_beat(tree, progress, candidate.cost, events, limit) }
+  @options.ceiling.cost < limit or any progress, candidate in layer {
+    can_beat(tree, @status, progress, candidate.cost, events, limit)
+  }
 }
 
 // Whether a layer has a progress at no more than this cost, unless that cost isn't wanted.
@@ -64,16 +79,23 @@ spec fn Beam.has_tried(
 
 proof fn cost_is_below_limit(
   tree: Tree,
+  status: Status,
   progress: Progress,
   cost: Int,
   events: [Event],
   limit: Int,
 ) {
-  require can_beat(tree, progress, cost, events, limit)
+  require can_beat(tree, status, progress, cost, events, limit)
 
   claim cost < limit
 
-  counting.zero_is_a_floor(tree, events)
+  prove every future: List<Event> {
+    every rest: Plan {
+      if beats(tree, progress, cost, events + future, limit, rest) { cost < limit }
+    }
+  } by {
+    counting.zero_is_a_floor(tree, events + future)
+  }
 }
 
 proof fn seen_keeps_up(
@@ -83,16 +105,69 @@ proof fn seen_keeps_up(
   progress: Progress,
   cost: Int,
   events: [Event],
+  future: List<Event>,
   limit: Int,
   rest: Plan,
 ) {
   require beam.has_seen(layer, progress, cost),
     progress.is_valid(tree),
-    beats(tree, progress, cost, events, limit, rest)
+    is_future(events, beam.status, future),
+    beats(tree, progress, cost, events + future, limit, rest)
 
   claim beam.keeps_up(tree, layer, events, limit)
 
-  cost_is_below_limit(tree, progress, cost, events, limit)
+  cost_is_below_limit(tree, beam.status, progress, cost, events, limit)
+}
+
+// Whether a layer has each way to explain an event.
+spec fn Beam.has_expanded(
+  self,
+  tree: Tree,
+  layer: Layer,
+  from: Progress,
+  cost: Int,
+  event: Event,
+) -> Bool {
+  event.name < tree.names.size
+    and @has_seen(layer, from, cost + tree.name(event.name).extra_cost)
+    and every way: Way {
+      if tree.name(event.name).steps.has(way.step) and is_tried(tree, from.latest, way) {
+        @has_tried(tree, layer, from, cost, way)
+      }
+    }
+}
+
+proof fn candidate_is_followed(
+  beam: Beam,
+  tree: Tree,
+  layer: Layer,
+  from: Progress,
+  cost: Int,
+  event: Event,
+  events: [Event],
+) {
+  require events.first() == event
+  require if from.is_valid(tree) { beam.has_expanded(tree, layer, from, cost, event) }
+
+  claim every limit: Int {
+    if can_beat(tree, beam.status, from, cost, events, limit) {
+      beam.keeps_up(tree, layer, events[1..], limit)
+    }
+  }
+
+  if not from.is_valid(tree) { return }
+  prove every limit: Int {
+    every future: List<Event> {
+      every whole: Plan {
+        if is_future(events, beam.status, future)
+            and beats(tree, from, cost, events + future, limit, whole) {
+          beam.keeps_up(tree, layer, events[1..], limit)
+        }
+      }
+    }
+  } by {
+    plan_is_followed(beam, tree, layer, from, cost, event, events, future, limit, whole)
+  }
 }
 
 // A plan either leaves the first event as an extra, or matches it in a way that's tried.
@@ -102,34 +177,27 @@ proof fn plan_is_followed(
   layer: Layer,
   from: Progress,
   cost: Int,
+  event: Event,
   events: [Event],
+  future: List<Event>,
   limit: Int,
   whole: Plan,
 ) {
   require from.is_valid(tree),
-    beats(tree, from, cost, events, limit, whole),
-    are_in_order(events),
-    events.size > 0
-
-  spec name = events[0].name
-
-  require name < tree.names.size and beam.has_seen(layer, from, cost + tree.name(name).extra_cost)
-  require every way: Way {
-    if tree.name(name).steps.has(way.step) and is_tried(tree, from.latest, way) {
-      beam.has_tried(tree, layer, from, cost, way)
-    }
-  }
+    is_future(events, beam.status, future),
+    beats(tree, from, cost, events + future, limit, whole)
+  require events.first() == event and beam.has_expanded(tree, layer, from, cost, event)
 
   spec goal = beam.keeps_up(tree, layer, events[1..], limit)
 
   claim goal
 
-  event = events[0]
   later = events[1..]
   extra = tree.name(event.name).extra_cost
-  prove plan.all_extra(events, tree.prices()) == extra + plan.all_extra(later, tree.prices())
+  first_event_goes(events, beam.status, future, tree.prices())
+  counting.zero_is_a_floor(tree, later + future)
   if not plan.takes(whole, event) {
-    seen_keeps_up(beam, tree, layer, from, cost + extra, later, limit, whole)
+    seen_keeps_up(beam, tree, layer, from, cost + extra, later, future, limit, whole)
     return
   }
 
@@ -140,14 +208,42 @@ proof fn plan_is_followed(
       goal
     }
   } by {
-    seen_keeps_up(beam, tree, layer, advance.progress, cost + advance.cost, later, limit, rest)
+    seen_keeps_up(
+      beam,
+      tree,
+      layer,
+      advance.progress,
+      cost + advance.cost,
+      later,
+      future,
+      limit,
+      rest,
+    )
   }
 }
 
-proof fn nothing_beats_a_floor(tree: Tree, events: [Event], floor: Int) {
-  require not can_beat(tree, Progress {}, 0, events, floor)
+proof fn first_event_goes(events: [Event], status: Status, future: [Event], prices: [trees.Price]) {
+  require events.size > 0, is_future(events, status, future)
 
-  claim is_floor(tree, events, floor)
+  spec all = events + future
+  spec later = events[1..] + future
+
+  claim is_future(events[1..], status, future)
+  claim plan.all_extra(all, prices)
+    == plan.extra_price(prices, events[0].name) + plan.all_extra(later, prices)
+  claim every event: Event {
+    if all.has(event) and event != events[0] {
+      later.has(event) and events[0].position < event.position
+    }
+  }
+
+  prove later == all[1..]
+}
+
+proof fn nothing_beats_a_floor(tree: Tree, status: Status, events: [Event], floor: Int) {
+  require not can_beat(tree, status, Progress {}, 0, events, floor)
+
+  claim stays_a_floor(tree, events, status, floor)
 }
 
 spec fn have_same_costs(before: [(Progress, Candidate)], after: [(Progress, Candidate)]) -> Bool {
@@ -156,19 +252,31 @@ spec fn have_same_costs(before: [(Progress, Candidate)], after: [(Progress, Cand
 }
 
 // Whether no candidate's floor is too high.
-spec fn have_true_floors(tree: Tree, layer: [(Progress, Candidate)], events: [Event]) -> Bool {
+spec fn have_true_floors(
+  tree: Tree,
+  status: Status,
+  layer: [(Progress, Candidate)],
+  events: [Event],
+) -> Bool {
   every entry in layer {
-    not can_beat(tree, entry.0, entry.1.cost, events, entry.1.floor.cost)
+    not can_beat(tree, status, entry.0, entry.1.cost, events, entry.1.floor.cost)
   }
 }
 
-proof fn finishing_beats_limit(tree: Tree, progress: Progress, cost: Int, limit: Int) {
-  require can_beat(tree, progress, cost, [], limit)
+proof fn finishing_beats_limit(
+  tree: Tree,
+  status: Status,
+  progress: Progress,
+  cost: Int,
+  limit: Int,
+) {
+  require can_beat(tree, status, progress, cost, [], limit)
 
   spec total = cost + finishing.cost_left(tree, progress.latest, trees.root)
 
-  claim progress.is_valid(tree) and total < limit
+  claim progress.is_valid(tree) and cost < limit and (status is :open or total < limit)
 
+  cost_is_below_limit(tree, status, progress, cost, [], limit)
   prove every rest: Plan {
     if beats(tree, progress, cost, [], limit, rest) { total < limit }
   } by {

@@ -49,6 +49,9 @@ spec fn Sweep.has_entered(self, lanes: Lanes, now: Size, item: NodeId, cost: Int
       @keeps(now, promise)
     }
   }
+    and if lanes.has_item(@paths.lane, item) {
+      pauses_no_lower(lanes, item, now, @pause.score.cost - cost)
+    }
 }
 
 spec fn Sweep.has_taken(self, lanes: Lanes, cue: Cue) -> Bool {
@@ -64,9 +67,12 @@ spec fn Sweep.is_in_order(self, lanes: Lanes, now: Size) -> Bool {
 
 // Whether this is an earlier sweep at the same event, with no promise broken.
 spec fn Sweep.carries_on(self, earlier: Sweep, now: Size) -> Bool {
-  identical(@paths, earlier.paths) and @savings == earlier.savings and every promise: Promise {
-    if earlier.keeps(now, promise) { @keeps(now, promise) }
-  }
+  identical(@paths, earlier.paths)
+    and @savings == earlier.savings
+    and @pause.score.cost <= earlier.pause.score.cost
+    and every promise: Promise {
+      if earlier.keeps(now, promise) { @keeps(now, promise) }
+    }
 }
 
 // Whether a route enters an item at a stop, and could go on to keep a promise.
@@ -95,6 +101,7 @@ spec fn Sweep.has_got_to(self, lanes: Lanes, start: Size, now: Size) -> Bool {
     and @arrivals.is_empty()
     and @is_in_order(lanes, now)
     and @keeps_up(lanes, start, now)
+    and pausing.is_lowest_pause(lanes, @paths.lane, start, now, @pause.score.cost)
 }
 
 spec fn saved_before(savings: [Saving], end: Int) -> Int {
@@ -136,8 +143,15 @@ spec fn are_all_savings(lanes: Lanes, lane: NodeId, start: Size, savings: [Savin
   are_savings(lanes, lane, start, Size.largest() + 1, savings)
 }
 
+spec fn is_summary(lanes: Lanes, lane: NodeId, start: Size, summary: Summary) -> Bool {
+  opaque
+
+  are_all_savings(lanes, lane, start, summary.savings)
+    and if is_lane(lanes, lane) { pauses_no_lower(lanes, lane, start, summary.paused.cost) }
+}
+
 spec fn is_true(memo: Memo, lanes: Lanes) -> Bool {
-  every key, summary in memo { are_all_savings(lanes, key.0, key.1, summary.savings) }
+  every key, summary in memo { is_summary(lanes, key.0, key.1, summary) }
 }
 
 // Whether the savings so far account for the cost of the best path through the lane.
@@ -247,8 +261,15 @@ proof fn stop_is_matched(sweep: Sweep, lanes: Lanes, start: Size, now: Size, sto
 proof fn sweep_begins(sweep: Sweep, lanes: Lanes, start: Size) {
   claim sweep.keeps_up(lanes, start, start)
     and are_savings(lanes, sweep.paths.lane, start, start, [])
+  claim pausing.is_lowest_pause(lanes, sweep.paths.lane, start, start, 0)
 
   lane = sweep.paths.lane
+  prove every entry: Stop {
+    if is_reached(lanes, lane, start, entry) { start <= entry.time }
+  } by {
+    routes.stop_is_after_start(lanes, lane, start, entry)
+  }
+
   prove every entry: Stop {
     every promise: Promise {
       if is_owed(lanes, lane, start, entry, promise) {
@@ -311,6 +332,7 @@ proof fn sweep_waits(sweep: Sweep, lanes: Lanes, start: Size, now: Size, next: S
 
 proof fn entries_still_hold(earlier: Sweep, later: Sweep, lanes: Lanes, now: Size, next: Size) {
   require earlier.is_in_order(lanes, now), now <= next, later.paths.lane == earlier.paths.lane
+  require later.pause == earlier.pause
   require every promise: Promise {
     if earlier.keeps(now, promise) { later.keeps(next, promise) }
   }
@@ -342,12 +364,14 @@ proof fn sweep_moves_on(
     later.arrivals.is_empty()
   require every arrival in cued.arrivals { later.paths.reach(after(arrival.0), arrival.1.cost) }
   require identical(later.crossings, cued.crossings), identical(later.entry_costs, cued.entry_costs)
+  require later.pause == cued.pause
 
   claim later.has_got_to(lanes, start, now + 1)
 
   lane = ready.paths.lane
 
   entries_still_hold(cued, later, lanes, now, now + 1)
+  pause_moves_on(ready, cued, lanes, start, now)
   prove every entry: Stop {
     every promise: Promise {
       if is_owed(lanes, lane, start, entry, promise) and not ready.keeps(now, promise) {
@@ -374,24 +398,49 @@ proof fn sweep_moves_on(
   }
 }
 
+proof fn pause_moves_on(ready: Sweep, cued: Sweep, lanes: Lanes, start: Size, now: Size) {
+  spec lane = ready.paths.lane
+
+  require now < Size.largest(), ready.has_got_to(lanes, start, now), cued.carries_on(ready, now)
+  require every cue: Cue {
+    if lanes.has_cue(lane, cue) and cue.position == now { cued.has_taken(lanes, cue) }
+  }
+
+  claim pausing.is_lowest_pause(lanes, lane, start, now + 1, cued.pause.score.cost)
+
+  prove every cue: Cue {
+    every entry: Stop {
+      if cue.position == now and pausing.enters_at(lanes, lane, start, entry, cue) {
+        pauses_no_lower(lanes, cue.item, now, cued.pause.score.cost - entry.cost)
+      }
+    }
+  } by {
+    stop_is_matched(ready, lanes, start, now, entry)
+  }
+}
+
 spec fn Sweep.is_done_with(self, lanes: Lanes, cue: Cue) -> Bool {
   @has_taken(lanes, cue) and not (lanes.has_item(@paths.lane, cue.item) and @crossings.has(cue))
 }
 
-// A lane saves the same from any start up to its next cue.
-proof fn savings_hold_earlier(
+// A lane has the same summary from any start up to its next cue.
+proof fn summary_holds_earlier(
   lanes: Lanes,
   lane: NodeId,
   earlier: Size,
   start: Size,
-  savings: [Saving],
+  summary: Summary,
 ) {
-  require are_all_savings(lanes, lane, start, savings), earlier <= start
+  require is_summary(lanes, lane, start, summary), earlier <= start
   require every cue: Cue {
     if lanes.has_cue(lane, cue) { not earlier <= cue.position < start }
   }
 
-  claim are_all_savings(lanes, lane, earlier, savings)
+  claim is_summary(lanes, lane, earlier, summary)
+
+  if is_lane(lanes, lane) {
+    pausing.pause_holds_earlier(lanes, lane, earlier, start, summary.paused.cost)
+  }
 
   prove every whole: Plan {
     every event: Event {
@@ -519,7 +568,7 @@ proof fn savings_give_a_floor(lanes: Lanes, end: Size, savings: [Saving], floor:
       + plan.all_extra(lanes.events, lanes.prices)
       - savings.sum(saving => saving.amount)
 
-  claim is_floor(lanes.tree, lanes.events, floor)
+  claim stays_a_floor(lanes.tree, lanes.events, :finished, floor)
 
   prove saved_before(savings, end) == savings.sum(saving => saving.amount)
   prove every whole: Plan {

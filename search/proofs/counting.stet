@@ -1,4 +1,5 @@
 // Splits a plan's price by step name.
+import ../../model/traces { Status }
 import ../../model/tree as trees { NameId, Price, Tree }
 import ../basics { Event }
 import ./plan { Plan, draws_on, matches_of, net, price }
@@ -167,4 +168,65 @@ pub proof fn zero_is_a_floor(tree: Tree, events: [Event]) {
   } by {
     free_names_cost_less(whole, events, prices, prices, prices.size)
   }
+}
+
+pub proof fn zero_stays_a_floor(tree: Tree, events: [Event], status: Status) {
+  claim plan.stays_a_floor(tree, events, status, 0)
+
+  prove every future: List<Event> { plan.is_floor(tree, events + future, 0) } by {
+    zero_is_a_floor(tree, events + future)
+  }
+}
+
+// What the matches of events that are yet to come take off a net cost.
+spec fn later_refunds(matched: [Event], events: [Event], prices: [Price]) -> Int {
+  matched.sum(event => if events.has(event) { 0 } else { plan.extra_price(prices, event.name) })
+}
+
+proof fn refunds_add_up(whole: Plan, events: [Event], prices: [Price]) {
+  decreases size_of(whole)
+
+  claim plan.net_so_far(whole, events, prices)
+    == net(whole, prices) + later_refunds(matched_in(whole), events, prices)
+
+  if halves_of(whole) is some((first, second)) {
+    refunds_add_up(first, events, prices)
+    refunds_add_up(second, events, prices)
+    prove matched_in(whole) == matched_in(first) + matched_in(second)
+  }
+}
+
+proof fn refunds_were_paid(matched: [Event], events: [Event], future: [Event], prices: [Price]) {
+  require every event: Event {
+    events.has(event) or matched.count_of(event) <= future.count_of(event)
+  }
+
+  decreases matched.size
+
+  claim later_refunds(matched, events, prices) <= plan.all_extra(future, prices)
+
+  last = matched.last() else return
+  if events.has(last) {
+    refunds_were_paid(matched[..matched.size - 1], events, future, prices)
+  } else {
+    at = future.find(last) else 0
+    refunds_were_paid(matched[..matched.size - 1], events, future.without(at), prices)
+  }
+}
+
+// The future can only add to what a plan has cost so far.
+pub proof fn future_adds_to_price(whole: Plan, events: [Event], future: [Event], prices: [Price]) {
+  require draws_on(whole, events + future)
+
+  claim plan.all_extra(events, prices) + plan.net_so_far(whole, events, prices)
+    <= price(whole, events + future, prices)
+
+  prove every event: Event {
+    events.has(event) or matched_in(whole).count_of(event) <= future.count_of(event)
+  } by {
+    matches_are_listed(whole, event)
+  }
+
+  refunds_add_up(whole, events, prices)
+  refunds_were_paid(matched_in(whole), events, future, prices)
 }

@@ -47,22 +47,42 @@ spec fn Demand.allows(self, steps: Int) -> Bool {
   @needed <= steps and (@can_repeat or steps <= @room)
 }
 
+// Whether a plan costs this much, whichever future it draws on.
+pub spec fn costs_at_least(
+  whole: Plan,
+  events: [Event],
+  status: Status,
+  prices: [trees.Price],
+  cost: Int,
+) -> Bool {
+  every future: List<Event> {
+    if is_future(events, status, future) and draws_on(whole, events + future) {
+      cost <= price(whole, events + future, prices)
+    }
+  }
+}
+
 proof fn demand_is_paid_for(
   whole: Plan,
   events: [Event],
+  future: [Event],
   prices: [trees.Price],
   name: Size,
   demand: Demand,
 ) {
-  require draws_on(whole, events), name < prices.size, demand.allows(steps_named(whole, name))
+  require draws_on(whole, events + future),
+    name < prices.size,
+    demand.allows(steps_named(whole, name))
 
-  spec paid = price(whole, events, prices[..name + 1]) - price(whole, events, prices[..name])
+  spec paid = price(whole, events + future, prices[..name + 1])
+    - price(whole, events + future, prices[..name])
   spec to_come = events_named(events, name)
 
-  claim paid >= 0 and paid >= (demand.needed - to_come) * prices[name].skip
+  claim paid >= 0
+  claim if future.is_empty() { paid >= (demand.needed - to_come) * prices[name].skip }
   claim demand.can_repeat or paid >= (to_come - demand.room) * prices[name].extra
 
-  counting.name_adds_to_price(whole, events, prices, name)
+  counting.name_adds_to_price(whole, events + future, prices, name)
 }
 
 spec fn has_step_named(tree: Tree, id: NodeId, name: Int) -> Bool {

@@ -4,8 +4,12 @@
 //
 // Every alignment has a plan (rivals.stet). Each search is proved to give a floor that no plan's
 // price is below.
+//
+// An open trace's floor is proved for every *future*, which is the events that are yet to come. Its
+// remaining steps are just the matches of one such future.
+import ../../model/traces { Status }
 import ../../model/tree as trees { NameId, NodeId, Price, Tree }
-import ../basics { Event }
+import ../basics { Event, are_in_order }
 
 pub spec type Plan =
   | done
@@ -91,6 +95,17 @@ pub spec fn net(plan: Plan, prices: [Price]) -> Int {
   }
 }
 
+// The same, if only these events have been paid for in advance, and not those that are yet to come.
+pub spec fn net_so_far(plan: Plan, events: [Event], prices: [Price]) -> Int {
+  match plan {
+    :done => 0
+    :skipped(name) => skip_price(prices, name)
+    :matched(event) => if events.has(event) { -extra_price(prices, event.name) } else { 0 }
+    :then(_, now, later) => net_so_far(now, events, prices) + net_so_far(later, events, prices)
+    :together(plans) => plans.sum(branch => net_so_far(branch, events, prices))
+  }
+}
+
 pub spec fn all_extra(events: [Event], prices: [Price]) -> Int {
   events.sum(event => extra_price(prices, event.name))
 }
@@ -115,6 +130,22 @@ pub spec fn explains(tree: Tree, events: [Event], plan: Plan) -> Bool {
 pub spec fn is_floor(tree: Tree, events: [Event], floor: Int) -> Bool {
   every plan: Plan {
     if explains(tree, events, plan) { floor <= price(plan, events, tree.prices()) }
+  }
+}
+
+// No list that a program can hold is longer.
+pub const longest_list = 1 << 48
+
+pub spec fn is_future(events: [Event], status: Status, future: [Event]) -> Bool {
+  are_in_order(events + future)
+    and (status is :open or future.is_empty())
+    and future.size <= longest_list
+}
+
+// Whether this is a floor however the trace goes on.
+pub spec fn stays_a_floor(tree: Tree, events: [Event], status: Status, floor: Int) -> Bool {
+  every future: List<Event> {
+    if is_future(events, status, future) { is_floor(tree, events + future, floor) }
   }
 }
 

@@ -3,13 +3,75 @@
 import ../../alignment { Move, observed_side, steps_taken, total_price }
 import ../../model/costs { Costs }
 import ../../model/parts { Part }
+import ../../model/traces { Status }
 import ../../model/tree as trees { Tree }
 import ../basics { Event, cost_of_unknown, events_of }
 import ../layout { Planned, steps_of }
-import ./plan { Plan, all_extra, at_start, is_floor, is_plan }
+import ./plan { Plan, all_extra, at_start, is_floor, is_plan, longest_list, stays_a_floor }
 import ./runs { is_in_order, matches_in, net_of }
 
-pub proof fn floor_holds_for(
+// Whether a search's floor is one for a whole trace, with the events that the search never saw.
+pub spec fn is_floor_of_trace(
+  tree: Tree,
+  costs: Costs,
+  trace: [Text],
+  status: Status,
+  floor: Int,
+) -> Bool {
+  trace.size <= Size.largest()
+    and stays_a_floor(
+      tree,
+      events_of(tree, trace),
+      status,
+      floor - cost_of_unknown(tree, costs, trace),
+    )
+}
+
+// A floor holds for the trace as it is and, if it's open, with any further events.
+pub proof fn floor_holds_later(
+  tree: Tree,
+  part: Part,
+  costs: Costs,
+  trace: [Text],
+  status: Status,
+  floor: Int,
+  further: [Text],
+  rival: [Move],
+) {
+  require tree.has_part(trees.root, part), tree.has_costs(costs)
+  require is_floor_of_trace(tree, costs, trace, status, floor),
+    status is :open or further.is_empty()
+  require trace.size <= longest_list, further.size <= longest_list
+  require alignment.is_alignment(part, trace + further, rival)
+
+  claim floor <= total_price(rival, costs)
+
+  future = future_of(tree, trace, further)
+  prove plan.is_future(events_of(tree, trace), status, future)
+  floor_holds_for(tree, part, costs, trace + further, floor, rival)
+}
+
+spec fn future_of(tree: Tree, trace: [Text], further: [Text]) -> [Event] {
+  opaque
+
+  require trace.size + further.size <= Size.largest()
+  decreases further.size
+  claim events_of(tree, trace + further) == events_of(tree, trace) + result
+    and result.size <= further.size
+
+  last = further.last() else return []
+  before = further[..further.size - 1]
+  position = trace.size + before.size
+  prove (trace + further)[..position] == trace + before
+  earlier = future_of(tree, trace, before)
+  if tree.names.position(last) is some(name) {
+    earlier + [Event { position, name }]
+  } else {
+    earlier
+  }
+}
+
+proof fn floor_holds_for(
   tree: Tree,
   part: Part,
   costs: Costs,

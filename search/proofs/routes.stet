@@ -68,7 +68,7 @@ proof fn route_goes_forward(lanes: Lanes, lane: NodeId, start: Size, route: Rout
   if route is :from(stop, earlier) { route_goes_forward(lanes, lane, start, earlier, stop) }
 }
 
-proof fn one_more_hop(lanes: Lanes, lane: NodeId, start: Size, from: Stop, to: Stop) {
+pub proof fn one_more_hop(lanes: Lanes, lane: NodeId, start: Size, from: Stop, to: Stop) {
   require is_reached(lanes, lane, start, from), is_hop(lanes, lane, from, to)
 
   claim is_reached(lanes, lane, start, to)
@@ -81,7 +81,7 @@ proof fn one_more_hop(lanes: Lanes, lane: NodeId, start: Size, from: Stop, to: S
 }
 
 // The point that a path is at, once the child at `last` has been done.
-spec fn point_after(lanes: Lanes, id: NodeId, last: Int) -> Point {
+pub spec fn point_after(lanes: Lanes, id: NodeId, last: Int) -> Point {
   if lanes.tree.nodes.get(id)?.children.get(last) is some(child) {
     after(child)
   } else {
@@ -89,7 +89,7 @@ spec fn point_after(lanes: Lanes, id: NodeId, last: Int) -> Point {
   }
 }
 
-proof fn turns_are_edges(lanes: Lanes, lane: NodeId, id: NodeId, last: Int, next: Int) {
+pub proof fn turns_are_edges(lanes: Lanes, lane: NodeId, id: NodeId, last: Int, next: Int) {
   require lane <= id < lanes.tree.nodes.size
 
   spec node = lanes.tree.nodes[id]
@@ -110,7 +110,7 @@ proof fn turns_are_edges(lanes: Lanes, lane: NodeId, id: NodeId, last: Int, next
 }
 
 // The earliest end that a plan lies before.
-spec fn end_of(lanes: Lanes, whole: Plan, start: Size, end: Size) -> Size {
+pub spec fn end_of(lanes: Lanes, whole: Plan, start: Size, end: Size) -> Size {
   opaque
 
   require start <= end, lanes.lies_in(whole, start, end)
@@ -125,7 +125,7 @@ spec fn end_of(lanes: Lanes, whole: Plan, start: Size, end: Size) -> Size {
   }
 }
 
-proof fn plan_extends_route(
+pub proof fn plan_extends_route(
   lanes: Lanes,
   lane: NodeId,
   start: Size,
