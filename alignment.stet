@@ -146,9 +146,29 @@ pub spec fn is_open_alignment(
   observed_side(moves) == trace and is_run(procedure, 0, steps_taken(moves) + remaining)
 }
 
+// Whether no alignment with a beginning of a legal run costs less. A whole run counts too.
+pub spec fn is_floor_so_far(procedure: Part, costs: Costs, trace: [Text], floor: Int) -> Bool {
+  every rival: List<Move> {
+    every remaining: List<Step> {
+      if is_open_alignment(procedure, trace, rival, remaining) {
+        floor <= total_price(rival, costs)
+      }
+    }
+  }
+}
+
 // Whether these moves are one of the ways to align a finished trace with a procedure.
 pub spec fn is_alignment(procedure: Part, trace: [Text], moves: [Move]) -> Bool {
   observed_side(moves) == trace and is_run(procedure, 0, steps_taken(moves))
+}
+
+// Whether no alignment costs less once the trace is finished, whatever further events it has.
+pub spec fn is_floor_for_good(procedure: Part, costs: Costs, trace: [Text], floor: Int) -> Bool {
+  every further: List<Text> {
+    every rival: List<Move> {
+      if is_alignment(procedure, trace + further, rival) { floor <= total_price(rival, costs) }
+    }
+  }
 }
 
 // A trace that follows the procedure can be aligned by matches alone.
@@ -166,6 +186,28 @@ pub proof fn following_is_free(procedure: Part, trace: [Text], costs: Costs) {
   } by {
     matches_keep_both_sides(run, costs)
   }
+}
+
+// The events that would do some steps.
+pub spec fn names_of(steps: [Step]) -> [Text] { steps.map(step => step.name) }
+
+// Once its remaining steps are done, an open alignment is a finished one of the same price.
+pub spec fn completed(
+  procedure: Part,
+  trace: [Text],
+  costs: Costs,
+  moves: [Move],
+  remaining: [Step],
+) -> [Move] {
+  opaque
+
+  require is_open_alignment(procedure, trace, moves, remaining)
+  claim is_alignment(procedure, trace + names_of(remaining), result)
+  claim total_price(result, costs) == total_price(moves, costs)
+
+  proof matches_keep_both_sides(remaining, costs)
+
+  moves + remaining.map(step => Move.matched(step))
 }
 
 proof fn matches_keep_both_sides(run: [Step], costs: Costs) {

@@ -4,10 +4,11 @@
 pub module
 
 import ./alignment as alignments {
-  is_alignment, model_side, observed_side, price_of, steps_taken, total_price,
+  is_alignment, is_floor_for_good, is_floor_so_far, model_side, names_of, observed_side, price_of,
+  steps_taken, total_price,
 }
 import ./model/costs as pricing
-import ./model/legal { allows, is_run }
+import ./model/legal { allows, allows_so_far, is_run }
 import ./model/parts
 import ./model/traces as recording
 import ./model/tree as trees { Tree }
@@ -108,12 +109,24 @@ pub fn Procedure.align(
     result.follows() == (status is :finished and allows(@part, trace))
   }
 
+  // An open trace is free exactly when it could still come to follow the procedure.
+  claim if succeeds and status is :open { (result.cost == 0) == allows_so_far(@part, trace) }
+  claim if succeeds {
+    result.is_on_track() == (status is :open and allows_so_far(@part, trace))
+  }
+
   // No way to align the trace is cheaper than one that's called :cheapest, or than a floor.
   claim if succeeds {
     every rival: List<Move> {
       if is_alignment(@part, trace, rival) { result.floor() <= total_price(rival, @costs) }
     }
   }
+
+  // If the trace is open, nor is any way to align it with a beginning of a legal run.
+  claim if succeeds and status is :open { is_floor_so_far(@part, @costs, trace, result.floor()) }
+
+  // However an open case goes on, it never costs less.
+  claim if succeeds and status is :open { is_floor_for_good(@part, @costs, trace, result.floor()) }
 
   claim if succeeds and result.search is :out_of_budget(floor) { 0 < floor < result.cost }
 
@@ -130,13 +143,17 @@ pub fn Procedure.align(
     rivals.floor_holds_later(@tree, @part, @costs, trace, status, floor, [], rival)
   }
 
+  proof if status is :open { rivals.open_floor_holds(@tree, @part, @costs, trace, floor) }
   proof if allows(@part, trace) { alignments.following_is_free(@part, trace, @costs) }
   if floor == 0 and answer.best.score.cost > 0 { fail Undecided { budget } }
 
   run = layout.run_of(@part, @tree, trees.root, answer.best.picks, status)
   passed = layout.count_passed(run, status)
   moves = alignments.side_by_side(trace, run[..passed])
+  remaining = run[passed..].map(planned => planned.step)
+  prove steps_taken(moves) + remaining == layout.steps_of(run)
   proof alignments.model_side_has_their_names(moves)
+  prove allows(@part, model_side(moves) + names_of(remaining))
   cost = alignments.total_cost(moves, @costs)
   if cost != answer.best.score.cost or cost < floor { panic("the search mispriced an alignment") }
 
@@ -145,7 +162,7 @@ pub fn Procedure.align(
     cost,
     search: if cost == floor { :cheapest } else { :out_of_budget(floor) },
     status,
-    remaining: run[passed..].map(planned => planned.step),
+    remaining,
   }
 }
 

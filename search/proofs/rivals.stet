@@ -1,8 +1,11 @@
 // Shows that every alignment has a plan of the same price, so a floor under the plans is a floor
 // under the alignments.
-import ../../alignment { Move, observed_side, steps_taken, total_price }
+import ../../alignment {
+  Move, is_floor_for_good, is_floor_so_far, observed_side, steps_taken, total_price,
+}
 import ../../model/costs { Costs }
-import ../../model/parts { Part }
+import ../../model/legal { allows, allows_so_far }
+import ../../model/parts { Part, Step }
 import ../../model/traces { Status }
 import ../../model/tree as trees { Tree }
 import ../basics { Event, cost_of_unknown, events_of }
@@ -49,6 +52,39 @@ pub proof fn floor_holds_later(
   future = future_of(tree, trace, further)
   prove plan.is_future(events_of(tree, trace), status, future)
   floor_holds_for(tree, part, costs, trace + further, floor, rival)
+}
+
+pub proof fn open_floor_holds(tree: Tree, part: Part, costs: Costs, trace: [Text], floor: Int) {
+  require tree.has_part(trees.root, part), tree.has_costs(costs), trace.size <= longest_list
+  require is_floor_of_trace(tree, costs, trace, :open, floor)
+
+  claim is_floor_so_far(part, costs, trace, floor) and is_floor_for_good(part, costs, trace, floor)
+  claim if allows_so_far(part, trace) { floor <= 0 }
+
+  prove every further: List<Text> {
+    every rival: List<Move> {
+      if alignment.is_alignment(part, trace + further, rival) { floor <= total_price(rival, costs) }
+    }
+  } by {
+    floor_holds_later(tree, part, costs, trace, :open, floor, further, rival)
+  }
+
+  prove every rival: List<Move> {
+    every remaining: List<Step> {
+      if alignment.is_open_alignment(part, trace, rival, remaining) {
+        floor <= total_price(rival, costs)
+      }
+    }
+  } by {
+    whole = alignment.completed(part, trace, costs, rival, remaining)
+    floor_holds_later(tree, part, costs, trace, :open, floor, alignment.names_of(remaining), whole)
+  }
+
+  prove every further: List<Text> {
+    if allows(part, trace + further) { floor <= 0 }
+  } by {
+    alignment.following_is_free(part, trace + further, costs)
+  }
 }
 
 spec fn future_of(tree: Tree, trace: [Text], further: [Text]) -> [Event] {
