@@ -195,7 +195,6 @@ proof fn plan_is_followed(
   later = events[1..]
   extra = tree.name(event.name).extra_cost
   first_event_goes(events, beam.status, future, tree.prices())
-  counting.zero_is_a_floor(tree, later + future)
   if not plan.takes(whole, event) {
     seen_keeps_up(beam, tree, layer, from, cost + extra, later, future, limit, whole)
     return
@@ -236,8 +235,6 @@ proof fn first_event_goes(events: [Event], status: Status, future: [Event], pric
       later.has(event) and events[0].position < event.position
     }
   }
-
-  prove later == all[1..]
 }
 
 proof fn nothing_beats_a_floor(tree: Tree, status: Status, events: [Event], floor: Int) {

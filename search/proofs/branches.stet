@@ -270,16 +270,6 @@ proof fn sweep_begins(sweep: Sweep, lanes: Lanes, start: Size) {
     routes.stop_is_after_start(lanes, lane, start, entry)
   }
 
-  prove every entry: Stop {
-    every promise: Promise {
-      if is_owed(lanes, lane, start, entry, promise) {
-        is_earned(lanes, start, entry.cost, promise)
-      }
-    }
-  } by {
-    routes.stop_is_after_start(lanes, lane, start, entry)
-  }
-
   prove every end: Size {
     if end < start { saves_no_more(lanes, lane, start, end, 0) }
   } by {

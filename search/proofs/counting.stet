@@ -192,7 +192,6 @@ proof fn refunds_add_up(whole: Plan, events: [Event], prices: [Price]) {
   if halves_of(whole) is some((first, second)) {
     refunds_add_up(first, events, prices)
     refunds_add_up(second, events, prices)
-    prove matched_in(whole) == matched_in(first) + matched_in(second)
   }
 }
 

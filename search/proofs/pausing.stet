@@ -76,7 +76,6 @@ proof fn nothing_is_refunded_yet(lanes: Lanes, whole: Plan) {
 
   claim so_far(lanes, whole) >= 0
 
-  if whole is :matched(event) { prove takes(whole, event) }
   if whole is :then(_, now, later) {
     nothing_is_refunded_yet(lanes, now)
     nothing_is_refunded_yet(lanes, later)
@@ -84,7 +83,6 @@ proof fn nothing_is_refunded_yet(lanes: Lanes, whole: Plan) {
 
   if whole is :together(plans) {
     prove every at, branch in plans { so_far(lanes, branch) >= 0 } by {
-      plan.branch_takes_no_more(plans, at)
       nothing_is_refunded_yet(lanes, branch)
     }
   }
@@ -95,7 +93,6 @@ proof fn all_is_refunded(lanes: Lanes, whole: Plan, start: Int, end: Int) {
 
   claim so_far(lanes, whole) == net(whole, lanes.prices)
 
-  if whole is :matched(event) { prove takes(whole, event) }
   if whole is :then(_, now, later) {
     all_is_refunded(lanes, now, start, end)
     all_is_refunded(lanes, later, start, end)
@@ -103,7 +100,6 @@ proof fn all_is_refunded(lanes: Lanes, whole: Plan, start: Int, end: Int) {
 
   if whole is :together(plans) {
     prove every at, branch in plans { so_far(lanes, branch) == net(branch, lanes.prices) } by {
-      plan.branch_takes_no_more(plans, at)
       all_is_refunded(lanes, branch, start, end)
     }
   }
@@ -128,8 +124,6 @@ proof fn item_is_entered_at_a_cue(
 
   claim lowest <= entry.cost + so_far(lanes, whole)
 
-  prove cue.position < end
-
   if lies_from(lanes, whole, cue.position + 1) {
     next = Cue { ..cue, position: cue.position + 1 }
     item_is_entered_at_a_cue(lanes, lane, start, end, lowest, entry, next, whole)
@@ -143,8 +137,6 @@ proof fn item_is_entered_at_a_cue(
   } by {
     dealing.match_has_a_cue(lanes, cue.item, at_start, whole, event)
   }
-
-  prove enters_at(lanes, lane, start, entry, cue)
 }
 
 // If a plan has gone on to a later turn, the one before lies wholly in the past. Returns its end.
@@ -294,10 +286,7 @@ pub proof fn one_more_branch(lanes: Lanes, cue: Cue, count: Size, cost: Int, mor
       cost + more <= so_far(lanes, :together(plans[..count + 1]))
     }
   } by {
-    if whole is :together(own) {
-      plan.branch_takes_no_more(own, count)
-      prove lies_from(lanes, own[count], cue.position)
-    }
+    if whole is :together(own) { plan.branch_takes_no_more(own, count) }
   }
 }
 
@@ -322,7 +311,6 @@ pub proof fn pause_gives_a_floor(lanes: Lanes, end: Size, lowest: Int) {
     }
   } by {
     prove every event in future { is_to_come(lanes, event) }
-    prove lies_from(lanes, whole, 0)
     counting.future_adds_to_price(whole, lanes.events, future, lanes.prices)
     counting.free_names_cost_less(
       whole,
