@@ -3,6 +3,7 @@
 How far is a run from its procedure? Describe the procedure, say what a skipped or an extra step
 costs, and pass in a trace of events. This Stet package finds the closest legal run and lays the two
 side by side. Across many traces, it reports the most common deviations and the parts that nobody used.
+A trace can be finished, or open because its case is still under way.
 
 Add it with `stet add DIR local/howfar`, where DIR is this folder.
 
@@ -64,7 +65,7 @@ override them. A cost is from 1 to 2^32 - 1, and `Cost.of(n)` checks one that co
 `procedure.align(trace)` returns an `Alignment`:
 - `moves` are each `:matched(step)`, `:skipped(step)` or `:extra(name)`. `procedure.path_to(step)` says
   where a step is, as a list of positions that count from 0. The step has to be from that procedure.
-- `cost` is their total, and `follows()` says whether it's zero.
+- `cost` is their total, and `follows()` says whether a finished trace's is zero.
 - `search` is `:cheapest`, or `:out_of_budget(floor)` if a cheaper alignment may exist. None costs less
   than `floor`.
 
@@ -75,12 +76,63 @@ override them. A cost is from 1 to 2^32 - 1, and `Cost.of(n)` checks one that co
 
 The last two leave out undecided traces, and an `:at_most` trace can overstate them.
 
+## Cases that are still under way
+
+A trace is finished unless you say that it's `:open`. An open one is aligned with a beginning of a legal
+run, so it isn't charged for the steps that are still to come. With the procedure above, and `Trace`
+imported too:
+
+```stet
+under_way: List<Text> = ["receive", "payment"]
+Console.print("{procedure.align(under_way, status: :open)}\n")
+log = [Trace { events: paid }, Trace { events: under_way, status: :open }]
+Console.print("{procedure.report_mixed(log)}")
+```
+```text
+#  trace    procedure
+1  receive  receive
+   -        invoice    skipped
+2  payment  payment
+The trace is open. Remaining steps: pack, ship
+Cost 1, which is the lowest possible.
+
+Finished traces that follow the procedure: 1 of 1
+Open traces that are on track: 0 of 1
+
+deviation        traces  times  cost
+skipped invoice       1      1     1
+
+still to do  traces
+pack              1
+ship              1
+
+Nobody used:
+  choice(gift_wrap, nothing) at [2]
+```
+
+An open `Alignment` has `status: :open`, and:
+- `remaining` lists the steps that would complete its run, in order. `path_to` says where each is.
+- `is_on_track()` says whether it costs zero. `follows()` is always false.
+- Of equally cheap alignments, it's one whose remaining steps would cost least to skip.
+
+`procedure.report_mixed(traces)` takes both kinds in any order. Its `Report` also has:
+- `open`, the positions in `costs` of the open traces.
+- `to_do`, each `name` that remains, with the number of open `traces` that it remains in. The highest
+  comes first, ties go by name, and undecided traces are left out.
+
+A remaining step is never a deviation, and doesn't make a part used.
+
 ## The budget
 
-Both calls take a `budget` for each trace. It counts work, so answers don't depend on the machine. The
+Each of these calls takes a `budget` for each trace. It counts work, so answers don't depend on the machine. The
 default of 100,000,000 is up to about a second. If it runs out, you get the best alignment so far. If
-the search can't yet tell whether the trace follows the procedure, `align` fails with `Undecided`
-instead, so that a faultless trace is never blamed. Try again with a larger budget.
+the search can't yet tell whether the trace follows the procedure, or is on track, `align` fails with
+`Undecided` instead, so that a faultless trace is never blamed. Try again with a larger budget.
+
+Once an open trace's cost is known, the rest of the budget goes to finding the least that could remain.
+If it runs out then, the result still says `:cheapest`, but may leave more to do than it has to. Where
+dozens of optional or repeated branches share a name, that can take the whole budget even for a trace
+that's on track, so give a large log of those a smaller one.
 
 One narrow pass comes first. On top of the budget, it gets 25,000 for each event and once more for the
 end, and may spend that anywhere in the trace. Laying out the answer isn't counted. That glances at each
@@ -102,12 +154,14 @@ the scripts in test/, with the default budget:
 | 100 branches that share a name | 500 | 0 | cheapest, in 0.05 s |
 | A loop around 4 branches that share a name | 206 | 40 | cheapest, in 0.2 s |
 | A loop around 8 branches that share a name | 210 | 40 | cost 46 with a floor of 41, in 0.7 s |
+| Open, in 40 parallel branches of 5 steps | 110 | 10 | cheapest, in 1 ms |
+| Open, in a loop around 10 branches | 9,905 | 0 | cheapest, in 0.1 s |
 
 ## What's proved
 
 `Procedure.new` refuses just the procedures that have an empty choice, and gives the path to one.
 
-For any procedure, costs, trace and budget, if `align` returns an alignment:
+For any procedure, costs, finished trace and budget, if `align` returns an alignment:
 - Its observed side is exactly the trace.
 - Its model side is a complete legal run, as model/legal.stet defines one. That's true of the very
   steps that the moves number, and not just of their names.
@@ -115,6 +169,15 @@ For any procedure, costs, trace and budget, if `align` returns an alignment:
 - If it says `:cheapest`, no alignment of the trace with any legal run costs less.
 - If it says `:out_of_budget(floor)`, none costs less than `floor`, which is above zero and below its cost.
 - It costs zero, and `follows()` is true, exactly when the trace follows the procedure.
+
+For an open trace, the same is proved of its observed side and of the sum of its prices, and:
+- Its model side followed by its remaining steps is a complete legal run, of those very steps.
+- If it says `:cheapest`, no alignment with a beginning of a legal run costs less. Nor does any alignment
+  of the finished case, whatever further events it has.
+- If it says `:out_of_budget(floor)`, none of those costs less than `floor`, which is above zero and
+  below its cost.
+- It costs zero, and `is_on_track()` is true, exactly when some further events, or none, would make the
+  trace follow the procedure.
 
 `align` only says `:out_of_budget`, or fails with `Undecided`, after the last stage of its search was
 given at least half of the budget and reported that it ran out.
@@ -127,6 +190,8 @@ A report agrees with what `align` returns for each of its traces:
   the most traces come first.
 - Each unused part is at its path and has no matched step, and each step that was never matched is in
   one of them.
+- `open` lists just the open traces. Each name that remains is listed once in `to_do`, with the right
+  number of traces, and no other is. Those in the most traces come first.
 
 The claims are in howfar.stet. To see why the floors are true, start at search/proofs/plan.stet.
 
@@ -146,11 +211,16 @@ a panic, and not a wrong answer.
   - random ones with seven branches, under budgets from 0 up
   - the large cases in test/, of up to 100,000 events. Where neither plain version can cope, the
     floor is only compared with the run that the trace was made from.
+- That an open alignment leaves the least to do, and that this tie never makes a trace undecided. Open
+  traces are compared with the same plain versions, on the same kinds of procedure, and test/open.stet
+  has the large cases.
+- That an open alignment shows no step as skipped that's merely still to come, when the budget has run
+  out. Otherwise that follows from its being the cheapest.
 - That the default budget recognizes a faultless trace of up to 60 look-alike branches, if each has a
   name of its own.
 - That the budget bounds the search's time, and that laying out is quick. test/budget.stet and
   test/layout.stet try deep and wide procedures against a limit on processor time.
 - That `steps`, `optional`, `one_or_more` and `zero_or_more` build the parts that their names say.
 - That the unused parts are the largest ones, have steps and don't overlap, and the order of
-  deviations that are in equally many traces.
+  deviations, or of names still to do, that are in equally many traces.
 - All that's printed.
