@@ -1,13 +1,11 @@
 # Notes
 
 ## Open questions
-- **Should I be told when the budget ran out on the tie rule alone?** I'm not. The floor works as it
-  does for a finished trace, so `search` says `:cheapest` once the cost is known to be the lowest, even
-  if an equally cheap alignment might leave less to do. The other way is a third case of `Search`,
-  which every caller's `match` would have to add.
-- **Does an open trace that has done everything follow the procedure?** It's only called on track, and
-  `follows()` is false of every open trace, as a report counts them. The other reading is that
-  `follows()` is true once nothing remains.
+- **Where does the rest go, when a trace has a name skipped more often than extra, or the reverse?**
+  It stays in that name's skipped or extra row, which counts the trace too. So two skipped approvals
+  and one extra are one misplaced and one skipped. The ticket says to leave such a trace out of both
+  rows, but then an approval that was never given would be in no row, and the rows' costs wouldn't add
+  up to the traces'. That would break rule 6, so the rule was kept.
 
 ## Rules that must always hold
 1. The observed side of my alignment is my trace: nothing is dropped, added or moved.
@@ -22,8 +20,11 @@
    exactly when some further events, or none, would make it follow the procedure.
 6. A report counts each deviation in its alignments once, and calls a part unused exactly when they
    match no event to it. Remaining steps only count as work still to do, once for each name and trace.
+   Each misplaced time counts one skipped step and one extra event, which no other row counts.
 7. The search does no more work than my budget and a fixed allowance for each event, whatever the
    procedure's shape, apart from reading the procedure and the trace once for each pass.
+8. My trace counts as misplaced for a name exactly when its alignment has that name both skipped and
+   extra.
 
 ## Other rules
 - Names are compared byte for byte. An event whose name no step has is an extra.
@@ -36,6 +37,6 @@
 - Skipped steps are shown as early as they can be, and before any extra events in the same gap.
 - Remaining steps of parallel branches are listed a branch at a time, in the order they're written.
 - Deviations are grouped by kind and name, wherever in the procedure they happen. Ties in the number
-  of traces go by the number of times, then by name, and then skipped before extra.
+  of traces go by the number of times, then by name, and then skipped, extra and misplaced.
 - A report counts equal traces separately, and includes the alignments that ran out of budget.
 - A part with no steps, such as the empty side of `optional`, is never reported as unused.
