@@ -8,7 +8,11 @@ pub type TraceCost =
   | at_most(Int)  // The search ran out of budget. The trace is known to have a fault.
   | undecided     // The budget ran out before even that was known, so the trace counts for nothing.
 
-pub type DeviationKind = skipped | extra
+// Rows that tie on all else are listed in this order.
+pub type DeviationKind =
+  | skipped
+  | extra
+  | misplaced  // A skipped step and an extra event of its name, anywhere in the same trace.
 
 pub data Deviation {
   kind: DeviationKind,

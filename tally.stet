@@ -35,9 +35,12 @@ pub spec fn are_deviations_of(listed: [Deviation], aligned: [Alignment?], costs:
 spec fn fault_of(row: Deviation) -> Fault { (row.kind, row.name) }
 
 spec fn price_of(row: Deviation, costs: Costs) -> Int {
+  skip = costs.skip_by_name.get(row.name) else costs.skip
+  extra = costs.extra_by_name.get(row.name) else costs.extra
   match row.kind {
-    :skipped => costs.skip_by_name.get(row.name) else costs.skip
-    :extra => costs.extra_by_name.get(row.name) else costs.extra
+    :skipped => skip
+    :extra => extra
+    :misplaced => skip + extra
   }
 }
 
@@ -59,11 +62,21 @@ spec fn moves_of(aligned: Alignment?) -> [Move] {
 }
 
 spec fn times_in(moves: [Move], fault: Fault) -> Int {
-  moves.count(move => match move {
-    :matched(_) => false
-    :skipped(step) => fault.0 is :skipped and fault.1 == step.name
-    :extra(name) => fault.0 is :extra and fault.1 == name
-  })
+  skips = skips_in(moves, fault.1)
+  extras = extras_in(moves, fault.1)
+  match fault.0 {
+    :skipped => max(skips - extras, 0)
+    :extra => max(extras - skips, 0)
+    :misplaced => min(skips, extras)
+  }
+}
+
+spec fn skips_in(moves: [Move], name: Text) -> Int {
+  moves.count(move => move is :skipped(step) and step.name == name)
+}
+
+spec fn extras_in(moves: [Move], name: Text) -> Int {
+  moves.count(move => move is :extra(event) and event == name)
 }
 
 // Whether each listed part is at its path and has no matched step, and each step that's never
@@ -205,6 +218,9 @@ pub fn Tally.add(edit self, alignment: Alignment, positions: [Size]) {
   }
 }
 
+// How often one alignment has a name skipped, and how often extra.
+data Unmatched { skips: Size = 0, extras: Size = 0 }
+
 fn count_moves(edit counts: Counts, edit used: Set<NodeId>, moves: [Move], copies: Size) {
   proved require copies > 0 and every _, count in counts { count.times > 0 }
   claim every _, count in counts { count.times > 0 }
@@ -214,31 +230,30 @@ fn count_moves(edit counts: Counts, edit used: Set<NodeId>, moves: [Move], copie
 
   claim every id: NodeId { used.has(id) == ((old used).has(id) or has_match(moves, id)) }
 
-  var seen = Set<Fault>()
-  for done, move in moves {
-    invariant every fault: Fault { seen.has(fault) == (times_in(moves[..done], fault) > 0) }
-    invariant every fault: Fault {
-      has_grown(
-        count_of(old counts, fault),
-        count_of(counts, fault),
-        times_in(moves[..done], fault),
-        copies,
-      )
+  var unmatched = Map<Text, Unmatched>()
+  for move in moves {
+    match move {
+      :matched(step) => used.add(step.number)
+      :skipped(step) => unmatched.get_or_insert(step.name, Unmatched {}).skips += 1
+      :extra(name) => unmatched.get_or_insert(name, Unmatched {}).extras += 1
     }
-
-    fault: Fault = match move {
-      :matched(step) => {
-        used.add(step.number)
-        continue
-      }
-      :skipped(step) => (:skipped, step.name)
-      :extra(name) => (:extra, name)
-    }
-
-    edit count = counts.get_or_insert(fault, Count {})
-    if seen.add(fault) { count.traces += copies }
-    count.times += copies
   }
+
+  for name, found in unmatched {
+    // What finds no partner stays skipped or extra, or the report would lose it.
+    pairs = min(found.skips, found.extras)
+    count_fault(edit counts, :misplaced, name, pairs, copies)
+    count_fault(edit counts, :skipped, name, found.skips - pairs, copies)
+    count_fault(edit counts, :extra, name, found.extras - pairs, copies)
+  }
+}
+
+fn count_fault(edit counts: Counts, kind: DeviationKind, name: Str, times: Size, copies: Size) {
+  if times == 0 { return }
+
+  edit count = counts.get_or_insert((kind, name), Count {})
+  count.traces += copies
+  count.times += copies * times
 }
 
 spec fn has_grown(before: Count, after: Count, times: Int, copies: Int) -> Bool {
@@ -290,6 +305,7 @@ fn row_of(fault: Fault, count: Count, costs: Costs) -> Deviation {
   price = match kind {
     :skipped => costs.of_skipping(name)
     :extra => costs.of_extra(name)
+    :misplaced => costs.of_skipping(name) + costs.of_extra(name)
   }
 
   Deviation { kind, name, traces: count.traces, times: count.times, cost: count.times * price }

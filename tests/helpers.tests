@@ -1,7 +1,11 @@
-import howfar { Alignment, Move, Part }
+import howfar { Alignment, Move, Part, Trace }
 
 // Returns the events that are written with spaces between them.
 pub fn events(line: Str) -> List<Text> { line.words().map(word => "{word}") }
+
+pub fn finished(line: Str) -> Trace { Trace { events: events(line) } }
+
+pub fn open(line: Str) -> Trace { Trace { events: events(line), status: :open } }
 
 // Returns the sequence of steps that are written with spaces between them.
 pub fn chain(line: Str) -> Part { howfar.steps(events(line)) }

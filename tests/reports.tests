@@ -1,6 +1,8 @@
-import howfar { Costs, Part, Procedure, ToDo, Trace, Unused, nothing, optional }
+import howfar {
+  Alignment, Costs, DeviationKind, Part, Procedure, ToDo, Trace, Unused, nothing, optional,
+}
 import random
-import ./helpers { chain, events, order_handling }
+import ./helpers { chain, events, finished, open, order_handling }
 import ./samples { any_run, damaged, sample }
 
 fn orders() -> Procedure {
@@ -75,6 +77,25 @@ fn step_paths(part: Part, path: [Int]) -> List<List<Int>> {
 
 fn is_under(path: [Int], outer: [Int]) -> Bool { path.first_items(outer.size) == outer }
 
+// Returns an alignment's deviations, by finding each extra event a skipped step to go with.
+fn plain_deviations(alignment: Alignment) -> List<(DeviationKind, Text)> {
+  var found = List<(DeviationKind, Text)>()
+  for move in alignment.moves {
+    if move is :skipped(step) { found.push((:skipped, step.name)) }
+  }
+
+  for move in alignment.moves {
+    :extra(name) = move else continue
+    if found.find((:skipped, name)) is some(at) {
+      found[at] = (:misplaced, name)
+    } else {
+      found.push((:extra, name))
+    }
+  }
+
+  found
+}
+
 test "a report agrees with its traces' alignments" (seed: u32, count: u8, has_open: Bool) {
   drawn = sample(seed, 8, 6)
   procedure = Procedure.new(drawn.part, drawn.costs)
@@ -104,15 +125,17 @@ test "a report agrees with its traces' alignments" (seed: u32, count: u8, has_op
   expect report.costs.map(cost => if cost is :exactly(n) { n } else { -1 })
     == alignments.map(one => one.cost)
   expect report.deviations.sum(deviation => deviation.cost) == alignments.sum(one => one.cost)
-  ranks = report.deviations.map(row => (-row.traces, -row.times, row.name, row.kind is :extra))
+  kinds: List<DeviationKind> = [:skipped, :extra, :misplaced]
+  ranks = report.deviations.map(
+    row => (-row.traces, -row.times, row.name, kinds.find(row.kind) else panic("an unknown kind"))
+  )
   expect ranks.is_sorted()
-  for deviation in report.deviations {
-    counts = alignments.map(one => one.moves.count(move => match deviation.kind {
-      :skipped => move is :skipped(step) and step.name == deviation.name
-      :extra => move == :extra(deviation.name)
-    }))
-
-    expect deviation.times == counts.sum() and deviation.traces == counts.count(n => n > 0)
+  found = alignments.map(plain_deviations)
+  expect Set.of(report.deviations.map(row => (row.kind, row.name)))
+    == Set.of(found.flat_map(one => one))
+  for row in report.deviations {
+    counts = found.map(one => one.count(deviation => deviation == (row.kind, row.name)))
+    expect row.times == counts.sum() and row.traces == counts.count(n => n > 0)
   }
 
   moves = alignments.flat_map(one => one.moves)
@@ -129,16 +152,12 @@ test "a report agrees with its traces' alignments" (seed: u32, count: u8, has_op
   }
 }
 
-test "ties go by the number of times, then by name, and then skipped before extra" {
+test "ties go by the number of times, then by name, and then skipped, extra and misplaced" {
   procedure = Procedure.new(chain("b c d"))
-  report = procedure.report([events("z z c d b a")])
+  report = procedure.report([events("z z c d b a"), events("b b c d"), events("c d")])
   ranked = report.deviations.map(deviation => "{deviation.kind.name} {deviation.name}")
-  expect ranked == ["extra z", "extra a", "skipped b", "extra b"]
+  expect ranked == ["extra z", "extra a", "skipped b", "extra b", "misplaced b"]
 }
-
-fn finished(line: Str) -> Trace { Trace { events: events(line) } }
-
-fn open(line: Str) -> Trace { Trace { events: events(line), status: :open } }
 
 test "open and finished traces are counted separately, even with the same events" {
   report = Procedure.new(order_handling()).report_mixed([
