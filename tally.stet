@@ -231,7 +231,12 @@ fn count_moves(edit counts: Counts, edit used: Set<NodeId>, moves: [Move], copie
   claim every id: NodeId { used.has(id) == ((old used).has(id) or has_match(moves, id)) }
 
   var unmatched = Map<Text, Unmatched>()
-  for move in moves {
+  for done, move in moves {
+    invariant every name: Text {
+      (unmatched.get(name) else Unmatched {}).skips == skips_in(moves[..done], name)
+        and (unmatched.get(name) else Unmatched {}).extras == extras_in(moves[..done], name)
+    }
+
     match move {
       :matched(step) => used.add(step.number)
       :skipped(step) => unmatched.get_or_insert(step.name, Unmatched {}).skips += 1
@@ -240,6 +245,12 @@ fn count_moves(edit counts: Counts, edit used: Set<NodeId>, moves: [Move], copie
   }
 
   for name, found in unmatched {
+    invariant every _, count in counts { count.times > 0 }
+    invariant every fault: Fault {
+      times = if _rest.has(fault.1) { 0 } else { times_in(moves, fault) }
+      has_grown(count_of(old counts, fault), count_of(counts, fault), times, copies)
+    }
+
     // What finds no partner stays skipped or extra, or the report would lose it.
     pairs = min(found.skips, found.extras)
     count_fault(edit counts, :misplaced, name, pairs, copies)
@@ -249,6 +260,13 @@ fn count_moves(edit counts: Counts, edit used: Set<NodeId>, moves: [Move], copie
 }
 
 fn count_fault(edit counts: Counts, kind: DeviationKind, name: Str, times: Size, copies: Size) {
+  proved require copies > 0 and every _, count in counts { count.times > 0 }
+  claim every _, count in counts { count.times > 0 }
+  claim every fault: Fault {
+    added = if fault.0 == kind and fault.1 == name { times } else { 0 }
+    has_grown(count_of(old counts, fault), count_of(counts, fault), added, copies)
+  }
+
   if times == 0 { return }
 
   edit count = counts.get_or_insert((kind, name), Count {})
