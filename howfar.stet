@@ -195,6 +195,8 @@ spec fn Procedure.is_report_on(self, cases: [Case], budget: Size, report: Report
     and every at, cost in report.costs { tallies.is_cost_of(cost, aligned[at]) }
     and report.open == range_list(0, cases.size).filter(at => cases[at].status is :open)
     and tallies.are_deviations_of(report.deviations, aligned, @costs)
+    and tallies.is_misplaced_when_both(report.deviations, aligned)
+    and tallies.counts_each_once(report.deviations, aligned)
     and every at in 1..report.deviations.size {
       report.deviations[at - 1].traces >= report.deviations[at].traces
     }

@@ -79,6 +79,80 @@ spec fn extras_in(moves: [Move], name: Text) -> Int {
   moves.count(move => move is :extra(event) and event == name)
 }
 
+// Whether the traces that are misplaced for a name are just those that have it skipped and extra.
+pub spec fn is_misplaced_when_both(listed: [Deviation], aligned: [Alignment?]) -> Bool {
+  every name: Text {
+    traces_listed(listed, (:misplaced, name)) == aligned.count(one => has_both(moves_of(one), name))
+  }
+}
+
+spec fn has_both(moves: [Move], name: Text) -> Bool {
+  moves.any(move => move is :skipped(step) and step.name == name) and moves.has(:extra(name))
+}
+
+// Whether the rows lose no skipped step or extra event, and count none twice.
+pub spec fn counts_each_once(listed: [Deviation], aligned: [Alignment?]) -> Bool {
+  every name: Text {
+    misplaced = times_listed(listed, (:misplaced, name))
+    times_listed(listed, (:skipped, name)) + misplaced
+        == aligned.sum(one => skips_in(moves_of(one), name))
+      and times_listed(listed, (:extra, name)) + misplaced
+        == aligned.sum(one => extras_in(moves_of(one), name))
+  }
+}
+
+spec fn traces_listed(listed: [Deviation], fault: Fault) -> Int {
+  listed.sum(row => if fault_of(row) == fault { row.traces } else { 0 })
+}
+
+spec fn times_listed(listed: [Deviation], fault: Fault) -> Int {
+  listed.sum(row => if fault_of(row) == fault { row.times } else { 0 })
+}
+
+proof fn pairing_is_faithful(listed: [Deviation], aligned: [Alignment?], costs: Costs) {
+  require are_deviations_of(listed, aligned, costs)
+  claim is_misplaced_when_both(listed, aligned) and counts_each_once(listed, aligned)
+
+  prove every fault: Fault {
+    times_listed(listed, fault) == times_in_all(aligned, fault)
+      and traces_listed(listed, fault) == traces_with(aligned, fault)
+  } by {
+    rows_give_the_totals(listed, aligned, fault)
+  }
+
+  prove every name: Text { are_totals_for(aligned, name) } by { totals_add_up(aligned, name) }
+}
+
+proof fn rows_give_the_totals(listed: [Deviation], aligned: [Alignment?], fault: Fault) {
+  require every row in listed { is_counted(row, aligned) }
+  require every j in 0..listed.size {
+    every i in 0..j { fault_of(listed[i]) != fault_of(listed[j]) }
+  }
+
+  spec is_listed = any row in listed { fault_of(row) == fault }
+  claim times_listed(listed, fault) == if is_listed { times_in_all(aligned, fault) } else { 0 }
+  claim traces_listed(listed, fault) == if is_listed { traces_with(aligned, fault) } else { 0 }
+
+  if not listed.is_empty() {
+    rows_give_the_totals(listed[..listed.size - 1], aligned, fault)
+  }
+}
+
+spec fn are_totals_for(aligned: [Alignment?], name: Text) -> Bool {
+  misplaced = times_in_all(aligned, (:misplaced, name))
+  traces_with(aligned, (:misplaced, name)) == aligned.count(one => has_both(moves_of(one), name))
+    and times_in_all(aligned, (:skipped, name)) + misplaced
+      == aligned.sum(one => skips_in(moves_of(one), name))
+    and times_in_all(aligned, (:extra, name)) + misplaced
+      == aligned.sum(one => extras_in(moves_of(one), name))
+}
+
+proof fn totals_add_up(aligned: [Alignment?], name: Text) {
+  claim are_totals_for(aligned, name)
+
+  if not aligned.is_empty() { totals_add_up(aligned[..aligned.size - 1], name) }
+}
+
 // Whether each listed part is at its path and has no matched step, and each step that's never
 // matched is in one of them.
 pub spec fn are_unused_parts(listed: [Unused], whole: Part, aligned: [Alignment?]) -> Bool {
@@ -310,11 +384,13 @@ pub fn Tally.ranked_work(self) -> List<ToDo> {
 
 pub fn Tally.ranked_deviations(self, costs: Costs) -> List<Deviation> {
   claim are_deviations_of(result, @aligned, costs)
+  claim is_misplaced_when_both(result, @aligned) and counts_each_once(result, @aligned)
   claim every at in 1..result.size { result[at - 1].traces >= result[at].traces }
 
   var rows = @counts.entry_list().map(entry => row_of(entry.key, entry.value, costs))
   prove are_deviations_of(rows, @aligned, costs)
   rows.sort_by(row => (-row.traces, -row.times, row.name[..], Int(row.kind)))
+  proof pairing_is_faithful(rows, @aligned, costs)
   rows
 }
 
