@@ -116,26 +116,9 @@ proof fn pairing_is_faithful(listed: [Deviation], aligned: [Alignment?], costs: 
   prove every fault: Fault {
     times_listed(listed, fault) == times_in_all(aligned, fault)
       and traces_listed(listed, fault) == traces_with(aligned, fault)
-  } by {
-    rows_give_the_totals(listed, aligned, fault)
   }
 
   prove every name: Text { are_totals_for(aligned, name) } by { totals_add_up(aligned, name) }
-}
-
-proof fn rows_give_the_totals(listed: [Deviation], aligned: [Alignment?], fault: Fault) {
-  require every row in listed { is_counted(row, aligned) }
-  require every j in 0..listed.size {
-    every i in 0..j { fault_of(listed[i]) != fault_of(listed[j]) }
-  }
-
-  spec is_listed = any row in listed { fault_of(row) == fault }
-  claim times_listed(listed, fault) == if is_listed { times_in_all(aligned, fault) } else { 0 }
-  claim traces_listed(listed, fault) == if is_listed { traces_with(aligned, fault) } else { 0 }
-
-  if not listed.is_empty() {
-    rows_give_the_totals(listed[..listed.size - 1], aligned, fault)
-  }
 }
 
 spec fn are_totals_for(aligned: [Alignment?], name: Text) -> Bool {
