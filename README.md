@@ -71,10 +71,33 @@ override them. A cost is from 1 to 2^32 - 1, and `Cost.of(n)` checks one that co
 
 `procedure.report(traces)` returns a `Report`:
 - `costs` has `:exactly(cost)`, `:at_most(cost)` or `:undecided` for each trace.
-- `deviations` are those in the most traces first, each with its `traces`, `times` and `cost`.
+- `deviations` are those in the most traces first, each with its `name`, `traces`, `times` and `cost`.
+  Its `kind` is `:skipped`, `:extra` or `:misplaced`.
 - `unused` has the largest parts in which no step matched an event, each with its `path`.
 
 The last two leave out undecided traces, and an `:at_most` trace can overstate them.
+
+## Steps done at the wrong time
+
+An alignment shows a step that came too early or too late as one skipped step and one extra event. A
+report puts those two together as one **misplaced** time, which costs their two prices added up. Where
+the procedure is request, approve, order, pay and close, two late approvals and a missing one give:
+
+```text
+deviation          traces  times  cost
+misplaced approve       2      2     4
+skipped approve         1      1     1
+```
+
+- This goes by name alone, within one trace. It doesn't matter which of the two comes first, or how far
+  apart they are, so an approval that's missing in one round of a loop pairs with a spare one in another.
+- What finds no partner stays skipped or extra. A trace with two skipped approvals and one extra counts
+  once as misplaced and once as skipped.
+- It goes by the alignment that `align` returns. If two neighbors are swapped, only one is misplaced, and
+  an optional step that comes late is only extra. A misplaced event matches no step, so it doesn't make a
+  part used.
+- Open traces, and those that ran out of budget, count in the same way. A remaining step isn't a skipped
+  one, so an early event whose step is still to come is only extra.
 
 ## Cases that are still under way
 
@@ -188,6 +211,9 @@ A report agrees with what `align` returns for each of its traces:
 - Each trace has its own cost, marked as exact, as an upper limit or as undecided.
 - Each deviation is listed once, with the right `traces`, `times` and `cost`, and no other is. Those in
   the most traces come first.
+- A name's misplaced row counts just the traces whose alignment has that name both skipped and extra.
+- No skipped step or extra event is lost or counted twice. A name's skipped and misplaced `times` add up
+  to its skipped steps, and its extra and misplaced `times` to its extra events.
 - Each unused part is at its path and has no matched step, and each step that was never matched is in
   one of them.
 - `open` lists just the open traces. Each name that remains is listed once in `to_do`, with the right
