@@ -186,15 +186,16 @@ the scripts in test/, with the default budget:
 
 For any procedure, costs, finished trace and budget, if `align` returns an alignment:
 - Its observed side is exactly the trace.
-- Its model side is a complete legal run, as model/legal.stet defines one. That's true of the very
-  steps that the moves number, and not just of their names.
+- Its model side is a complete legal run, as model/legal.stet defines one. Where steps share a name,
+  each move has the one that this run takes.
 - Its cost is the sum of your prices for its skipped and extra steps.
 - If it says `:cheapest`, no alignment of the trace with any legal run costs less.
 - If it says `:out_of_budget(floor)`, none costs less than `floor`, which is above zero and below its cost.
 - It costs zero, and `follows()` is true, exactly when the trace follows the procedure.
 
-For an open trace, the same is proved of its observed side and of the sum of its prices, and:
-- Its model side followed by its remaining steps is a complete legal run, of those very steps.
+For an open trace, if `align` returns an alignment:
+- As above, its observed side is exactly the trace, and its cost is the sum of your prices.
+- Its model side followed by its remaining steps is a complete legal run.
 - If it says `:cheapest`, no alignment with a beginning of a legal run costs less. Nor does any alignment
   of the finished case, whatever further events it has.
 - If it says `:out_of_budget(floor)`, none of those costs less than `floor`, which is above zero and
@@ -202,8 +203,8 @@ For an open trace, the same is proved of its observed side and of the sum of its
 - It costs zero, and `is_on_track()` is true, exactly when some further events, or none, would make the
   trace follow the procedure.
 
-`align` only says `:out_of_budget`, or fails with `Undecided`, after the last stage of its search was
-given at least half of the budget and reported that it ran out.
+`align` only says `:out_of_budget`, or fails with `Undecided`, after a search that had at least half of
+your budget says that it ran out. It isn't proved that any budget is enough, even for a faultless trace.
 
 `path_to` returns a path to the part that has the step's number.
 
@@ -218,6 +219,10 @@ A report agrees with what `align` returns for each of its traces:
   one of them.
 - `open` lists just the open traces. Each name that remains is listed once in `to_do`, with the right
   number of traces, and no other is. Those in the most traces come first.
+
+Deviations, unused parts and work to do all leave out undecided traces, and count just one alignment of
+each other trace. An equally cheap one may blame other steps. So these say what the alignments show, and
+it isn't proved that a late step is called misplaced, or that nobody did an unused part.
 
 The claims are in howfar.stet. To see why the floors are true, start at search/proofs/plan.stet.
 
@@ -249,4 +254,4 @@ a panic, and not a wrong answer.
 - That `steps`, `optional`, `one_or_more` and `zero_or_more` build the parts that their names say.
 - That the unused parts are the largest ones, have steps and don't overlap, and the order of
   deviations, or of names still to do, that are in equally many traces.
-- All that's printed.
+- All that's printed, including a report's counts of the traces that follow the procedure or are on track.
