@@ -57,3 +57,59 @@ and close, and Late is `request order pay approve close`.
 5. **A misspelled price is ignored without a word.** With a skip price of 10 for "aprove", a missing
    approval costs 1.
 6. **Very deep nesting panics,** as README.md warns. Sequences 30,000 deep were fine, and 200,000 weren't.
+
+## 2027-01-08, second review, at 08125c9
+
+One more bug, which is a slow report. No wrong answer or panic was found. The code hasn't changed since
+the review above, so its bug still stands.
+
+### Tried
+All through separate programs that import the package.
+- 6,000 random traces, open and finished, each at 25 budgets from 0 to 3 million. A larger budget never
+  gave a dearer answer or lost one, and no floor was above a cost found at another budget. No skipped
+  step came after an extra in its gap, or after an open trace's last match.
+- Parallel parts 6 to 40 wide, where just two branches share a name, or all the branches are equal.
+- Loops around 16 kinds of part, with 200 to 20,000 events and up to a fault for every ten. One loop also
+  had up to 40,000 events, lopsided prices and a gap in the log.
+- A fixed number of rounds, written out as a sequence of 200 to 10,000 steps. This showed the bug.
+- The same two neighbors swapped in 3,000 traces with other faults. The same one was always blamed.
+- A trace of a million events (7 s, 244 MB), and a report on 5,000 traces of a 30,000-step procedure (9 s).
+- README.md's two examples, 200 tasks that share a procedure, and `stet release` of a caller. All worked.
+
+### Bug: a report on a fixed number of rounds takes minutes
+The procedure is `steps` of `dose record`, written out once for each day, which is the way to ask for an
+exact number of rounds. It has no choice, loop or parallel part. Trace `t` is that run without its events
+at `t % 100` and `101 + t / 100`, all counted from 0. Costs and budget are the defaults.
+
+| Days | Traces | Events in each | `report` took | With the names `dose0 record0 dose1 …` |
+|-:|-:|-:|-:|-:|
+| 100 | 5,000 | 198 | 81 s | 3 s |
+| 365 | 2,000 | 728 | 201 s | 5 s |
+
+The total costs are right, at 2 for each trace, but this should take seconds. The first row has SPEC.md's
+length of trace and the ticket's size of log, and a bit-parallel edit distance in Python finds each log's
+total in under a second. A faultless trace is as slow as these.
+
+A smaller budget doesn't help. With 365 days, each trace still takes about 0.1 s at a tenth of the default.
+It takes nearly as long at a budget of 0, and is then undecided.
+
+### For the owner to decide
+These keep to README.md and NOTES.md, but could hurt a user. Each has the default budget.
+1. **A plain sequence can fail to recognize its only run.** With 1,250 days of `dose record`,
+   `Procedure.new(steps(trace)).align(trace)` fails with `Undecided`. With one `phone` added at the end, it
+   costs 5,001 where 1 is possible, and says that the budget ran out. Twice the budget recognizes the run.
+   This is item 4 above, at 2,500 steps instead of 600,000.
+2. **A long trace can outrun the budget though no two branches share a name.** Ten times the budget
+   settles both of these.
+   - Take rounds of 10 parallel branches, each `choice(sequence(a{i}, b{i}), sequence(a{i}, c{i}))`. The
+     faultless `a0..9 c0..9` is recognized 500 times over, and undecided 1,000 times over.
+   - Take 1,000 rounds of start, 10 parallel branches of 4 steps, and end, with the first branch's second
+     step missing in the first round. If a skip costs 10, it's shown as 41 extra events and no skipped
+     step, with a floor of 6. So the step that's missing is never named.
+3. **Names that differ can print alike.** For Purchase, an `approve` event with an invisible U+200E after
+   it gives the rows "skipped approve" and "extra approve", and no misplaced row. The table leaves the
+   mark out, so nothing in the printed report or alignment says why.
+4. **Open traces can be slow when just two branches share a name.** README.md only warns of dozens that do.
+   Take 30 branches of `zero_or_more(check{i} fix{i}), check{i}, choice(sign{i}, reject{i})`, of which two
+   also begin and end with `notify`. Six random legal runs took 0.02 to 0.04 s each, and their open first
+   halves took 0.4 to 0.7 s.
