@@ -3,6 +3,18 @@ import howfar { Alignment, Move, Part, Trace }
 // Returns the events that are written with spaces between them.
 pub fn events(line: Str) -> List<Text> { line.words().map(word => "{word}") }
 
+// The same, where "a*3" is "a a a", and "a:4..6" is "a4 a5 a6".
+pub fn expanded(line: Str) -> List<Text> {
+  events(line).flat_map(word => {
+    if word.cut('*') is (name, some(times)) { return List<Text>.filled(number(times), name) }
+    (name, some(range)) = word.cut(':') else return [word]
+    (first, some(last)) = range.cut_text("..") else panic("a range has two ends")
+    List.filled_by(number(last) - number(first) + 1, i => "{name}{number(first) + i}")
+  })
+}
+
+fn number(digits: Str) -> Int { digits.to_int() else panic("it's a number") }
+
 pub fn finished(line: Str) -> Trace { Trace { events: events(line) } }
 
 pub fn open(line: Str) -> Trace { Trace { events: events(line), status: :open } }
