@@ -1,6 +1,8 @@
 // The first narrow beam settles most small cases before another search gets a turn. So these tests
 // run each search by itself against the plain version.
+import random
 import ../alignment
+import ../model/costs { Costs }
 import ../model/traces { Status }
 import ../model/tree as trees { Tree }
 import ../search/basics { Budget, Event, Outcome, Score }
@@ -9,6 +11,7 @@ import ../search/branches
 import ../search/layout
 import ./plain
 import ./samples { Sample, sample }
+import ./shapes { LookAlike }
 
 data Case {
   drawn: Sample,
@@ -23,13 +26,22 @@ fn case_of(seed: Int, names: Int, status: Status) -> Case {
   drawn = sample(seed, 2 + seed % 8, names).recorded_as(status, seed)
   tree = Tree.new(drawn.part, drawn.costs)
   trace = drawn.trace.filter(name => tree.names.has(name))
-  var events = List<Event>()
-  for position, text in trace {
-    events.push(Event { position, name: tree.names.position(text) else panic("it's a step") })
-  }
-
   (cost, remaining) = plain.lowest_score(drawn.part, drawn.costs, trace, status)
-  Case { drawn, tree, trace, status, events, lowest: Score { cost, remaining } }
+  Case {
+    drawn,
+    tree,
+    trace,
+    status,
+    events: events_in(tree, trace),
+    lowest: Score { cost, remaining },
+  }
+}
+
+fn events_in(tree: Tree, trace: [Text]) -> List<Event> {
+  List.filled_by(trace.size, position => Event {
+    position,
+    name: tree.names.position(trace[position]) else panic("it's a step"),
+  })
 }
 
 fn Case.check(self, outcome: Outcome) {
@@ -95,6 +107,24 @@ test "a beam with just the budget for an open trace's events still finds its cos
       expect hasty.floor == Score { cost: case.lowest.cost }
       expect hasty.best?.score == Score { ..case.lowest, remaining: Int.max_value() }
       break
+    }
+  }
+}
+
+// So these don't rest on a wider beam's luck.
+test "a beam's first guess is never wrong in a run of the promised look-alike branches" (
+  seed: u32,
+) {
+  set_time_limit(120s)
+  var rng = random.new(seed), budget = Budget { left: Int.max_value() }
+  count = 2 + seed % 11
+  for shape in LookAlike.all {
+    tree = Tree.new(shape.with_branches(count), Costs {})
+    run = events_in(tree, shape.any_run(edit rng, count, 8 * count))
+    for status in Status.all {
+      end = if status is :open { rng.below(run.size) } else { run.size }
+      outcome = beam.search(tree, run[..end], status, beam.Options { width: 1 }, edit budget)
+      expect outcome.best?.score.cost == 0
     }
   }
 }
