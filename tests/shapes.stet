@@ -2,6 +2,11 @@
 import howfar { Part }
 import random { Rng }
 
+// The only run of a course of treatment, which is a plain sequence.
+pub fn course(days: Size) -> List<Text> {
+  List.filled_by(2 * days, at => if at % 2 == 0 { "dose" } else { "record" })
+}
+
 // Parallel branches that only differ in a name or two of their own.
 pub type LookAlike = intake | rework | jobs
 

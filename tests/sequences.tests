@@ -1,0 +1,24 @@
+// Plain sequences whose names repeat.
+import howfar { Alignment, Procedure, steps }
+import ./helpers { brief, events }
+import ./shapes { course }
+
+// Writes the skipped and extra steps, and the cost.
+fn faults_of(alignment: Alignment) -> Text {
+  expect alignment.search == :cheapest
+  faults = events(brief(alignment)).filter(move => move[0] is '-' | '+')
+  "{faults.join(" ")} = {alignment.cost}"
+}
+
+test "a long course recognizes its own run, and a single fault" {
+  set_time_limit(120s)
+  run = course(each(1_250, 5_000))
+  procedure = Procedure.new(steps(run))
+  expect procedure.align(run).follows()
+  expect faults_of(procedure.align(run + ["phone"])) == "+phone = 1"
+  expect faults_of(procedure.align(run[..101] + run[102..])) == "-record = 1"
+
+  under_way = procedure.align(run[..run.size - 2], status: :open)
+  expect under_way.is_on_track()
+  expect under_way.remaining.map(step => step.name).join(" ") == "dose record"
+}
