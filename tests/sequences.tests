@@ -1,7 +1,7 @@
 // Plain sequences whose names repeat.
-import howfar { Alignment, Procedure, steps }
+import howfar { Alignment, Deviation, Procedure, steps }
 import ./helpers { brief, events }
-import ./shapes { course }
+import ./shapes { course, log_with_two_gaps }
 
 // Writes the skipped and extra steps, and the cost.
 fn faults_of(alignment: Alignment) -> Text {
@@ -21,4 +21,14 @@ test "a long course recognizes its own run, and a single fault" {
   under_way = procedure.align(run[..run.size - 2], status: :open)
   expect under_way.is_on_track()
   expect under_way.remaining.map(step => step.name).join(" ") == "dose record"
+}
+
+test "a report on a course counts just the events that are missing" {
+  set_time_limit(120s)
+  report = Procedure.new(steps(course(100))).report(log_with_two_gaps(course(100), 1_000))
+  expect report.costs.count(cost => cost == :exactly(2)) == 1_000
+  expect report.deviations == [
+    Deviation { kind: :skipped, name: "dose", traces: 750, times: 1_000, cost: 1_000 },
+    Deviation { kind: :skipped, name: "record", traces: 750, times: 1_000, cost: 1_000 },
+  ]
 }

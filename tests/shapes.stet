@@ -7,6 +7,14 @@ pub fn course(days: Size) -> List<Text> {
   List.filled_by(2 * days, at => if at % 2 == 0 { "dose" } else { "record" })
 }
 
+// Each trace lacks a different two of the run's events.
+pub fn log_with_two_gaps(run: [Text], count: Size) -> List<List<Text>> {
+  List.filled_by(count, t => {
+    (first, second) = (t % 100, 101 + t / 100)
+    run[..first] + run[first + 1..second] + run[second + 1..]
+  })
+}
+
 // Parallel branches that only differ in a name or two of their own.
 pub type LookAlike = intake | rework | jobs
 
