@@ -55,6 +55,8 @@ pub data Solution { picks: List<Pick>, score: Score }
 // The best alignment that a search found, if any, and a score that no alignment is below.
 pub data Outcome { best: Solution?, floor: Score }
 
+pub fn Outcome.is_settled(self) -> Bool { @best?.score == @floor }
+
 // The work that a search may still do. The charges are set so that a unit takes about the same time
 // wherever it's spent.
 pub data Budget { left: Work }

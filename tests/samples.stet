@@ -25,6 +25,16 @@ pub fn sample(seed: Int, size: Int, names: Int) -> Sample {
   Sample { part, costs, run, trace }
 }
 
+// The procedure is a sequence of sequences. The trace has many faults, and may stop early.
+pub fn sequence_sample(seed: Int, size: Size, names: Int) -> Sample {
+  var rng = random.new(seed)
+  costs = any_costs(edit rng, names)
+  run = List.filled_by(size, _ => "s{rng.below(names)}")
+  part: Part = :sequence(run.chunks(1 + rng.below(4)).map(group => howfar.steps(group)))
+  end = if rng.chance(0.3) { rng.below(size + 1) } else { size }
+  Sample { part, costs, run, trace: damaged(edit rng, run[..end], rng.below(12)) }
+}
+
 // The procedure has seven branches that begin alike. The run begins three of them before it shows
 // which those are. A decoy is an eighth that has their names, so a narrow beam often loses its way.
 pub fn wide_sample(seed: Int, has_decoy: Bool) -> Sample {

@@ -5,6 +5,7 @@ import ../alignment
 import ../model/costs { Costs }
 import ../model/traces { Status }
 import ../model/tree as trees { Tree }
+import ../search/band
 import ../search/basics { Budget, Event, Outcome, Score }
 import ../search/beam
 import ../search/branches
@@ -23,7 +24,10 @@ data Case {
 }
 
 fn case_of(seed: Int, names: Int, status: Status) -> Case {
-  drawn = sample(seed, 2 + seed % 8, names).recorded_as(status, seed)
+  Case.new(sample(seed, 2 + seed % 8, names).recorded_as(status, seed), status)
+}
+
+fn Case.new(take drawn: Sample, status: Status) -> Case {
   tree = Tree.new(drawn.part, drawn.costs)
   trace = drawn.trace.filter(name => tree.names.has(name))
   (cost, remaining) = plain.lowest_score(drawn.part, drawn.costs, trace, status)
@@ -72,6 +76,24 @@ test "splitting branches is exact if no name is contested, and otherwise gives a
     if not case.events.any(event => case.tree.name(event.name).is_contested) {
       expect outcome.floor == case.lowest and outcome.best?.score == case.lowest
     }
+  }
+}
+
+test "a band of any radius gives a true floor, and one that's wider than the cost is exact" {
+  set_time_limit(120s)
+  names = each(1, 2, 5, 1000)
+  status = each(Status.all)
+  for seed in 0..300 {
+    case =
+      Case.new(samples.sequence_sample(seed, seed % 20, names).recorded_as(status, seed), status)
+    turns = band.turns_of(case.tree) else panic("it's a plain sequence")
+    for radius in 1..=4 {
+      case.check(band.search_within(case.tree, turns, case.events, status, radius))
+    }
+
+    wide = band.search_within(case.tree, turns, case.events, status, case.lowest.cost + 1)
+    case.check(wide)
+    expect wide.floor == case.lowest and wide.is_settled()
   }
 }
 

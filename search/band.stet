@@ -1,0 +1,163 @@
+// A search for a plain sequence, which takes no longer however often its names repeat.
+//
+// It goes through the trace one event at a time, and keeps the cheapest way to have passed each
+// number of steps. With few faults, that number stays near the number of events so far. So it only
+// keeps a *band* of them, within some radius of that, and notes what it would cost to leave it.
+import ../model/traces { Status }
+import ../model/tree { NameId, NodeId, Tree }
+import ./basics { Event, Outcome, Score, Solution, score_of }
+import ./layout { Pick }
+
+// One step of a plain sequence.
+pub data Turn { step: NodeId, name: NameId, skip_cost: Int }
+
+// How the cheapest way to a place in the band ends.
+type Move = extra | skipped | matched
+
+type Band {
+  first: Size,       // The fewest steps that have been passed.
+  costs: List<Int>,  // For that number of steps, for one more, and so on.
+  floor: Int,        // No way that has left the band costs less.
+}
+
+const widest_radius = 512
+const radii: List<Size> = [8, 64, widest_radius]
+
+// Tries ever wider bands, which is a fixed amount of work for each event at most. It finds nothing
+// unless the procedure is a plain sequence.
+pub fn search(tree: Tree, events: [Event], status: Status) -> Outcome {
+  var outcome = Outcome { best: none, floor: Score { cost: 0 } }
+  turns = turns_of(tree) else return outcome
+
+  // A band takes memory for each event, so a far longer trace is left to the other searches.
+  if events.size > turns.size + widest_radius { return outcome }
+
+  for radius in radii {
+    outcome = search_within(tree, turns, events, status, radius)
+    if outcome.is_settled() { break }
+  }
+
+  outcome
+}
+
+// Returns the steps in order, if the procedure has no choice, repeat or parallel part.
+pub fn turns_of(tree: Tree) -> List<Turn>? {
+  var turns = List<Turn>()
+  for step, node in tree.nodes {
+    match node.kind {
+      :step(name) => turns.push(Turn { step, name, skip_cost: tree.name(name).skip_cost })
+      :sequence => {}
+      :choice | :parallel | :repeat => return none
+    }
+  }
+
+  turns
+}
+
+pub fn search_within(
+  tree: Tree,
+  turns: [Turn],
+  events: [Event],
+  status: Status,
+  radius: Size,
+) -> Outcome {
+  require radius > 0
+
+  var band = Band.new(turns, min(2 * radius, turns.size)), history = List<Row>()
+  for done, event in events {
+    slides = done >= radius and band.last() < turns.size
+    moves = band.take_event(turns, event.name, tree.name(event.name).extra_cost, slides)
+    history.push(Row { position: event.position, first: band.first, moves })
+  }
+
+  (score, passed) = band.best_ending(turns, status)
+  Outcome {
+    best: traced_back(turns, history, passed, score, status),
+    floor: min(score, Score { cost: band.floor }),
+  }
+}
+
+// Returns the band before any event, from no steps up to `last` of them.
+fn Band.new(turns: [Turn], last: Size) -> Band {
+  var costs: List<Int> = [0]
+  for at, turn in turns[..last] { costs.push(costs[at] + turn.skip_cost) }
+  Band { first: 0, costs, floor: if last < turns.size { costs[last] } else { Int.max_value() } }
+}
+
+// Returns the most steps that have been passed.
+fn Band.last(self) -> Int { @first + @costs.size - 1 }
+
+// Returns how each place in the band is reached by one more event.
+fn Band.take_event(
+  edit self,
+  turns: [Turn],
+  name: NameId,
+  extra_cost: Int,
+  slides: Bool,
+) -> List<Move> {
+  shift = if slides { 1 } else { 0 }
+  var costs = List.filled(@costs.size, 0), moves = List.filled(@costs.size, Move.extra)
+  for at in 0..@costs.size {
+    before = at + shift
+
+    // A match loses ties, so that the earliest events and steps are the ones that are matched.
+    var cost = if before < @costs.size { @costs[before] + extra_cost } else { Int.max_value() }
+    if before > 0 {
+      turn = turns[@first + before - 1]
+      if at > 0 and costs[at - 1] + turn.skip_cost < cost {
+        (cost, moves[at]) = (costs[at - 1] + turn.skip_cost, :skipped)
+      }
+
+      if turn.name == name and @costs[before - 1] < cost {
+        (cost, moves[at]) = (@costs[before - 1], :matched)
+      }
+    }
+
+    costs[at] = cost
+  }
+
+  if slides { @floor = min(@floor, @costs[0]) }
+  @first += shift
+  @costs = costs
+  if @last() < turns.size { @floor = min(@floor, @costs[@costs.size - 1]) }
+  moves
+}
+
+// Returns the lowest score once there are no more events, and the number of steps that it passed.
+fn Band.best_ending(self, turns: [Turn], status: Status) -> (Score, Int) {
+  var undone = turns[@last()..].sum(turn => turn.skip_cost)
+  var best = (score_of(@costs[@costs.size - 1], undone, status), @last())
+  for passed in reverse @first..@last() {
+    undone += turns[passed].skip_cost
+    score = score_of(@costs[passed - @first], undone, status)
+    if score < best.0 { best = (score, passed) }
+  }
+
+  best
+}
+
+// How each place in the band was reached, once the event at a position in the trace was taken.
+data Row { position: Size, first: Size, moves: List<Move> }
+
+// Follows the moves back from an ending.
+fn traced_back(
+  turns: [Turn],
+  history: [Row],
+  ending: Int,
+  score: Score,
+  status: Status,
+) -> Solution {
+  var picks = List<Pick>(), passed = ending
+  for row in reverse history {
+    while row.moves[passed - row.first] is :skipped { passed -= 1 }
+    if row.moves[passed - row.first] is :matched {
+      passed -= 1
+      picks.push(:matched(turns[passed].step, row.position))
+    }
+  }
+
+  // The band may have pushed an open run past its last match, but those steps only remain.
+  last_step = if picks.first() is some(:matched(step, _)) { step } else { -1 }
+  undone = turns[..ending].sum(turn => if turn.step > last_step { turn.skip_cost } else { 0 })
+  Solution { picks: picks.reversed(), score: score.plus(score_of(-undone, undone, status)) }
+}
