@@ -3,6 +3,7 @@
 import ../model/costs { Costs }
 import ../model/traces { Status }
 import ../model/tree as trees { Tree }
+import ./band
 import ./basics {
   Budget, Event, OutOfBudget, Outcome, Score, Solution, are_in_order, cost_of_unknown, events_of,
   score_of,
@@ -45,9 +46,11 @@ pub fn cheapest(tree: Tree, costs: Costs, trace: [Text], status: Status, budget:
     }
   }
 
-  first = first_answer(tree, events, status)
+  banded = band.search(tree, events, status)
+  first = if banded.is_settled() { none } else { first_answer(tree, events, status) }
   width = if first is none { 1 } else { first_width }
   var answer = first else unmatched(tree, events, status), work = Budget { left: budget }
+  answer.learn(banded)
   if not answer.is_settled() { answer.split_branches(tree, events, status, edit work) }
   if status is :open { answer.count_what_remains(tree, events) }
 
