@@ -1,5 +1,5 @@
 // How names are printed when they have characters that can't be seen.
-import howfar { Procedure, steps }
+import howfar { Procedure, Trace, steps }
 import ./helpers { chain, events, open }
 
 test "an event with an invisible mark doesn't print like the step that it isn't" {
@@ -32,4 +32,29 @@ test "a step that's still to do shows its byte order mark, and keeps a joiner" {
   report = "{procedure.report_mixed([open("request")])}"
   expect report.contains("still to do  traces\n{shown}  ")
   expect report.ends_with("Nobody used:\n  {shown} at [1]")
+}
+
+// Prints an alignment and a report with a name in each place that can have one. Every name has this
+// text at its start, in its middle and at its end.
+fn printed_with(mark: Str) -> Text {
+  procedure = Procedure.new(steps(marked("late a b missing c d remaining", mark)))
+  trace = Trace { events: marked("a b late c unknown d", mark), status: :open }
+  "{procedure.align(trace.events, status: :open)}\n{procedure.report_mixed([trace])}"
+}
+
+fn marked(line: Str, mark: Str) -> List<Text> {
+  events(line).map(name => "{mark}{name}{mark}x{mark}")
+}
+
+test "an invisible or a control character prints just as U+FFFD does, wherever a name is" {
+  invisible = "\u{ad}\u{61c}\u{200b}\u{200e}\u{200f}\u{2060}\u{feff}"
+  mark = each((invisible + "\t\n\u{1b}\u{7f}\u{85}\u{2028}\u{202e}\u{2066}").char_list())
+  expect printed_with("{mark}") == printed_with("\u{fffd}")
+}
+
+test "other characters are printed as they are" {
+  mark = each(
+    "\u{200c}\u{200d}\u{a0}\u{ac}\u{ae}\u{301}\u{61b}\u{200a}\u{2061}\u{fe0f}\u{fffd}".char_list()
+  )
+  expect printed_with("{mark}").count("{mark}") == printed_with("%").count("%")
 }
