@@ -1,10 +1,9 @@
 // A trace and a legal run, side by side.
-import printf
-import unicode
 import ./model/costs { Costs }
 import ./model/legal { allows, is_run }
 import ./model/parts { Part, Step }
 import ./model/traces { Status }
+import ./printing
 import ./search/layout { Planned }
 
 pub type Move =
@@ -50,7 +49,7 @@ pub Alignment is Shown {
       })
     }
 
-    unicode.format_table(rows, [:right]) + @remaining_line() + @conclusion()
+    printing.in_columns(rows, [:right]) + @remaining_line() + @conclusion()
   }
 }
 
@@ -59,7 +58,7 @@ fn Alignment.remaining_line(self) -> Text {
   if @remaining.is_empty() { return "The trace is open, and no steps remain.\n" }
 
   names = @remaining.map(step => step.name).join(", ")
-  "The trace is open. Remaining steps: {printf.replace_control_chars(names)}\n"
+  "The trace is open. Remaining steps: {printing.visible(names)}\n"
 }
 
 fn Alignment.conclusion(self) -> Text {

@@ -1,7 +1,6 @@
 // What many traces show about one procedure.
-import printf
-import unicode
 import ./model/parts { Part }
+import ./printing
 
 pub type TraceCost =
   | exactly(Int)
@@ -50,7 +49,7 @@ pub Report is Shown {
     if not @open.is_empty() { lines.push("\n" + to_do_table(@to_do)) }
     if not @unused.is_empty() { lines.push("\nNobody used:") }
     for unused in @unused {
-      lines.push("  {printf.replace_control_chars("{unused.part}")} at {unused.path}")
+      lines.push("  {printing.visible("{unused.part}")} at {unused.path}")
     }
 
     lines.join("\n")
@@ -76,7 +75,7 @@ fn to_do_table(to_do: [ToDo]) -> Text {
 
   var rows: List<List<Text>> = [["still to do", "traces"]]
   for row in to_do { rows.push([row.name, "{row.traces}"]) }
-  unicode.format_table(rows, [:left, :right]).trim_suffix("\n")
+  printing.in_columns(rows, [:left, :right]).trim_suffix("\n")
 }
 
 fn deviation_table(deviations: [Deviation]) -> Text {
@@ -85,5 +84,5 @@ fn deviation_table(deviations: [Deviation]) -> Text {
     rows.push(["{row.kind.name} {row.name}", "{row.traces}", "{row.times}", "{row.cost}"])
   }
 
-  unicode.format_table(rows, [:left, :right, :right, :right]).trim_suffix("\n")
+  printing.in_columns(rows, [:left, :right, :right, :right]).trim_suffix("\n")
 }
