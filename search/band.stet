@@ -3,13 +3,19 @@
 // It goes through the trace one event at a time, and keeps the cheapest way to have passed each
 // number of steps. With few faults, that number stays near the number of events so far. So it only
 // keeps a *band* of them, within some radius of that, and notes what it would cost to leave it.
+part proofs/band
+
+import ../model/costs { Cost }
 import ../model/traces { Status }
-import ../model/tree { NameId, NodeId, Tree }
-import ./basics { Event, Outcome, Score, Solution, score_of }
+import ../model/tree { NameId, NodeId, Price, Tree }
+import ./basics { Event, Outcome, Score, Solution, are_in_order, score_of }
 import ./layout { Pick }
+import ./proofs/counting
+import ./proofs/distances { are_turns, distance }
+import ./proofs/plan { stays_a_floor }
 
 // One step of a plain sequence.
-pub data Turn { step: NodeId, name: NameId, skip_cost: Int }
+pub data Turn { step: NodeId, name: NameId, skip_cost: Cost }
 
 // How the cheapest way to a place in the band ends.
 type Move = extra | skipped | matched
@@ -26,6 +32,10 @@ const radii: List<Size> = [8, 64, widest_radius]
 // Tries ever wider bands, which is a fixed amount of work for each event at most. It finds nothing
 // unless the procedure is a plain sequence.
 pub fn search(tree: Tree, events: [Event], status: Status) -> Outcome {
+  proved require are_in_order(events)
+  claim stays_a_floor(tree, events, status, result.floor.cost)
+
+  proof counting.zero_stays_a_floor(tree, events, status)
   var outcome = Outcome { best: none, floor: Score { cost: 0 } }
   turns = turns_of(tree) else return outcome
 
@@ -33,6 +43,8 @@ pub fn search(tree: Tree, events: [Event], status: Status) -> Outcome {
   if events.size > turns.size + widest_radius { return outcome }
 
   for radius in radii {
+    invariant stays_a_floor(tree, events, status, outcome.floor.cost)
+
     outcome = search_within(tree, turns, events, status, radius)
     if outcome.is_settled() { break }
   }
@@ -42,8 +54,12 @@ pub fn search(tree: Tree, events: [Event], status: Status) -> Outcome {
 
 // Returns the steps in order, if the procedure has no choice, repeat or parallel part.
 pub fn turns_of(tree: Tree) -> List<Turn>? {
+  claim if result is some(found) { are_turns(tree, found, tree.nodes.size) }
+
   var turns = List<Turn>()
   for step, node in tree.nodes {
+    invariant are_turns(tree, turns, step)
+
     match node.kind {
       :step(name) => turns.push(Turn { step, name, skip_cost: tree.name(name).skip_cost })
       :sequence => {}
@@ -62,25 +78,52 @@ pub fn search_within(
   radius: Size,
 ) -> Outcome {
   require radius > 0
+  proved require are_in_order(events) and are_turns(tree, turns, tree.nodes.size)
+  claim stays_a_floor(tree, events, status, result.floor.cost)
 
+  spec prices = tree.prices()
   var band = Band.new(turns, min(2 * radius, turns.size)), history = List<Row>()
+  prove every place in 0..=turns.size {
+    band.is_at_most(place, distance(prices, turns, events, 0, place))
+  } by {
+    band_begins_true(prices, turns, events, place)
+  }
+
   for done, event in events {
+    invariant band.is_closed(turns) and band.is_true(prices, turns, events, done)
+
+    spec earlier = band
     slides = done >= radius and band.last() < turns.size
     moves = band.take_event(turns, event.name, tree.name(event.name).extra_cost, slides)
     history.push(Row { position: event.position, first: band.first, moves })
+    prove every place in 0..=turns.size {
+      band.is_at_most(place, distance(prices, turns, events, done + 1, place))
+    } by {
+      band_stays_true(earlier, band, prices, turns, events, done, place)
+    }
   }
 
   (score, passed) = band.best_ending(turns, status)
-  Outcome {
-    best: traced_back(turns, history, passed, score, status),
-    floor: min(score, Score { cost: band.floor }),
-  }
+  floor = min(score, Score { cost: band.floor })
+  proof distances.distance_stays_a_floor(tree, turns, events, status, floor.cost)
+  Outcome { best: traced_back(turns, history, passed, score, status), floor }
 }
 
 // Returns the band before any event, from no steps up to `last` of them.
 fn Band.new(turns: [Turn], last: Size) -> Band {
+  claim result.is_closed(turns)
+  claim every passed in 0..=turns.size {
+    result.is_at_most(passed, cost_of_skipping(turns[..passed]))
+  }
+
   var costs: List<Int> = [0]
-  for at, turn in turns[..last] { costs.push(costs[at] + turn.skip_cost) }
+  for at, turn in turns[..last] {
+    invariant costs.size == at + 1
+      and every passed, cost in costs { cost == cost_of_skipping(turns[..passed]) }
+
+    costs.push(costs[at] + turn.skip_cost)
+  }
+
   Band { first: 0, costs, floor: if last < turns.size { costs[last] } else { Int.max_value() } }
 }
 
@@ -95,9 +138,16 @@ fn Band.take_event(
   extra_cost: Int,
   slides: Bool,
 ) -> List<Move> {
+  proved require @is_closed(turns) and if slides { @first + @costs.size <= turns.size }
+  claim @follows(old self, turns, name, extra_cost)
+
   shift = if slides { 1 } else { 0 }
   var costs = List.filled(@costs.size, 0), moves = List.filled(@costs.size, Move.extra)
   for at in 0..@costs.size {
+    invariant every done in 0..at {
+      @leads_to(turns, name, extra_cost, @first + shift, costs, done)
+    }
+
     before = at + shift
 
     // A match loses ties, so that the earliest events and steps are the ones that are matched.
@@ -125,7 +175,13 @@ fn Band.take_event(
 
 // Returns the lowest score once there are no more events, and the number of steps that it passed.
 fn Band.best_ending(self, turns: [Turn], status: Status) -> (Score, Int) {
-  var undone = turns[@last()..].sum(turn => turn.skip_cost)
+  claim every at, cost in @costs {
+    if status is :open or (at == @costs.size - 1 and @first + at == turns.size) {
+      result.0.cost <= cost
+    }
+  }
+
+  var undone = turns[@last()..].sum(turn => Int(turn.skip_cost))
   var best = (score_of(@costs[@costs.size - 1], undone, status), @last())
   for passed in reverse @first..@last() {
     undone += turns[passed].skip_cost
