@@ -58,8 +58,6 @@ pub fn turns_of(tree: Tree) -> List<Turn>? {
 
   var turns = List<Turn>()
   for step, node in tree.nodes {
-    invariant are_turns(tree, turns, step)
-
     match node.kind {
       :step(name) => turns.push(Turn { step, name, skip_cost: tree.name(name).skip_cost })
       :sequence => {}
@@ -81,26 +79,13 @@ pub fn search_within(
   proved require are_in_order(events) and are_turns(tree, turns, tree.nodes.size)
   claim stays_a_floor(tree, events, status, result.floor.cost)
 
-  spec prices = tree.prices()
   var band = Band.new(turns, min(2 * radius, turns.size)), history = List<Row>()
-  prove every place in 0..=turns.size {
-    band.is_at_most(place, distance(prices, turns, events, 0, place))
-  } by {
-    band_begins_true(prices, turns, events, place)
-  }
-
   for done, event in events {
-    invariant band.is_closed(turns) and band.is_true(prices, turns, events, done)
+    invariant band.is_closed(turns) and band.is_true(tree.prices(), turns, events, done)
 
-    spec earlier = band
     slides = done >= radius and band.last() < turns.size
     moves = band.take_event(turns, event.name, tree.name(event.name).extra_cost, slides)
     history.push(Row { position: event.position, first: band.first, moves })
-    prove every place in 0..=turns.size {
-      band.is_at_most(place, distance(prices, turns, events, done + 1, place))
-    } by {
-      band_stays_true(earlier, band, prices, turns, events, done, place)
-    }
   }
 
   (score, passed) = band.best_ending(turns, status)

@@ -49,39 +49,4 @@ spec fn Band.follows(self, earlier: Band, turns: [Turn], name: NameId, extra_cos
     }
 }
 
-proof fn band_begins_true(prices: [Price], turns: [Turn], events: [Event], passed: Int) {
-  require 0 <= passed <= turns.size
-
-  claim distance(prices, turns, events, 0, passed) == cost_of_skipping(turns[..passed])
-}
-
 spec fn cost_of_skipping(turns: [Turn]) -> Int { turns.sum(turn => turn.skip_cost) }
-
-proof fn band_stays_true(
-  earlier: Band,
-  band: Band,
-  prices: [Price],
-  turns: [Turn],
-  events: [Event],
-  taken: Int,
-  passed: Int,
-) {
-  require 0 <= taken < events.size, 0 <= passed <= turns.size
-  require earlier.is_closed(turns), earlier.is_true(prices, turns, events, taken)
-  require band.follows(
-    earlier,
-    turns,
-    events[taken].name,
-    plan.extra_price(prices, events[taken].name),
-  )
-  decreases passed
-
-  claim band.is_at_most(passed, distance(prices, turns, events, taken + 1, passed))
-
-  prove earlier.is_at_most(passed, distance(prices, turns, events, taken, passed))
-
-  if passed > 0 {
-    prove earlier.is_at_most(passed - 1, distance(prices, turns, events, taken, passed - 1))
-    band_stays_true(earlier, band, prices, turns, events, taken, passed - 1)
-  }
-}

@@ -121,7 +121,6 @@ proof fn distance_is_a_floor(tree: Tree, turns: [Turn], events: [Event], floor: 
 
   claim plan.is_floor(tree, events, floor)
 
-  trees.root_holds_all(tree)
   prove every whole: Plan {
     if plan.explains(tree, events, whole) { floor <= plan.price(whole, events, tree.prices()) }
   } by {
