@@ -76,6 +76,8 @@ fn main() {
     wrapped(300, (inner, _) => :repeat(:parallel([inner, a]), b)),
   )
 
+  check("a long sequence of two names", :sequence(List.filled(5_000, Part.sequence([a, b]))))
+
   rivals = numbered(1_000, own => :sequence([a, own, b]))
   check("branches that share names", :parallel(rivals))
   check("equal sets of them", :parallel(List.filled(2, Part.parallel(rivals))))

@@ -32,3 +32,14 @@ test "a report on a course counts just the events that are missing" {
     Deviation { kind: :skipped, name: "record", traces: 750, times: 1_000, cost: 1_000 },
   ]
 }
+
+test "a cost below 512 needs no budget, and a higher one still gets the bands' alignment" {
+  set_time_limit(120s)
+  run = course(700)
+  procedure = Procedure.new(steps(run))
+  doubled = procedure.align(List<Text>.filled(511, "record") + run, 0)
+  expect doubled.cost == 511 and doubled.search == :cheapest
+
+  given_up = procedure.align(run[..800], 0)
+  expect given_up.cost == 600 and given_up.search == :out_of_budget(512)
+}
