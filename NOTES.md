@@ -1,11 +1,7 @@
 # Notes
 
 ## Open questions
-- **Where does the rest go, when a trace has a name skipped more often than extra, or the reverse?**
-  It stays in that name's skipped or extra row, which counts the trace too. So two skipped approvals
-  and one extra are one misplaced and one skipped. The ticket says to leave such a trace out of both
-  rows, but then an approval that was never given would be in no row, and the rows' costs wouldn't add
-  up to the traces'. That would break rule 6, so the rule was kept.
+None.
 
 ## Rules that must always hold
 1. The observed side of my alignment is my trace: nothing is dropped, added or moved.
@@ -25,6 +21,9 @@
    procedure's shape, apart from reading the procedure and the trace once for each pass.
 8. My trace counts as misplaced for a name exactly when its alignment has that name both skipped and
    extra.
+9. The default budget recognizes my faultless trace, finished or open, if the procedure is a plain
+   sequence of up to 10,000 steps, or is README.md's Intake, Rework or Jobs with up to 60 branches and
+   1,000 events.
 
 ## Other rules
 - Names are compared byte for byte. An event whose name no step has is an extra.

@@ -77,6 +77,11 @@ override them. A cost is from 1 to 2^32 - 1, and `Cost.of(n)` checks one that co
 
 The last two leave out undecided traces, and an `:at_most` trace can overstate them.
 
+Names are compared byte for byte, and returned unchanged. Where an alignment or a report prints one, each
+control character is shown as U+FFFD (�), and so are the invisible U+00AD, U+061C, U+200B, U+200E, U+200F,
+U+2060 and U+FEFF. Other names that differ can still print alike, such as by a trailing space, by the
+joiners U+200C and U+200D, or by a letter from another alphabet.
+
 ## Steps done at the wrong time
 
 An alignment shows a step that came too early or too late as one skipped step and one extra event. A
@@ -158,9 +163,9 @@ dozens of optional or repeated branches share a name, that can take the whole bu
 that's on track, so give a large log of those a smaller one.
 
 One narrow pass comes first. On top of the budget, it gets 25,000 for each event and once more for the
-end, and may spend that anywhere in the trace. Laying out the answer isn't counted. That glances at each
-child of each part that the run goes through, so 100,000 rounds of a part that's 5,000 wide take under a
-second.
+end, and may spend that anywhere in the trace. A plain sequence gets up to 1,200 more for each event, for
+a search of its own. Laying out the answer isn't counted. That glances at each child of each part that
+the run goes through, so 100,000 rounds of a part that's 5,000 wide take under a second.
 
 Keep a procedure's nesting shallow, by listing parts side by side. Parallel parts that are nested 10,000
 deep take 4 s outside the budget, and at around 100,000 levels the stack runs out, which is a panic.
@@ -177,8 +182,42 @@ the scripts in test/, with the default budget:
 | 100 branches that share a name | 500 | 0 | cheapest, in 0.05 s |
 | A loop around 4 branches that share a name | 206 | 40 | cheapest, in 0.2 s |
 | A loop around 8 branches that share a name | 210 | 40 | cost 46 with a floor of 41, in 0.7 s |
+| 60 branches of Rework, below | 1,000 | 0 | cheapest, in 0.2 s |
+| A plain sequence of 10,000 steps over 2 names | 10,000 | 5 | cheapest, in under 10 ms |
 | Open, in 40 parallel branches of 5 steps | 110 | 10 | cheapest, in 1 ms |
 | Open, in a loop around 10 branches | 9,905 | 0 | cheapest, in 0.1 s |
+
+### When the budget is enough
+
+**A plain sequence** has no choice, loop or parallel part, though it may hold other sequences. However
+long it is, and however often its names repeat, a trace gets its exact cost if that's below 512. That
+holds at any budget, finished or open. At the default costs, five faults cost at most 10. A report on
+such traces takes about as long as if each step had its own name.
+
+**Three shapes of look-alike branches.** Each is one parallel part, whose branch `i` is a sequence. With
+up to 60 branches and 1,000 events, at the default costs and budget, every legal run costs 0, and every
+beginning of one is on track.
+
+| Shape | Each branch |
+|-|-|
+| Intake | `parallel(open, check), sign{i}, close` |
+| Rework | `open, repeat(check, fix), sign{i}, close` |
+| Jobs | `begin{i}, repeat(check, fix), end{i}` |
+
+### What can still be undecided
+
+No other kind of procedure has that promise. At the default budget, even a faultless trace can be
+undecided with:
+- Other parallel branches that share names, even if each has a name of its own. Sixteen of
+  `open, zero_or_more(sequence(check, fix)), sign{i}` are enough.
+- A name that a thousand or so steps share, in anything but a plain sequence. `dose record` written out
+  1,250 times and then one optional step is enough, and so is a choice of thousands of long sequences.
+- A very long trace through parallel branches whose options begin alike, such as 1,000 rounds of ten
+  `choice(sequence(a{i}, b{i}), sequence(a{i}, c{i}))`.
+- A very long trace through parts that are nested hundreds deep.
+
+A trace with a fault can be undecided in those, and in the three shapes too, such as 60 jobs that lack
+one check. The search has to rule out every way to share the events among the branches.
 
 ## What's proved
 
@@ -247,8 +286,8 @@ a panic, and not a wrong answer.
   has the large cases.
 - That an open alignment shows no step as skipped that's merely still to come, when the budget has run
   out. Otherwise that follows from its being the cheapest.
-- That the default budget recognizes a faultless trace of up to 60 look-alike branches, if each has a
-  name of its own.
+- All that's under "When the budget is enough". test/look_alikes.stet draws runs of the three shapes,
+  test/sequences.stet draws sequences of up to 10,000 steps, and test/rounds.stet times reports.
 - That the budget bounds the search's time, and that laying out is quick. test/budget.stet and
   test/layout.stet try deep and wide procedures against a limit on processor time.
 - That `steps`, `optional`, `one_or_more` and `zero_or_more` build the parts that their names say.
