@@ -26,6 +26,7 @@ type Band {
   floor: Int,        // No way that has left the band costs less.
 }
 
+// Leaving a band costs at least its radius, so any cost below this is exact, as README.md promises.
 const widest_radius = 512
 const radii: List<Size> = [8, 64, widest_radius]
 
@@ -115,7 +116,8 @@ fn Band.new(turns: [Turn], last: Size) -> Band {
 // Returns the most steps that have been passed.
 fn Band.last(self) -> Int { @first + @costs.size - 1 }
 
-// Returns how each place in the band is reached by one more event.
+// Returns how each place in the band is reached by one more event. If the band slides, each place
+// then stands for one more step than it did.
 fn Band.take_event(
   edit self,
   turns: [Turn],

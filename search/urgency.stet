@@ -3,7 +3,7 @@
 // A beam can't tell by cost, since a wrong guess is only paid for much later. But a branch gives
 // itself away by its *own* events, whose names aren't contested. The sooner it has one, the more
 // urgently it needs the steps before that. This only breaks ties, so no floor rests on it.
-import ../model/tree as trees { Name, NameId, NodeId, Tree }
+import ../model/tree as trees { NameId, NodeId, Tree }
 import ./basics { Budget, Event, OutOfBudget }
 
 pub type Urgencies {
