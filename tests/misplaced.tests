@@ -1,12 +1,6 @@
 import howfar { Costs, Part, Procedure, Report, ToDo, one_or_more }
 import ./helpers { brief, chain, events, finished, open }
-
-const faultless = "request approve order pay close"
-const late = "request order pay approve close"
-const never_approved = "request order pay close"
-const twice = "request approve approve order pay close"
-
-fn purchase() -> Part { chain(faultless) }
+import ./purchases { approved_twice, faultless, late, never_approved, purchase }
 
 fn report_on(part: Part, lines: [Str], costs: Costs = Costs {}) -> Report {
   Procedure.new(part, costs).report(lines.map(line => events(line)))
@@ -35,14 +29,14 @@ test "a late step is misplaced in a report, and still skipped and extra in its a
 }
 
 test "late, missing and repeated steps each have their own row" {
-  report = report_on(purchase(), [late, never_approved, late, twice, faultless])
+  report = report_on(purchase(), [late, never_approved, late, approved_twice, faultless])
   expect report.costs == [:exactly(2), :exactly(1), :exactly(2), :exactly(1), :exactly(0)]
   expect rows(report)
     == ["misplaced approve 2, 2, 4", "skipped approve 1, 1, 1", "extra approve 1, 1, 1"]
 }
 
 test "different traces are never put together, and misplaced comes last in a tie" {
-  expect rows(report_on(purchase(), [late, twice, never_approved]))
+  expect rows(report_on(purchase(), [late, approved_twice, never_approved]))
     == ["skipped approve 1, 1, 1", "extra approve 1, 1, 1", "misplaced approve 1, 1, 2"]
 }
 
@@ -89,7 +83,7 @@ test "a late step doesn't hide its repeats" {
 }
 
 test "it goes by name alone, even across rounds" {
-  report = report_on(one_or_more(purchase()), ["{never_approved} {faultless} {twice}"])
+  report = report_on(one_or_more(purchase()), ["{never_approved} {faultless} {approved_twice}"])
   expect rows(report) == ["misplaced approve 1, 1, 2"]
 }
 

@@ -1,9 +1,10 @@
 // How names are printed when they have characters that can't be seen.
 import howfar { Procedure, Trace, steps }
-import ./helpers { chain, events, open }
+import ./helpers { events, open }
+import ./purchases { purchase }
 
 test "an event with an invisible mark doesn't print like the step that it isn't" {
-  procedure = Procedure.new(chain("request approve order pay close"))
+  procedure = Procedure.new(purchase())
   trace = events("request approve\u{200e} order pay close")
   alignment = procedure.align(trace)
   expect alignment.cost == 2 and alignment.moves.has(:extra("approve\u{200e}"))
