@@ -22,12 +22,22 @@ pub fn open(line: Str) -> Trace { Trace { events: events(line), status: :open } 
 // Returns the sequence of steps that are written with spaces between them.
 pub fn chain(line: Str) -> Part { howfar.steps(events(line)) }
 
-// Eight branches that go "open close0", "open close1" and so on. A ninth may take any one of the
-// closing events, so none of those shows for certain which branch was opened.
+// Eight branches that go "open close0", "open close1" and so on.
+pub fn opening_branches() -> List<Part> { List.filled_by(8, i => chain("open close{i}")) }
+
+// A ninth branch may take any one of the closing events, so none of those shows for certain which
+// branch was opened.
 pub fn branches_with_a_decoy() -> Part {
   decoy = howfar.optional(:choice(List.filled_by(8, i => chain("close{i}"))))
-  :parallel(List.filled_by(8, i => chain("open close{i}")) + [decoy])
+  :parallel(opening_branches() + [decoy])
 }
+
+// A faultless beginning and a faultless run of those branches, which are hard to recognize. There
+// are 70 ways to open four of eight, and the first pass keeps only 16. Unless the closing events
+// guide it, it prefers the first branches, and these open the last. So with the decoy and no budget
+// they're undecided.
+pub const misleading_start = "open open open open close7 close6 close5 close4"
+pub const misleading_run = "{misleading_start} open open open open close0 close1 close2 close3"
 
 // Writes a skipped step as "-a", and an extra one as "+a".
 pub fn brief(alignment: Alignment) -> Text { alignment.moves.map(brief_move).join(" ") }

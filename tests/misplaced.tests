@@ -95,8 +95,7 @@ test "the highest prices add up" {
 test "a trace that ran out of budget counts in the same way" {
   procedure =
     Procedure.new(:sequence([chain("request approve order pay"), helpers.branches_with_a_decoy()]))
-  line = "request order pay approve open open open open close7 close6 close5 close4"
-    + " open open open open close0 close1 close2 close3"
+  line = "request order pay approve {helpers.misleading_run}"
   report = procedure.report_mixed([each(finished(line), open(line))], 0)
   expect report.costs is [:at_most(cost)] and report.deviations.sum(row => row.cost) == cost
   expect rows(report).filter(row => row.contains("approve")) == ["misplaced approve 1, 1, 2"]

@@ -102,7 +102,7 @@ test "it prints what remains, and whether it's on track" {
 
 test "a trace that may be on track is never given a cost" {
   procedure = Procedure.new(helpers.branches_with_a_decoy())
-  trace = events("open open open open close7 close6 close5 close4")
+  trace = events(helpers.misleading_start)
   expect procedure.align(trace, 0, :open) fails Undecided { budget: 0 }
   expect procedure.align(trace, status: :open).is_on_track()
 }

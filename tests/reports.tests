@@ -50,8 +50,7 @@ test "with no traces, the whole procedure is unused" {
 
 test "a report says which traces the budget didn't settle" {
   procedure = Procedure.new(helpers.branches_with_a_decoy())
-  fitting = events("open open open open close7 close6 close5 close4")
-    + events("open open open open close0 close1 close2 close3")
+  fitting = events(helpers.misleading_run)
   report = procedure.report([fitting, fitting + events("chat")], 0)
   expect report.costs is [:undecided, :at_most(_)]
   expect report.deviations.all(deviation => deviation.traces == 1)
@@ -204,7 +203,7 @@ test "a name that remains twice counts once for each trace" {
 }
 
 test "an undecided open trace has no work listed, and one that's out of budget has" {
-  line = "open open open open close7 close6 close5 close4"
+  line = helpers.misleading_start
   report = Procedure.new(helpers.branches_with_a_decoy())
     .report_mixed([open(line), open("{line} chat")], 0)
   expect report.costs is [:undecided, :at_most(_)] and report.open == [0, 1]

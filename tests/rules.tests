@@ -238,8 +238,7 @@ test "a case never costs less as it goes on" (seed: u32) {
 test "a trace that may follow the procedure is never given a cost" {
   // Only the trace's second half shows which branches its first half began.
   procedure = Procedure.new(helpers.branches_with_a_decoy())
-  trace = events("open open open open close7 close6 close5 close4")
-    + events("open open open open close0 close1 close2 close3")
+  trace = events(helpers.misleading_run)
   expect procedure.align(trace, 0) fails Undecided { budget: 0 }
   expect procedure.align(trace).follows()
 }

@@ -7,9 +7,8 @@ import ./helpers { chain, events }
 import ./samples { any_run }
 
 test "the first pass finds which branches were begun from the events that come later" {
-  procedure = Procedure.new(:parallel(List.filled_by(8, i => chain("open close{i}"))))
-  trace = events("open open open open close7 close6 close5 close4")
-    + events("open open open open close0 close1 close2 close3")
+  procedure = Procedure.new(:parallel(helpers.opening_branches()))
+  trace = events(helpers.misleading_run)
   expect procedure.align(trace, 0).follows()
 }
 
