@@ -1,4 +1,4 @@
-import howfar { Costs, Part, Procedure, Report, ToDo, one_or_more }
+import howfar { Costs, Part, Procedure, Report, ToDo, one_or_more, optional }
 import ./helpers { brief, chain, events, finished, open }
 import ./purchases { approved_twice, faultless, late, never_approved, purchase }
 
@@ -48,6 +48,32 @@ test "an early step is misplaced too, and costs its two prices" {
 
   report = report_on(purchase(), ["pay request approve order close"], costs)
   expect report.costs == [:exactly(5)] and rows(report) == ["misplaced pay 1, 1, 5"]
+}
+
+test "of two swapped neighbors, only one is misplaced" {
+  report = report_on(purchase(), ["request order approve pay close"])
+  expect report.costs == [:exactly(2)] and rows(report) == ["misplaced approve 1, 1, 2"]
+}
+
+test "an optional step that comes late is only extra, and stays unused" {
+  part: Part = :sequence(events(faultless).map(name => {
+    if name == "approve" { optional(:step(name)) } else { Part.step(name) }
+  }))
+
+  report = report_on(part, [late])
+  expect report.costs == [:exactly(1)] and rows(report) == ["extra approve 1, 1, 1"]
+  expect "{report}".ends_with("Nobody used:\n  choice(approve, nothing) at [1]")
+}
+
+test "a name with a capital is another name, and can have prices though no step has it" {
+  costs = Costs {
+    skip_by_name: Map.of_pairs([("Approve", 10)]),
+    extra_by_name: Map.of_pairs([("Approve", 4)]),
+  }
+
+  report = report_on(purchase(), ["request Approve order pay close"], costs)
+  expect report.costs == [:exactly(5)]
+  expect rows(report) == ["extra Approve 1, 1, 4", "skipped approve 1, 1, 1"]
 }
 
 test "different names are never put together" {

@@ -1,6 +1,6 @@
-// How names are printed when they have characters that can't be seen.
-import howfar { Procedure, Trace, steps }
-import ./helpers { events, open }
+// How failures are printed, and names with characters that are wide or can't be seen.
+import howfar { Part, Procedure, Trace, steps }
+import ./helpers { chain, events, open }
 import ./purchases { purchase }
 
 test "an event with an invisible mark doesn't print like the step that it isn't" {
@@ -58,4 +58,26 @@ test "other characters are printed as they are" {
     "\u{200c}\u{200d}\u{a0}\u{ac}\u{ae}\u{301}\u{61b}\u{200a}\u{2061}\u{fe0f}\u{fffd}".char_list()
   )
   expect printed_with("{mark}").count("{mark}") == printed_with("%").count("%")
+}
+
+test "characters that are two columns wide line up" {
+  expect "{Procedure.new(chain("受付 ship")).align(events("受付 発送済み"))}" == """
+    #  trace     procedure
+    1  受付      受付
+       -         ship       skipped
+    2  発送済み  -          extra
+    Cost 2, which is the lowest possible.
+    """
+}
+
+test "an empty choice is refused with a sentence" {
+  part: Part = :sequence([:step("a"), :choice([])])
+  printed = ("{Procedure.new(part).part}") catch refusal { "{refusal}" }
+  expect printed == "the choice at [1] has nothing to choose from"
+}
+
+test "an undecided trace fails with a sentence" {
+  procedure = Procedure.new(helpers.branches_with_a_decoy())
+  printed = ("{procedure.align(events(helpers.misleading_run), 0)}") catch failure { "{failure}" }
+  expect printed == "a budget of 0 wasn't enough to tell whether the trace follows the procedure"
 }

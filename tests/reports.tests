@@ -3,6 +3,7 @@ import howfar {
 }
 import random
 import ./helpers { chain, events, finished, open, order_handling }
+import ./purchases { purchase }
 import ./samples { any_run, damaged, sample }
 
 fn orders() -> Procedure {
@@ -46,6 +47,15 @@ test "with no traces, the whole procedure is unused" {
   report = orders().report([])
   expect report.deviations.is_empty()
     and report.unused == [Unused { part: orders().part, path: [] }]
+}
+
+test "a report on no traces prints no table" {
+  expect "{Procedure.new(purchase()).report([])}" == """
+    Traces that follow the procedure: 0 of 0
+
+    Nobody used:
+      sequence(request, approve, order, pay, close) at []
+    """
 }
 
 test "a report says which traces the budget didn't settle" {
@@ -186,6 +196,16 @@ test "open and finished traces are counted separately, even with the same events
     Nobody used:
       choice(gift_wrap, nothing) at [2]
     """
+}
+
+test "a report on just an open trace still counts both kinds" {
+  report = Procedure.new(purchase()).report_mixed([open("request approve")])
+  expect "{report}".lines()[..2] == [
+    "Finished traces that follow the procedure: 0 of 0",
+    "Open traces that are on track: 1 of 1",
+  ]
+
+  expect report.to_do == events("close order pay").map(name => ToDo { name, traces: 1 })
 }
 
 test "a remaining step is no deviation, and doesn't make a part used" {

@@ -1,6 +1,6 @@
 // Plain sequences whose names repeat.
 import howfar { Alignment, Deviation, Procedure, steps }
-import ./helpers { brief, events }
+import ./helpers { brief, chain, events, expanded }
 import ./shapes { course, log_with_two_gaps }
 
 // Writes the skipped and extra steps, and the cost.
@@ -42,4 +42,14 @@ test "a cost below 512 needs no budget, and a higher one still gets the bands' a
 
   given_up = procedure.align(run[..800], 0)
   expect given_up.cost == 600 and given_up.search == :out_of_budget(512)
+}
+
+test "a trace that's too long for any band still gets its exact cost" {
+  procedure = Procedure.new(chain("a b"))
+  extras = "+a ".repeat(599) + "= 599"
+  expect faults_of(procedure.align(expanded("a*600 b"))) == extras
+
+  under_way = procedure.align(expanded("a*600"), status: :open)
+  expect faults_of(under_way) == extras
+  expect under_way.remaining.map(step => step.name) == ["b"]
 }
