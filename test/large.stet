@@ -1,6 +1,6 @@
 // Aligns traces of large procedures in the built package, and prints how long each took.
 import howfar { Procedure, one_or_more }
-import ../tests/measuring { branches, chain, measure, nested, notifying_branches, settle }
+import ../tests/measuring { branches, numbered_steps, measure, nested, notifying_branches, settle }
 
 fn follow_branches_in_turn(count: Size) {
   runs = List<List<Text>>.filled_by(count, i => ["begin{i}", "notify", "end{i}"])
@@ -12,7 +12,7 @@ fn follow_branches_in_turn(count: Size) {
 
 fn main() {
   for faults in [0, 3, 10, 40] {
-    settle("a sequence", chain("step", 200), 200, faults, :plain)
+    settle("a sequence", numbered_steps("step", 200), 200, faults, :plain)
     settle("40 branches", branches(40, 5), 200, faults, :stretches)
     settle("200 branches", branches(200, 1), 200, faults, :stretches)
     settle("10 repeated branches", one_or_more(branches(10, 4)), 200, faults, :stretches)
@@ -31,7 +31,7 @@ fn main() {
     _ = measure("40 notifying branches", notifying_branches(40), 200, faults, :original_run)
     _ = measure(
       "50 equal branches",
-      :parallel(List.filled(50, chain("step", 4))),
+      :parallel(List.filled(50, numbered_steps("step", 4))),
       200,
       faults,
       :original_run,

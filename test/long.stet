@@ -1,6 +1,6 @@
 // Aligns long traces and many traces in the built package, and prints how long each took.
 import howfar { Procedure, one_or_more }
-import ../tests/measuring { branches, chain, measure, recording_of, settle }
+import ../tests/measuring { branches, numbered_steps, measure, recording_of, settle }
 
 fn report_on_many() {
   part = one_or_more(branches(10, 4))
@@ -12,7 +12,7 @@ fn report_on_many() {
 }
 
 fn main() {
-  settle("a long sequence", chain("step", 2_000), 2_000, 100, :plain)
+  settle("a long sequence", numbered_steps("step", 2_000), 2_000, 100, :plain)
   settle("a long repeat", one_or_more(branches(10, 4)), 10_000, 500, :original_run)
   _ = measure("a very long repeat", one_or_more(branches(3, 3)), 100_000, 1_000, :plain)
   report_on_many()

@@ -2,7 +2,7 @@
 import howfar { Alignment, Costs, Part, Procedure, one_or_more }
 import random
 import tasks
-import ../tests/measuring { branches, chain, nested, notifying_branches, recording_of }
+import ../tests/measuring { branches, numbered_steps, nested, notifying_branches, recording_of }
 import ../tests/plain { Score }
 import ../tests/samples { any_run }
 import ../tests/stretches
@@ -67,7 +67,7 @@ fn main() {
   check_long(3s, 450)
   check_long(30s, 4_500)
   for faults in [0, 3, 40] {
-    compare("a repeated sequence", one_or_more(chain("step", 40)), faults)
+    compare("a repeated sequence", one_or_more(numbered_steps("step", 40)), faults)
     compare("200 branches", branches(200, 1), faults)
     compare("10 repeated branches", one_or_more(branches(10, 4)), faults)
     compare("nested repeats", one_or_more(nested(3, "part")), faults)
@@ -80,6 +80,6 @@ fn main() {
   // These can use up the budget on their ties.
   for count in 20..=60 by 5 {
     var rng = random.new(count)
-    follow("{count} look-alike branches", samples.look_alike_branches(edit rng, count))
+    follow("{count} similar branches", samples.any_similar_branches(edit rng, count))
   }
 }

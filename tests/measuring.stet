@@ -6,26 +6,26 @@ import ./plain
 import ./samples { any_run, damaged }
 import ./stretches
 
-pub fn chain(prefix: Str, size: Size) -> Part {
+pub fn numbered_steps(prefix: Str, size: Size) -> Part {
   howfar.steps(List.filled_by(size, i => "{prefix}{i}"))
 }
 
 pub fn branches(count: Size, size: Size) -> Part {
-  :parallel(List.filled_by(count, i => chain("branch{i}.", size)))
+  :parallel(List.filled_by(count, i => numbered_steps("branch{i}.", size)))
 }
 
 // Every branch has a step named "notify", so they can't be aligned separately.
 pub fn notifying_branches(count: Size) -> Part {
   :parallel(List.filled_by(count, i => Part.sequence([
-    chain("before{i}.", 2),
+    numbered_steps("before{i}.", 2),
     :step("notify"),
-    chain("after{i}.", 2),
+    numbered_steps("after{i}.", 2),
   ])))
 }
 
 // allow(may-not-terminate): the depth counts down to 0.
 pub fn nested(depth: Int, name: Str) -> Part {
-  if depth == 0 { return chain(name, 2) }
+  if depth == 0 { return numbered_steps(name, 2) }
   inner: Part = :parallel([nested(depth - 1, "{name}l"), nested(depth - 1, "{name}r")])
   :repeat(:sequence([optional(:step("{name}in")), inner]), :step("{name}back"))
 }

@@ -54,8 +54,9 @@ pub fn wide_sample(seed: Int, has_decoy: Bool) -> Sample {
   Sample { part, costs, run, trace: damaged(edit rng, run, 1 + seed % 4) }
 }
 
-// The branches have the same steps, apart from one part that shows which is which.
-pub fn look_alike_branches(edit rng: Rng, count: Size) -> Part {
+// The branches have the same steps, apart from one part that shows which is which. Unlike the
+// look-alike branches in shapes.stet, these come with no promise in README.md.
+pub fn any_similar_branches(edit rng: Rng, count: Size) -> Part {
   var common = List<Part>()
   for at in 0..=rng.below(3) { common.push(:step("s{at}")) }
 

@@ -19,11 +19,11 @@ test "twenty branches that share three of their four names can be followed" {
   expect Procedure.new(part).align(any_run(edit rng, part)).follows()
 }
 
-test "so can any number, if each has a step of its own that shows which it is" {
+test "one drawn run of similar branches is followed at each width from 20 to 60" {
   set_time_limit(120s)
   for count in 20..=60 {
     var rng = random.new(count)
-    part = samples.look_alike_branches(edit rng, count)
+    part = samples.any_similar_branches(edit rng, count)
     expect Procedure.new(part).align(any_run(edit rng, part)).follows()
   }
 }

@@ -1,4 +1,4 @@
-// A second plain version, for procedures that are too large for plain.tests. It calls none of the
+// A second plain version, for procedures that are too large for plain.stet. It calls none of the
 // package's code, and works out each part's lowest cost on every stretch of the trace.
 //
 // It aligns parallel branches separately, so it's only for those that have no name in common.
