@@ -1,5 +1,6 @@
 import ../model/costs { Costs }
 import ../model/parts { Part }
+import ../tests/helpers { events_in }
 
 // A skip costs 1 and an extra costs 100.
 fn floor_of(part: Part, latest: [NodeId], to_come: [Text]) -> Int {
@@ -8,11 +9,7 @@ fn floor_of(part: Part, latest: [NodeId], to_come: [Text]) -> Int {
 
 fn floor_as(status: Status, part: Part, latest: [NodeId], to_come: [Text]) -> Score {
   tree = Tree.new(part, Costs { extra: 100 })
-  events = to_come.map(text => Event {
-    position: 0,
-    name: tree.names.position(text) else panic("it's a step"),
-  })
-
+  events = events_in(tree, to_come)
   var outlook = Outlook.new(tree, events)
   outlook.floor(tree, Progress { latest }, status)
 }

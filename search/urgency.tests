@@ -1,18 +1,12 @@
 import ../model/costs { Costs }
 import ../model/parts { Part }
-
-fn events_named(tree: Tree, names: [Text]) -> List<Event> {
-  names.map(text => Event {
-    position: 0,
-    name: tree.names.position(text) else panic("it's a step"),
-  })
-}
+import ../tests/helpers { events_in }
 
 test "the branch whose own event comes first is the most urgent" {
   // The steps named s are nodes 2, 5 and 8, and step a is node 3.
   part: Part = :parallel(["a", "b", "c"].map(own => Part.sequence([:step("s"), :step(own)])))
   tree = Tree.new(part, Costs {})
-  events = events_named(tree, ["b", "s", "a"])
+  events = events_in(tree, ["b", "s", "a"])
   var urgencies = Urgencies.new(events), budget = Budget { left: 100 }
   expect [2, 5, 8, 3].map(step => urgencies.of(tree, step, edit budget)) == [1, 3, 0, 0]
   urgencies.pass_event()
@@ -22,7 +16,7 @@ test "the branch whose own event comes first is the most urgent" {
 // Returns the urgency of each step of the first of two branches, which only differ in "own".
 fn urgencies_in(to_come: [Text], branch: fn(Part) -> Part) -> List<Int> {
   tree = Tree.new(:parallel([branch(:step("own")), branch(:step("other"))]), Costs {})
-  events = events_named(tree, to_come)
+  events = events_in(tree, to_come)
   var urgencies = Urgencies.new(events), budget = Budget { left: 100 }, found = List<Int>()
   for id in 1..tree.nodes[1].end {
     if tree.nodes[id].kind is :step(_) { found.push(urgencies.of(tree, id, edit budget)) }

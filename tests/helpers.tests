@@ -1,4 +1,6 @@
 import howfar { Alignment, Move, Part, Trace }
+import ../model/tree { Tree }
+import ../search/basics { Event }
 
 // Returns the events that are written with spaces between them.
 pub fn events(line: Str) -> List<Text> { line.words().map(word => "{word}") }
@@ -14,6 +16,14 @@ pub fn expanded(line: Str) -> List<Text> {
 }
 
 fn number(digits: Str) -> Int { digits.to_int() else panic("it's a number") }
+
+// Returns a trace as the searches take it. Each name has to be a step's.
+pub fn events_in(tree: Tree, trace: [Text]) -> List<Event> {
+  List.filled_by(trace.size, position => Event {
+    position,
+    name: tree.names.position(trace[position]) else panic("it's a step"),
+  })
+}
 
 pub fn finished(line: Str) -> Trace { Trace { events: events(line) } }
 

@@ -10,6 +10,7 @@ import ../search/basics { Budget, Event, Outcome, Score }
 import ../search/beam
 import ../search/branches
 import ../search/layout
+import ./helpers { events_in }
 import ./plain
 import ./samples { Sample, sample }
 import ./shapes { LookAlike }
@@ -39,13 +40,6 @@ fn Case.new(take drawn: Sample, status: Status) -> Case {
     events: events_in(tree, trace),
     lowest: Score { cost, remaining },
   }
-}
-
-fn events_in(tree: Tree, trace: [Text]) -> List<Event> {
-  List.filled_by(trace.size, position => Event {
-    position,
-    name: tree.names.position(trace[position]) else panic("it's a step"),
-  })
 }
 
 fn Case.check(self, outcome: Outcome) {
