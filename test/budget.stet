@@ -1,7 +1,7 @@
 // Checks that the budget bounds the work, on procedures whose shapes make each event expensive.
 import howfar { Part, Procedure, Status, Undecided, optional }
 import random
-import tasks
+import ../tests/timing { timed_within }
 
 // README.md allows the first pass this much for each event.
 const free_work_per_event = 25_000
@@ -37,14 +37,9 @@ fn check_as(status: Status, title: Str, procedure: Procedure) {
   for budget in [0, 20_000_000] {
     work = budget + free_work_per_event * trace.size
     limit = Duration.from_ms(work / units_per_millisecond)
-    start = Clock.monotonic()
-    ending = tasks.isolated(limits: tasks.Limits { cpu: :total(limit) }, () => {
-      ending_of(procedure, trace, budget, status)
-    }) catch _ {
-      panic("{title} took over {limit}, or panicked, with a budget of {budget}")
-    }
-
-    Console.print("{title}, budget {budget}: {ending}, {Clock.monotonic() - start}")
+    case = "{title}, budget {budget}"
+    (ending, took) = timed_within(limit, case, () => ending_of(procedure, trace, budget, status))
+    Console.print("{case}: {ending}, {took}")
   }
 }
 

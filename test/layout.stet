@@ -1,6 +1,6 @@
 // Checks that laying out an answer, which no budget covers, is quick when the search is.
 import howfar { Part, Procedure, Status, one_or_more, optional }
-import tasks
+import ../tests/timing { timed_within }
 
 // Each of these takes under a second, and over ten if idle parts are laid out or copied past.
 const limit = 5s
@@ -12,15 +12,9 @@ fn check(title: Str, part: Part, trace: [Text], expected: Int) {
 }
 
 fn check_as(status: Status, title: Str, procedure: Procedure, trace: [Text], expected: Int) {
-  start = Clock.monotonic()
-  cost = tasks.isolated(limits: tasks.Limits { cpu: :total(limit) }, () => {
-    procedure.align(trace, 0, status).cost
-  }) catch _ {
-    panic("{title} took over {limit}, or got no alignment")
-  }
-
+  (cost, took) = timed_within(limit, title, () => procedure.align(trace, 0, status).cost)
   if cost != expected { panic("{title} should cost {expected}") }
-  Console.print("{title}: {Clock.monotonic() - start}")
+  Console.print("{title}: {took}")
 }
 
 type Kind = sequence | choice | parallel

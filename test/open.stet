@@ -1,22 +1,15 @@
 // Aligns large open traces in the built package, and prints how long each took.
 import howfar { Alignment, Costs, Part, Procedure, one_or_more }
 import random
-import tasks
 import ../tests/measuring { branches, numbered_steps, nested, notifying_branches, recording_of }
 import ../tests/plain { Score }
 import ../tests/samples { any_run }
 import ../tests/stretches
+import ../tests/timing { timed_within }
 
 fn align_within(limit: Duration, title: Str, part: Part, trace: [Text]) -> Alignment {
   procedure = Procedure.new(part)
-  start = Clock.monotonic()
-  alignment = tasks.isolated(limits: tasks.Limits { cpu: :total(limit) }, () => {
-    procedure.align(trace, status: :open)
-  }) catch _ {
-    panic("{title} took over {limit}, or got no alignment")
-  }
-
-  took = Clock.monotonic() - start
+  (alignment, took) = timed_within(limit, title, () => procedure.align(trace, status: :open))
   Console.print("{title}, {trace.size} events: cost {alignment.cost}, {alignment.search}, {took}")
   alignment
 }

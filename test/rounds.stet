@@ -2,9 +2,9 @@
 // each step had a name of its own.
 import howfar { Procedure, Report, Status, Trace, steps }
 import random
-import tasks
 import ../tests/samples { damaged }
 import ../tests/shapes { course, log_with_two_gaps }
+import ../tests/timing { timed_within }
 
 fn timed_report(title: Str, run: [Text], log_of: fn([Text]) -> List<Trace>) -> Report {
   own_names = List.filled_by(run.size, at => "{run[at]}.{at}")
@@ -12,14 +12,10 @@ fn timed_report(title: Str, run: [Text], log_of: fn([Text]) -> List<Trace>) -> R
 
   start = Clock.monotonic()
   _ = Procedure.new(steps(own_names)).report_mixed(own_log)
-  middle = Clock.monotonic()
-  report = tasks.isolated(limits: tasks.Limits { cpu: :total((middle - start) * 3) }, () => {
-    Procedure.new(steps(run)).report_mixed(log)
-  }) catch _ {
-    panic("{title} took over three times as long as with names of their own, or panicked")
-  }
-
-  Console.print("{title}: {Clock.monotonic() - middle}, or {middle - start} with their own names")
+  own_took = Clock.monotonic() - start
+  (report, took) =
+    timed_within(own_took * 3, title, () => Procedure.new(steps(run)).report_mixed(log))
+  Console.print("{title}: {took}, or {own_took} with their own names")
   report
 }
 
