@@ -13,6 +13,7 @@ import ./model/parts
 import ./model/traces as recording
 import ./model/tree as trees { Tree }
 import ./report as reports
+import ./search/basics
 import ./search/layout
 import ./search/proofs/rivals
 import ./search/search
@@ -135,8 +136,10 @@ pub fn Procedure.align(
   claim (succeeds and result.search is :cheapest) or search.Answer.widen failed _
   claim before search.Answer.widen(_, _, _, _, _, share) { share.left >= budget / 2 }
 
-  answer = search.cheapest(@tree, @costs, trace, status, budget)
-  floor = answer.floor.cost
+  (events, unknown_cost) = basics.known_events(@tree, @costs, trace)
+  answer = search.cheapest(@tree, events, status, budget)
+  floor = answer.floor.cost + unknown_cost
+  cost = answer.best.score.cost + unknown_cost
   prove every rival: List<Move> {
     if is_alignment(@part, trace, rival) { floor <= total_price(rival, @costs) }
   } by {
@@ -145,7 +148,7 @@ pub fn Procedure.align(
 
   proof if status is :open { rivals.open_floor_holds(@tree, @part, @costs, trace, floor) }
   proof if allows(@part, trace) { alignments.following_is_free(@part, trace, @costs) }
-  if floor == 0 and answer.best.score.cost > 0 { fail Undecided { budget } }
+  if floor == 0 and cost > 0 { fail Undecided { budget } }
 
   run = layout.run_of(@part, @tree, trees.root, answer.best.picks, status)
   passed = layout.count_passed(run, status)
@@ -154,8 +157,9 @@ pub fn Procedure.align(
   prove steps_taken(moves) + remaining == layout.steps_of(run)
   proof alignments.model_side_has_their_names(moves)
   prove allows(@part, model_side(moves) + names_of(remaining))
-  cost = alignments.total_cost(moves, @costs)
-  if cost != answer.best.score.cost or cost < floor { panic("the search mispriced an alignment") }
+  if cost != alignments.total_cost(moves, @costs) or cost < floor {
+    panic("the search mispriced an alignment")
+  }
 
   Alignment {
     moves,

@@ -8,6 +8,25 @@ import ./layout { Pick }
 // the other events, which are extra in any alignment.
 pub data Event { position: Size, name: NameId }
 
+// Returns the events that the searches see, and what the others cost.
+pub fn known_events(tree: Tree, costs: Costs, trace: [Text]) -> (List<Event>, Int) {
+  claim result.0 == events_of(tree, trace) and result.1 == cost_of_unknown(tree, costs, trace)
+
+  var events = List<Event>(), unknown_cost = 0
+  for position, text in trace {
+    invariant events == events_of(tree, trace[..position])
+      and unknown_cost == cost_of_unknown(tree, costs, trace[..position])
+
+    if tree.names.position(text) is some(name) {
+      events.push(Event { position, name })
+    } else {
+      unknown_cost += costs.of_extra(text)
+    }
+  }
+
+  (events, unknown_cost)
+}
+
 pub spec fn events_of(tree: Tree, trace: [Text]) -> [Event] {
   require trace.size <= Size.largest()
   claim are_in_order(result) and result.all(event => event.position < trace.size)

@@ -1,13 +1,9 @@
 // Decides which searches to run, until an alignment is known to have the lowest score or the
 // budget is gone.
-import ../model/costs { Costs }
 import ../model/traces { Status }
 import ../model/tree as trees { Tree }
 import ./band
-import ./basics {
-  Budget, Event, OutOfBudget, Outcome, Score, Solution, are_in_order, cost_of_unknown, events_of,
-  score_of,
-}
+import ./basics { Budget, Event, OutOfBudget, Outcome, Score, Solution, are_in_order, score_of }
 import ./beam
 import ./branches
 import ./proofs/counting
@@ -22,29 +18,13 @@ const first_width = 16
 // parallel branches, and takes about a quarter of a millisecond.
 const free_work_per_event = 25_000
 
-pub fn cheapest(tree: Tree, costs: Costs, trace: [Text], status: Status, budget: Size) -> Answer {
-  claim stays_a_floor(
-    tree,
-    events_of(tree, trace),
-    status,
-    result.floor.cost - cost_of_unknown(tree, costs, trace),
-  )
+pub fn cheapest(tree: Tree, events: [Event], status: Status, budget: Size) -> Answer {
+  proved require are_in_order(events)
+  claim stays_a_floor(tree, events, status, result.floor.cost)
 
   // It only stops short once the beams have used up their share, which is at least half the budget.
   claim result.floor == result.best.score or Answer.widen failed _
   claim before Answer.widen(_, _, _, _, _, share) { share.left >= budget / 2 }
-
-  var events = List<Event>(), unknown_cost = 0
-  for position, text in trace {
-    invariant events == events_of(tree, trace[..position])
-      and unknown_cost == cost_of_unknown(tree, costs, trace[..position])
-
-    if tree.names.position(text) is some(name) {
-      events.push(Event { position, name })
-    } else {
-      unknown_cost += costs.of_extra(text)
-    }
-  }
 
   banded = band.search(tree, events, status)
   first = if banded.is_settled() { none } else { first_answer(tree, events, status) }
@@ -56,8 +36,6 @@ pub fn cheapest(tree: Tree, costs: Costs, trace: [Text], status: Status, budget:
 
   // If the budget runs out, the answer still stands.
   answer.widen(tree, events, status, width, edit work) catch OutOfBudget(_) {}
-  answer.best.score.cost += unknown_cost
-  answer.floor.cost += unknown_cost
   answer
 }
 

@@ -3,7 +3,7 @@ import howfar { Costs, Part, Procedure }
 import random
 import ../model/tree { Tree }
 import ../search/search
-import ./helpers { chain, events }
+import ./helpers { chain, events, events_in }
 import ./samples { any_run }
 
 test "the first pass finds which branches were begun from the events that come later" {
@@ -32,6 +32,6 @@ test "an open trace's ties are settled by counting, if it keeps to a cheapest ru
   branches =
     List.filled_by(20, i => Part.sequence([chain("open"), :choice([chain("a{i}"), chain("b{i}")])]))
   tree = Tree.new(:parallel(branches), Costs {})
-  answer = search.cheapest(tree, Costs {}, events("open ".repeat(10)), :open, 0)
+  answer = search.cheapest(tree, events_in(tree, events("open ".repeat(10))), :open, 0)
   expect answer.floor == answer.best.score and answer.floor.remaining == 30
 }
