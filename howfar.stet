@@ -133,13 +133,14 @@ pub fn Procedure.align(
 
   // It only settles for less than the cheapest once a search has run out of half the budget or
   // more.
-  claim (succeeds and result.search is :cheapest) or search.Answer.widen failed _
-  claim before search.Answer.widen(_, _, _, _, _, share) { share.left >= budget / 2 }
+  claim (succeeds and result.search is :cheapest) or search.widen failed _
+  claim before search.widen(_, _, _, _, _, share) { share.left >= budget / 2 }
 
   (events, unknown_cost) = basics.known_events(@tree, @costs, trace)
-  answer = search.cheapest(@tree, events, status, budget)
-  floor = answer.floor.cost + unknown_cost
-  cost = answer.best.score.cost + unknown_cost
+  outcome = search.cheapest(@tree, events, status, budget)
+  best = outcome.best else panic("the searches always end with an alignment")
+  floor = outcome.floor.cost + unknown_cost
+  cost = best.score.cost + unknown_cost
   prove every rival: List<Move> {
     if is_alignment(@part, trace, rival) { floor <= total_price(rival, @costs) }
   } by {
@@ -150,7 +151,7 @@ pub fn Procedure.align(
   proof if allows(@part, trace) { alignments.following_is_free(@part, trace, @costs) }
   if floor == 0 and cost > 0 { fail Undecided { budget } }
 
-  run = layout.run_of(@part, @tree, trees.root, answer.best.picks, status)
+  run = layout.run_of(@part, @tree, trees.root, best.picks, status)
   passed = layout.count_passed(run, status)
   moves = alignments.side_by_side(trace, run[..passed])
   remaining = run[passed..].map(planned => planned.step)

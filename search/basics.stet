@@ -72,9 +72,17 @@ pub fn score_of(cost: Int, undone: Int, status: Status) -> Score {
 pub data Solution { picks: List<Pick>, score: Score }
 
 // The best alignment that a search found, if any, and a score that no alignment is below.
-pub data Outcome { best: Solution?, floor: Score }
+pub data Outcome { best: Solution?, floor: Score } where floor.cost >= 0
 
 pub fn Outcome.is_settled(self) -> Bool { @best?.score == @floor }
+
+// Keeps the higher floor and the better alignment. In a tie, the one that was found first stays.
+pub fn Outcome.learn(edit self, take other: Outcome) {
+  @floor = max(@floor, other.floor)
+  found = other.best else return
+  if @best is some(known) and known.score <= found.score { return }
+  @best = found
+}
 
 // The work that a search may still do. The charges are set so that a unit takes about the same time
 // wherever it's spent.

@@ -32,6 +32,6 @@ test "an open trace's ties are settled by counting, if it keeps to a cheapest ru
   branches =
     List.filled_by(20, i => Part.sequence([chain("open"), :choice([chain("a{i}"), chain("b{i}")])]))
   tree = Tree.new(:parallel(branches), Costs {})
-  answer = search.cheapest(tree, events_in(tree, events("open ".repeat(10))), :open, 0)
-  expect answer.floor == answer.best.score and answer.floor.remaining == 30
+  outcome = search.cheapest(tree, events_in(tree, events("open ".repeat(10))), :open, 0)
+  expect outcome.best?.score == outcome.floor and outcome.floor.remaining == 30
 }
