@@ -1,10 +1,8 @@
 // A trace and a legal run, side by side.
 import ./model/costs { Costs }
-import ./model/legal { allows, is_run }
-import ./model/parts { Part, Step }
+import ./model/parts { Step }
 import ./model/traces { Status }
 import ./printing
-import ./search/layout { Planned }
 
 pub type Move =
   | matched(Step)  // The trace and the run both have it.
@@ -103,161 +101,4 @@ pub fn Move.cost(self, costs: Costs) -> Int {
     :skipped(step) => costs.of_skipping(step.name)
     :extra(name) => costs.of_extra(name)
   }
-}
-
-pub spec fn observed_side(moves: [Move]) -> [Text] { moves.filter_map(move => move.observed()) }
-
-pub spec fn model_side(moves: [Move]) -> [Text] { moves.filter_map(move => move.expected()) }
-
-// The model side, with each step's number.
-pub spec fn steps_taken(moves: [Move]) -> [Step] { moves.filter_map(move => step_of(move)) }
-
-pub spec fn step_of(move: Move) -> Step? {
-  match move {
-    :matched(step) | :skipped(step) => step
-    :extra(_) => none
-  }
-}
-
-pub proof fn model_side_has_their_names(moves: [Move]) {
-  claim model_side(moves) == steps_taken(moves).map(step => step.name)
-}
-
-pub spec fn price_of(move: Move, costs: Costs) -> Int {
-  match move {
-    :matched(_) => 0
-    :skipped(step) => costs.skip_by_name.get(step.name) else costs.skip
-    :extra(name) => costs.extra_by_name.get(name) else costs.extra
-  }
-}
-
-pub spec fn total_price(moves: [Move], costs: Costs) -> Int {
-  moves.sum(move => price_of(move, costs))
-}
-
-// Whether these moves align a trace with the beginning of a run, which the other steps complete.
-pub spec fn is_open_alignment(
-  procedure: Part,
-  trace: [Text],
-  moves: [Move],
-  remaining: [Step],
-) -> Bool {
-  observed_side(moves) == trace and is_run(procedure, 0, steps_taken(moves) + remaining)
-}
-
-// Whether no alignment with a beginning of a legal run costs less. A whole run counts too.
-pub spec fn is_floor_so_far(procedure: Part, costs: Costs, trace: [Text], floor: Int) -> Bool {
-  every rival: List<Move> {
-    every remaining: List<Step> {
-      if is_open_alignment(procedure, trace, rival, remaining) {
-        floor <= total_price(rival, costs)
-      }
-    }
-  }
-}
-
-// Whether these moves are one of the ways to align a finished trace with a procedure.
-pub spec fn is_alignment(procedure: Part, trace: [Text], moves: [Move]) -> Bool {
-  observed_side(moves) == trace and is_run(procedure, 0, steps_taken(moves))
-}
-
-// Whether no alignment costs less once the trace is finished, whatever further events it has.
-pub spec fn is_floor_for_good(procedure: Part, costs: Costs, trace: [Text], floor: Int) -> Bool {
-  every further: List<Text> {
-    every rival: List<Move> {
-      if is_alignment(procedure, trace + further, rival) { floor <= total_price(rival, costs) }
-    }
-  }
-}
-
-// A trace that follows the procedure can be aligned by matches alone.
-pub proof fn following_is_free(procedure: Part, trace: [Text], costs: Costs) {
-  require allows(procedure, trace)
-
-  spec goal = any moves: List<Move> {
-    is_alignment(procedure, trace, moves) and total_price(moves, costs) == 0
-  }
-
-  claim goal
-
-  prove every run: List<Step> {
-    if is_run(procedure, 0, run) and run.map(step => step.name) == trace { goal }
-  } by {
-    matches_keep_both_sides(run, costs)
-  }
-}
-
-// The events that would do some steps.
-pub spec fn names_of(steps: [Step]) -> [Text] { steps.map(step => step.name) }
-
-// Once its remaining steps are done, an open alignment is a finished one of the same price.
-pub spec fn completed(
-  procedure: Part,
-  trace: [Text],
-  costs: Costs,
-  moves: [Move],
-  remaining: [Step],
-) -> [Move] {
-  opaque
-
-  require is_open_alignment(procedure, trace, moves, remaining)
-  claim is_alignment(procedure, trace + names_of(remaining), result)
-  claim total_price(result, costs) == total_price(moves, costs)
-
-  proof matches_keep_both_sides(remaining, costs)
-
-  moves + remaining.map(step => Move.matched(step))
-}
-
-proof fn matches_keep_both_sides(run: [Step], costs: Costs) {
-  spec moves = run.map(step => Move.matched(step))
-
-  claim steps_taken(moves) == run
-    and observed_side(moves) == run.map(step => step.name)
-    and total_price(moves, costs) == 0
-}
-
-// A move that costs nothing is a match, so moves that cost nothing have the same two sides.
-pub fn total_cost(moves: [Move], costs: Costs) -> Int {
-  claim result == moves.sum(move => price_of(move, costs))
-  claim result >= 0 and (result == 0) == moves.all(move => move is :matched(_))
-  claim if result == 0 { observed_side(moves) == model_side(moves) }
-
-  var total = 0
-  for move in moves { total += move.cost(costs) }
-  total
-}
-
-// Lays a run beside a trace. Each event that the run doesn't match becomes an extra move.
-pub fn side_by_side(trace: [Text], run: [Planned]) -> List<Move> {
-  claim observed_side(result) == trace
-  claim steps_taken(result) == layout.steps_of(run)
-
-  var moves = List<Move>(), next_event = 0
-  for planned in run {
-    invariant observed_side(moves) == trace[..next_event]
-
-    step = planned.step
-    if planned.event is some(event) {
-      if trace[event] != step.name {
-        panic("a search only matches an event to a step of its name")
-      }
-
-      add_extras(edit moves, trace[next_event..event])
-      moves.push(:matched(step))
-      next_event = event + 1
-    } else {
-      moves.push(:skipped(step))
-    }
-  }
-
-  add_extras(edit moves, trace[next_event..])
-  moves
-}
-
-fn add_extras(edit moves: List<Move>, events: [Text]) {
-  claim observed_side(moves) == observed_side(old moves) + events
-  claim steps_taken(moves) == steps_taken(old moves)
-
-  for event in events { moves.push(:extra(event)) }
 }

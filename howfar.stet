@@ -3,7 +3,8 @@
 
 pub module
 
-import ./alignment as alignments {
+import ./alignment as alignments
+import ./definitions/right_alignment {
   is_alignment, is_floor_for_good, is_floor_so_far, model_side, names_of, observed_side, price_of,
   steps_taken, total_price,
 }
@@ -15,6 +16,7 @@ import ./model/tree as trees { Tree }
 import ./report as reports
 import ./search/basics
 import ./search/layout
+import ./search/moves { side_by_side, total_cost }
 import ./search/proofs/rivals
 import ./search/search
 import ./tally as tallies { Tally }
@@ -148,17 +150,17 @@ pub fn Procedure.align(
   }
 
   proof if status is :open { rivals.open_floor_holds(@tree, @part, @costs, trace, floor) }
-  proof if allows(@part, trace) { alignments.following_is_free(@part, trace, @costs) }
+  proof if allows(@part, trace) { right_alignment.following_is_free(@part, trace, @costs) }
   if floor == 0 and cost > 0 { fail Undecided { budget } }
 
   run = layout.run_of(@part, @tree, trees.root, best.picks, status)
   passed = layout.count_passed(run, status)
-  moves = alignments.side_by_side(trace, run[..passed])
+  moves = side_by_side(trace, run[..passed])
   remaining = run[passed..].map(planned => planned.step)
   prove steps_taken(moves) + remaining == layout.steps_of(run)
-  proof alignments.model_side_has_their_names(moves)
+  proof right_alignment.model_side_has_their_names(moves)
   prove allows(@part, model_side(moves) + names_of(remaining))
-  if cost != alignments.total_cost(moves, @costs) or cost < floor {
+  if cost != total_cost(moves, @costs) or cost < floor {
     panic("the search mispriced an alignment")
   }
 

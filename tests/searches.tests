@@ -1,7 +1,6 @@
 // The first narrow beam settles most small cases before another search gets a turn. So these tests
 // run each search by itself against the plain version.
 import random
-import ../alignment
 import ../model/costs { Costs }
 import ../model/traces { Status }
 import ../model/tree as trees { Tree }
@@ -10,6 +9,7 @@ import ../search/basics { Budget, Event, Outcome, Score }
 import ../search/beam
 import ../search/branches
 import ../search/layout
+import ../search/moves { side_by_side, total_cost }
 import ./helpers { events_in }
 import ./plain
 import ./samples { Sample, sample }
@@ -48,7 +48,7 @@ fn Case.check(self, outcome: Outcome) {
   run = layout.run_of(@drawn.part, @tree, trees.root, best.picks, @status)
   passed = layout.count_passed(run, @status)
   expect best.score == Score {
-    cost: alignment.total_cost(alignment.side_by_side(@trace, run[..passed]), @drawn.costs),
+    cost: total_cost(side_by_side(@trace, run[..passed]), @drawn.costs),
     remaining: run[passed..].sum(planned => Int(@drawn.costs.of_skipping(planned.step.name))),
   }
 }

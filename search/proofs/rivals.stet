@@ -1,7 +1,9 @@
 // Shows that every alignment has a plan of the same price, so a floor under the plans is a floor
 // under the alignments.
-import ../../alignment {
-  Move, is_floor_for_good, is_floor_so_far, observed_side, steps_taken, total_price,
+import ../../alignment { Move }
+import ../../definitions/right_alignment {
+  is_alignment, is_floor_for_good, is_floor_so_far, is_open_alignment, names_of, observed_side,
+  steps_taken, total_price,
 }
 import ../../model/costs { Costs }
 import ../../model/legal { allows, allows_so_far }
@@ -45,7 +47,7 @@ pub proof fn floor_holds_later(
   require is_floor_of_trace(tree, costs, trace, status, floor),
     status is :open or further.is_empty()
   require trace.size <= longest_list, further.size <= longest_list
-  require alignment.is_alignment(part, trace + further, rival)
+  require is_alignment(part, trace + further, rival)
 
   claim floor <= total_price(rival, costs)
 
@@ -63,7 +65,7 @@ pub proof fn open_floor_holds(tree: Tree, part: Part, costs: Costs, trace: [Text
 
   prove every further: List<Text> {
     every rival: List<Move> {
-      if alignment.is_alignment(part, trace + further, rival) { floor <= total_price(rival, costs) }
+      if is_alignment(part, trace + further, rival) { floor <= total_price(rival, costs) }
     }
   } by {
     floor_holds_later(tree, part, costs, trace, :open, floor, further, rival)
@@ -71,19 +73,17 @@ pub proof fn open_floor_holds(tree: Tree, part: Part, costs: Costs, trace: [Text
 
   prove every rival: List<Move> {
     every remaining: List<Step> {
-      if alignment.is_open_alignment(part, trace, rival, remaining) {
-        floor <= total_price(rival, costs)
-      }
+      if is_open_alignment(part, trace, rival, remaining) { floor <= total_price(rival, costs) }
     }
   } by {
-    whole = alignment.completed(part, trace, costs, rival, remaining)
-    floor_holds_later(tree, part, costs, trace, :open, floor, alignment.names_of(remaining), whole)
+    whole = right_alignment.completed(part, trace, costs, rival, remaining)
+    floor_holds_later(tree, part, costs, trace, :open, floor, names_of(remaining), whole)
   }
 
   prove every further: List<Text> {
     if allows(part, trace + further) { floor <= 0 }
   } by {
-    alignment.following_is_free(part, trace + further, costs)
+    right_alignment.following_is_free(part, trace + further, costs)
   }
 }
 
@@ -117,7 +117,7 @@ proof fn floor_holds_for(
 ) {
   require tree.has_part(trees.root, part), tree.has_costs(costs), trace.size <= Size.largest()
   require is_floor(tree, events_of(tree, trace), floor - cost_of_unknown(tree, costs, trace))
-  require alignment.is_alignment(part, trace, rival)
+  require is_alignment(part, trace, rival)
 
   claim floor <= total_price(rival, costs)
 
