@@ -8,10 +8,11 @@ import ./definitions/right_alignment {
   is_alignment, is_floor_for_good, is_floor_so_far, model_side, names_of, observed_side, price_of,
   steps_taken, total_price,
 }
+import ./definitions/right_report { is_report_of }
 import ./model/costs as pricing
 import ./model/legal { allows, allows_so_far, is_run }
 import ./model/parts
-import ./model/traces as recording
+import ./model/traces as recording { Case }
 import ./model/tree as trees { Tree }
 import ./report as reports
 import ./search/basics
@@ -19,7 +20,7 @@ import ./search/layout
 import ./search/moves { side_by_side, total_cost }
 import ./search/proofs/rivals
 import ./search/search
-import ./tally as tallies { Tally }
+import ./tally { Tally }
 
 // One of :step(name), :sequence(parts), :choice(parts), :parallel(parts) and :repeat(body, redo).
 pub type Part = parts.Part
@@ -192,24 +193,10 @@ pub fn Procedure.report_mixed(self, traces: [Trace], budget: Size = default_budg
   @report_on(traces.map(trace => Case { events: trace.events, status: trace.status }), budget)
 }
 
-// A Trace whose events are borrowed, so that a log isn't copied.
-data Case { events: [Text], status: Status }
-
 // Whether a report agrees with what `align` returns for each case.
 spec fn Procedure.is_report_on(self, cases: [Case], budget: Size, report: Report) -> Bool {
   aligned = cases.map(case => @align_if_decided(case, budget))
-  report.costs.size == cases.size
-    and every at, cost in report.costs { tallies.is_cost_of(cost, aligned[at]) }
-    and report.open == range_list(0, cases.size).filter(at => cases[at].status is :open)
-    and tallies.are_deviations_of(report.deviations, aligned, @costs)
-    and tallies.is_misplaced_when_both(report.deviations, aligned)
-    and tallies.counts_each_once(report.deviations, aligned)
-    and every at in 1..report.deviations.size {
-      report.deviations[at - 1].traces >= report.deviations[at].traces
-    }
-    and tallies.are_unused_parts(report.unused, @part, aligned)
-    and tallies.is_work_of(report.to_do, aligned)
-    and every at in 1..report.to_do.size { report.to_do[at - 1].traces >= report.to_do[at].traces }
+  is_report_of(report, @part, @costs, cases, aligned)
 }
 
 fn Procedure.report_on(self, cases: [Case], budget: Size) -> Report {

@@ -13,6 +13,9 @@ pub type DeviationKind =
   | extra
   | misplaced  // A skipped step and an extra event of its name, anywhere in the same trace.
 
+// The kind and the name that a row of deviations is about.
+pub type Fault = (DeviationKind, Text)
+
 pub data Deviation {
   kind: DeviationKind,
   name: Text,

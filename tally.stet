@@ -1,197 +1,20 @@
 // Adds up alignments for a Report.
+part proofs/tally
+
 import ./alignment { Alignment, Move }
+import ./definitions/right_report {
+  are_deviations_of, are_unused_parts, counts_each_once, extras_in, has_match, has_name, holds,
+  is_cost_of, is_matched, is_misplaced_when_both, is_unused, is_work_of, skips_in, times_in,
+  times_in_all, traces_awaiting, traces_with,
+}
 import ./model/costs { Costs }
 import ./model/parts { Part, Step, found_at, number_at, size_of }
 import ./model/tree as trees { NodeId, Tree }
-import ./report { Deviation, DeviationKind, ToDo, TraceCost, Unused }
-
-type Fault = (DeviationKind, Text)
-
-// Whether a report's entry for a trace is its alignment's cost. An undecided trace has none.
-pub spec fn is_cost_of(cost: TraceCost, aligned: Alignment?) -> Bool {
-  match cost {
-    :exactly(total) => aligned is some(one) and one.cost == total and one.search is :cheapest
-    :at_most(total) =>
-      aligned is some(one) and one.cost == total and one.search is :out_of_budget(_)
-    :undecided => aligned is none
-  }
-}
-
-// Whether each deviation in the alignments is listed once, with the right totals, and no other is.
-pub spec fn are_deviations_of(listed: [Deviation], aligned: [Alignment?], costs: Costs) -> Bool {
-  every row in listed {
-    row.times > 0 and is_counted(row, aligned) and row.cost == row.times * price_of(row, costs)
-  }
-    and every j in 0..listed.size {
-      every i in 0..j { fault_of(listed[i]) != fault_of(listed[j]) }
-    }
-    and every fault: Fault {
-      if times_in_all(aligned, fault) > 0 {
-        any row in listed { fault_of(row) == fault }
-      }
-    }
-}
-
-spec fn fault_of(row: Deviation) -> Fault { (row.kind, row.name) }
-
-spec fn price_of(row: Deviation, costs: Costs) -> Int {
-  skip = costs.skip_by_name.get(row.name) else costs.skip
-  extra = costs.extra_by_name.get(row.name) else costs.extra
-  match row.kind {
-    :skipped => skip
-    :extra => extra
-    :misplaced => skip + extra
-  }
-}
-
-spec fn is_counted(row: Deviation, aligned: [Alignment?]) -> Bool {
-  row.times == times_in_all(aligned, fault_of(row))
-    and row.traces == traces_with(aligned, fault_of(row))
-}
-
-spec fn times_in_all(aligned: [Alignment?], fault: Fault) -> Int {
-  aligned.sum(one => times_in(moves_of(one), fault))
-}
-
-spec fn traces_with(aligned: [Alignment?], fault: Fault) -> Int {
-  aligned.count(one => times_in(moves_of(one), fault) > 0)
-}
-
-spec fn moves_of(aligned: Alignment?) -> [Move] {
-  if aligned is some(one) { one.moves } else { [] }
-}
-
-spec fn times_in(moves: [Move], fault: Fault) -> Int {
-  skips = skips_in(moves, fault.1)
-  extras = extras_in(moves, fault.1)
-  match fault.0 {
-    :skipped => max(skips - extras, 0)
-    :extra => max(extras - skips, 0)
-    :misplaced => min(skips, extras)
-  }
-}
-
-spec fn skips_in(moves: [Move], name: Text) -> Int {
-  moves.count(move => move is :skipped(step) and step.name == name)
-}
-
-spec fn extras_in(moves: [Move], name: Text) -> Int {
-  moves.count(move => move is :extra(event) and event == name)
-}
-
-// Whether the traces that are misplaced for a name are just those that have it skipped and extra.
-pub spec fn is_misplaced_when_both(listed: [Deviation], aligned: [Alignment?]) -> Bool {
-  every name: Text {
-    traces_listed(listed, (:misplaced, name)) == aligned.count(one => has_both(moves_of(one), name))
-  }
-}
-
-spec fn has_both(moves: [Move], name: Text) -> Bool {
-  moves.any(move => move is :skipped(step) and step.name == name) and moves.has(:extra(name))
-}
-
-// Whether the rows lose no skipped step or extra event, and count none twice.
-pub spec fn counts_each_once(listed: [Deviation], aligned: [Alignment?]) -> Bool {
-  every name: Text {
-    misplaced = times_listed(listed, (:misplaced, name))
-    times_listed(listed, (:skipped, name)) + misplaced
-        == aligned.sum(one => skips_in(moves_of(one), name))
-      and times_listed(listed, (:extra, name)) + misplaced
-        == aligned.sum(one => extras_in(moves_of(one), name))
-  }
-}
-
-spec fn traces_listed(listed: [Deviation], fault: Fault) -> Int {
-  listed.sum(row => if fault_of(row) == fault { row.traces } else { 0 })
-}
-
-spec fn times_listed(listed: [Deviation], fault: Fault) -> Int {
-  listed.sum(row => if fault_of(row) == fault { row.times } else { 0 })
-}
-
-proof fn pairing_is_faithful(listed: [Deviation], aligned: [Alignment?], costs: Costs) {
-  require are_deviations_of(listed, aligned, costs)
-  claim is_misplaced_when_both(listed, aligned) and counts_each_once(listed, aligned)
-
-  prove every fault: Fault {
-    times_listed(listed, fault) == times_in_all(aligned, fault)
-      and traces_listed(listed, fault) == traces_with(aligned, fault)
-  }
-
-  prove every name: Text { are_totals_for(aligned, name) } by { totals_add_up(aligned, name) }
-}
-
-spec fn are_totals_for(aligned: [Alignment?], name: Text) -> Bool {
-  misplaced = times_in_all(aligned, (:misplaced, name))
-  traces_with(aligned, (:misplaced, name)) == aligned.count(one => has_both(moves_of(one), name))
-    and times_in_all(aligned, (:skipped, name)) + misplaced
-      == aligned.sum(one => skips_in(moves_of(one), name))
-    and times_in_all(aligned, (:extra, name)) + misplaced
-      == aligned.sum(one => extras_in(moves_of(one), name))
-}
-
-proof fn totals_add_up(aligned: [Alignment?], name: Text) {
-  claim are_totals_for(aligned, name)
-
-  if not aligned.is_empty() { totals_add_up(aligned[..aligned.size - 1], name) }
-}
-
-// Whether each listed part is at its path and has no matched step, and each step that's never
-// matched is in one of them.
-pub spec fn are_unused_parts(listed: [Unused], whole: Part, aligned: [Alignment?]) -> Bool {
-  every unused in listed { is_unused(unused, whole, aligned) } and every path: List<Int> {
-    number = number_at(whole, path)
-    if found_at(whole, path) is some(:step(_)) {
-      is_matched(aligned, number) or any unused in listed { holds(unused, whole, number) }
-    }
-  }
-}
-
-spec fn is_unused(unused: Unused, whole: Part, aligned: [Alignment?]) -> Bool {
-  first = number_at(whole, unused.path)
-  found_at(whole, unused.path) == unused.part
-    and every number in first..first + size_of(unused.part) { not is_matched(aligned, number) }
-}
-
-spec fn holds(unused: Unused, whole: Part, number: Int) -> Bool {
-  0 <= number - number_at(whole, unused.path) < size_of(unused.part)
-}
-
-spec fn is_matched(aligned: [Alignment?], number: Int) -> Bool {
-  aligned.count(one => has_match(moves_of(one), number)) > 0
-}
-
-spec fn has_match(moves: [Move], number: Int) -> Bool {
-  moves.any(move => move is :matched(step) and step.number == number)
-}
-
-// Whether each name that remains in an alignment is listed once, with the number of alignments that
-// it remains in, and no other is.
-pub spec fn is_work_of(listed: [ToDo], aligned: [Alignment?]) -> Bool {
-  every row in listed {
-    row.traces > 0 and row.traces == traces_awaiting(aligned, row.name)
-  }
-    and every j in 0..listed.size {
-      every i in 0..j { listed[i].name != listed[j].name }
-    }
-    and every name: Text {
-      if traces_awaiting(aligned, name) > 0 {
-        any row in listed { row.name == name }
-      }
-    }
-}
-
-spec fn traces_awaiting(aligned: [Alignment?], name: Text) -> Int {
-  aligned.count(one => one is some(alignment) and has_name(alignment.remaining, name))
-}
-
-spec fn has_name(steps: [Step], name: Text) -> Bool { steps.any(step => step.name == name) }
+import ./report { Deviation, DeviationKind, Fault, ToDo, TraceCost, Unused }
 
 data Count { traces: Int = 0, times: Int = 0 }
 
 type Counts = Map<Fault, Count>
-
-spec fn count_of(counts: Counts, fault: Fault) -> Count { counts.get(fault) else Count {} }
 
 pub type Tally {
   pub readonly aligned: ProofOnly<List<Alignment?>>,  // For each trace, if it has been added.
@@ -220,8 +43,6 @@ pub fn Tally.new(traces: Size) -> Tally {
   costs = List.filled(traces, TraceCost.undecided)
   Tally { aligned: proof_only(costs.map(_ => no_alignment())), costs }
 }
-
-spec fn no_alignment() -> Alignment? { none }
 
 // Counts an alignment that the traces at these positions have.
 pub fn Tally.add(edit self, alignment: Alignment, positions: [Size]) {
@@ -331,11 +152,6 @@ fn count_fault(edit counts: Counts, kind: DeviationKind, name: Str, times: Size,
   count.times += copies * times
 }
 
-spec fn has_grown(before: Count, after: Count, times: Int, copies: Int) -> Bool {
-  after.times == before.times + copies * times
-    and after.traces == before.traces + if times > 0 { copies } else { 0 }
-}
-
 fn count_remaining(edit awaited: Map<Text, Int>, steps: [Step], copies: Size) {
   proved require copies > 0 and every _, traces in awaited { traces > 0 }
   claim every _, traces in awaited { traces > 0 }
@@ -373,7 +189,7 @@ pub fn Tally.ranked_deviations(self, costs: Costs) -> List<Deviation> {
   var rows = @counts.entry_list().map(entry => row_of(entry.key, entry.value, costs))
   prove are_deviations_of(rows, @aligned, costs)
   rows.sort_by(row => (-row.traces, -row.times, row.name[..], Int(row.kind)))
-  proof pairing_is_faithful(rows, @aligned, costs)
+  proof right_report.pairing_is_faithful(rows, @aligned, costs)
   rows
 }
 

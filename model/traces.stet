@@ -4,3 +4,6 @@
 pub type Status = finished | open
 
 pub data Trace { events: List<Text>, status: Status = :finished }
+
+// A Trace whose events are borrowed, so that a log isn't copied.
+pub data Case { events: [Text], status: Status }
