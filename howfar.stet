@@ -220,7 +220,7 @@ fn Procedure.report_on(self, cases: [Case], budget: Size) -> Report {
     deviations: tally.ranked_deviations(@costs),
     unused: tally.unused_parts(@part, @tree),
     open: positions_of_open(cases),
-    to_do: tally.ranked_work(),
+    to_do: tally.ranked_to_do(),
   }
 }
 

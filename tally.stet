@@ -4,8 +4,8 @@ part proofs/tally
 import ./alignment { Alignment, Move }
 import ./definitions/right_report {
   are_deviations_of, are_unused_parts, counts_each_once, extras_in, has_match, has_name, holds,
-  is_cost_of, is_matched, is_misplaced_when_both, is_unused, is_work_of, skips_in, times_in,
-  times_in_all, traces_awaiting, traces_with,
+  is_cost_of, is_matched, is_misplaced_when_both, is_unused, is_to_do_of, skips_in, times_in,
+  times_in_all, traces_with_to_do, traces_with,
 }
 import ./model/costs { Costs }
 import ./model/parts { Part, Step, found_at, number_at, size_of }
@@ -21,7 +21,7 @@ pub type Tally {
   pub readonly costs: List<TraceCost>,
   counts: Counts = Map(),
   used: Set<NodeId> = Set(),
-  awaited: Map<Text, Int> = Map(),  // The number of traces in which each name remains.
+  to_do: Map<Text, Int> = Map(),  // The number of traces in which each name is still to do.
 }
   claim @costs.size == @aligned.size and every at, cost in @costs { is_cost_of(cost, @aligned[at]) }
   claim every _, count in @counts { count.times > 0 }
@@ -32,9 +32,9 @@ pub type Tally {
     count_of(@counts, fault).traces == traces_with(@aligned, fault)
   }
   claim every id: NodeId { @used.has(id) == is_matched(@aligned, id) }
-  claim every _, traces in @awaited { traces > 0 }
+  claim every _, traces in @to_do { traces > 0 }
   claim every name: Text {
-    (@awaited.get(name) else 0) == traces_awaiting(@aligned, name)
+    (@to_do.get(name) else 0) == traces_with_to_do(@aligned, name)
   }
 
 pub fn Tally.new(traces: Size) -> Tally {
@@ -56,8 +56,9 @@ pub fn Tally.add(edit self, alignment: Alignment, positions: [Size]) {
     if positions.has(at) { one == alignment } else { one == (old @aligned)[at] }
   }
 
-  count_moves(edit @counts, edit @used, alignment.moves, positions.size)
-  count_remaining(edit @awaited, alignment.remaining, positions.size)
+  count_deviations(edit @counts, alignment.moves, positions.size)
+  record_used(edit @used, alignment.moves)
+  count_to_do(edit @to_do, alignment.remaining, positions.size)
   for done, position in positions {
     invariant @aligned.size == old @aligned.size and @costs.size == @aligned.size
     invariant every at, one in @aligned {
@@ -82,8 +83,8 @@ pub fn Tally.add(edit self, alignment: Alignment, positions: [Size]) {
     }
 
     invariant every name: Text {
-      traces_awaiting(@aligned, name)
-        == traces_awaiting(old @aligned, name)
+      traces_with_to_do(@aligned, name)
+        == traces_with_to_do(old @aligned, name)
           + if has_name(alignment.remaining, name) { done } else { 0 }
     }
 
@@ -99,14 +100,12 @@ pub fn Tally.add(edit self, alignment: Alignment, positions: [Size]) {
 // How often one alignment has a name skipped, and how often extra.
 data Unmatched { skips: Size = 0, extras: Size = 0 }
 
-fn count_moves(edit counts: Counts, edit used: Set<NodeId>, moves: [Move], copies: Size) {
+fn count_deviations(edit counts: Counts, moves: [Move], copies: Size) {
   proved require copies > 0 and every _, count in counts { count.times > 0 }
   claim every _, count in counts { count.times > 0 }
   claim every fault: Fault {
     has_grown(count_of(old counts, fault), count_of(counts, fault), times_in(moves, fault), copies)
   }
-
-  claim every id: NodeId { used.has(id) == ((old used).has(id) or has_match(moves, id)) }
 
   var unmatched = Map<Text, Unmatched>()
   for done, move in moves {
@@ -116,7 +115,7 @@ fn count_moves(edit counts: Counts, edit used: Set<NodeId>, moves: [Move], copie
     }
 
     match move {
-      :matched(step) => used.add(step.number)
+      :matched(_) => {}
       :skipped(step) => unmatched.get_or_insert(step.name, Unmatched {}).skips += 1
       :extra(name) => unmatched.get_or_insert(name, Unmatched {}).extras += 1
     }
@@ -152,31 +151,39 @@ fn count_fault(edit counts: Counts, kind: DeviationKind, name: Str, times: Size,
   count.times += copies * times
 }
 
-fn count_remaining(edit awaited: Map<Text, Int>, steps: [Step], copies: Size) {
-  proved require copies > 0 and every _, traces in awaited { traces > 0 }
-  claim every _, traces in awaited { traces > 0 }
+fn record_used(edit used: Set<NodeId>, moves: [Move]) {
+  claim every id: NodeId { used.has(id) == ((old used).has(id) or has_match(moves, id)) }
+
+  for move in moves {
+    if move is :matched(step) { used.add(step.number) }
+  }
+}
+
+fn count_to_do(edit to_do: Map<Text, Int>, steps: [Step], copies: Size) {
+  proved require copies > 0 and every _, traces in to_do { traces > 0 }
+  claim every _, traces in to_do { traces > 0 }
   claim every name: Text {
-    (awaited.get(name) else 0)
-      == ((old awaited).get(name) else 0) + if has_name(steps, name) { copies } else { 0 }
+    (to_do.get(name) else 0)
+      == ((old to_do).get(name) else 0) + if has_name(steps, name) { copies } else { 0 }
   }
 
   var seen = Set<Text>()
   for done, step in steps {
     invariant every name: Text { seen.has(name) == has_name(steps[..done], name) }
     invariant every name: Text {
-      (awaited.get(name) else 0)
-        == ((old awaited).get(name) else 0) + if seen.has(name) { copies } else { 0 }
+      (to_do.get(name) else 0)
+        == ((old to_do).get(name) else 0) + if seen.has(name) { copies } else { 0 }
     }
 
-    if seen.add(step.name) { awaited.get_or_insert(step.name, 0) += copies }
+    if seen.add(step.name) { to_do.get_or_insert(step.name, 0) += copies }
   }
 }
 
-pub fn Tally.ranked_work(self) -> List<ToDo> {
-  claim is_work_of(result, @aligned)
+pub fn Tally.ranked_to_do(self) -> List<ToDo> {
+  claim is_to_do_of(result, @aligned)
   claim every at in 1..result.size { result[at - 1].traces >= result[at].traces }
 
-  var rows = @awaited.entry_list().map(entry => ToDo { name: entry.key, traces: entry.value })
+  var rows = @to_do.entry_list().map(entry => ToDo { name: entry.key, traces: entry.value })
   rows.sort_by(row => (-row.traces, row.name[..]))
   rows
 }

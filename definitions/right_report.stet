@@ -25,7 +25,7 @@ pub spec fn is_report_of(
       report.deviations[at - 1].traces >= report.deviations[at].traces
     }
     and are_unused_parts(report.unused, whole, aligned)
-    and is_work_of(report.to_do, aligned)
+    and is_to_do_of(report.to_do, aligned)
     and every at in 1..report.to_do.size { report.to_do[at - 1].traces >= report.to_do[at].traces }
 }
 
@@ -162,21 +162,21 @@ pub spec fn has_match(moves: [Move], number: Int) -> Bool {
 
 // Whether each name that remains in an alignment is listed once, with the number of alignments that
 // it remains in, and no other is.
-pub spec fn is_work_of(listed: [ToDo], aligned: [Alignment?]) -> Bool {
+pub spec fn is_to_do_of(listed: [ToDo], aligned: [Alignment?]) -> Bool {
   every row in listed {
-    row.traces > 0 and row.traces == traces_awaiting(aligned, row.name)
+    row.traces > 0 and row.traces == traces_with_to_do(aligned, row.name)
   }
     and every j in 0..listed.size {
       every i in 0..j { listed[i].name != listed[j].name }
     }
     and every name: Text {
-      if traces_awaiting(aligned, name) > 0 {
+      if traces_with_to_do(aligned, name) > 0 {
         any row in listed { row.name == name }
       }
     }
 }
 
-pub spec fn traces_awaiting(aligned: [Alignment?], name: Text) -> Int {
+pub spec fn traces_with_to_do(aligned: [Alignment?], name: Text) -> Int {
   aligned.count(one => one is some(alignment) and has_name(alignment.remaining, name))
 }
 
