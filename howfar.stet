@@ -5,12 +5,11 @@ pub module
 
 import ./alignment as alignments
 import ./definitions/right_alignment {
-  is_alignment, is_floor_for_good, is_floor_so_far, model_side, names_of, observed_side, price_of,
-  steps_taken, total_price,
+  is_true_floor, model_side, names_of, observed_side, steps_taken, total_price,
 }
 import ./definitions/right_report { is_report_of }
 import ./model/costs as pricing
-import ./model/legal { allows, allows_so_far, is_run }
+import ./model/legal { allows, is_faultless, is_run }
 import ./model/parts
 import ./model/traces as recording { Case }
 import ./model/tree as trees { Tree }
@@ -89,50 +88,34 @@ pub fn Procedure.align(
   budget: Size = default_budget,
   status: Status = :finished,
 ) -> Alignment fails Undecided {
-  claim if succeeds { observed_side(result.moves) == trace }
-  claim if succeeds and status is :finished { allows(@part, model_side(result.moves)) }
-  claim if succeeds {
-    result.cost == result.moves.sum(move => price_of(move, @costs))
-  }
+  claim if succeeds { result.status == status }
 
-  // Each move's step is the one that the run takes, and not just one of the same name.
+  // Rule 1 in NOTES.md: the observed side is the trace.
+  claim if succeeds { observed_side(result.moves) == trace }
+
+  // Rule 2: the model side and the remaining steps are a legal run, of those very steps and not
+  // just of their names.
   claim if succeeds {
     is_run(@part, 0, steps_taken(result.moves) + result.remaining)
+      and model_side(result.moves) == names_of(steps_taken(result.moves))
+      and (status is :open or result.remaining.is_empty())
   }
 
+  // Rule 3: the cost is the sum of the caller's prices.
+  claim if succeeds { result.cost == total_price(result.moves, @costs) }
+
+  // Rule 4: no alignment costs less than the floor, which is the cost unless the budget ran out.
   claim if succeeds {
-    result.status == status and (status is :open or result.remaining.is_empty())
+    is_true_floor(@part, @costs, trace, status, result.floor())
+      and if result.search is :out_of_budget(floor) { 0 < floor < result.cost }
   }
 
-  // A trace that breaks the procedure never passes for free.
-  claim if succeeds and status is :finished and not allows(@part, trace) { result.cost > 0 }
-
-  // A trace that follows the procedure is never blamed.
-  claim if succeeds and allows(@part, trace) { result.cost == 0 }
+  // Rule 5: a faultless trace is never blamed, and no other passes for free.
   claim if succeeds {
-    result.follows() == (status is :finished and allows(@part, trace))
+    (result.cost == 0) == is_faultless(@part, trace, status)
+      and result.follows() == (status is :finished and result.cost == 0)
+      and result.is_on_track() == (status is :open and result.cost == 0)
   }
-
-  // An open trace is free exactly when it could still come to follow the procedure.
-  claim if succeeds and status is :open { (result.cost == 0) == allows_so_far(@part, trace) }
-  claim if succeeds {
-    result.is_on_track() == (status is :open and allows_so_far(@part, trace))
-  }
-
-  // No way to align the trace is cheaper than one that's called :cheapest, or than a floor.
-  claim if succeeds {
-    every rival: List<Move> {
-      if is_alignment(@part, trace, rival) { result.floor() <= total_price(rival, @costs) }
-    }
-  }
-
-  // If the trace is open, nor is any way to align it with a beginning of a legal run.
-  claim if succeeds and status is :open { is_floor_so_far(@part, @costs, trace, result.floor()) }
-
-  // However an open case goes on, it never costs less.
-  claim if succeeds and status is :open { is_floor_for_good(@part, @costs, trace, result.floor()) }
-
-  claim if succeeds and result.search is :out_of_budget(floor) { 0 < floor < result.cost }
 
   // It only settles for less than the cheapest once a search has run out of half the budget or
   // more.
@@ -144,14 +127,7 @@ pub fn Procedure.align(
   best = outcome.best else panic("the searches always end with an alignment")
   floor = outcome.floor.cost + unknown_cost
   cost = best.score.cost + unknown_cost
-  prove every rival: List<Move> {
-    if is_alignment(@part, trace, rival) { floor <= total_price(rival, @costs) }
-  } by {
-    rivals.floor_holds_later(@tree, @part, @costs, trace, status, floor, [], rival)
-  }
-
-  proof if status is :open { rivals.open_floor_holds(@tree, @part, @costs, trace, floor) }
-  proof if allows(@part, trace) { right_alignment.following_is_free(@part, trace, @costs) }
+  proof rivals.floor_holds(@tree, @part, @costs, trace, status, floor)
   if floor == 0 and cost > 0 { fail Undecided { budget } }
 
   run = layout.run_of(@part, @tree, trees.root, best.picks, status)

@@ -6,6 +6,7 @@ import ../alignment { Move }
 import ../model/costs { Costs }
 import ../model/legal { allows, is_run }
 import ../model/parts { Part, Step }
+import ../model/traces { Status }
 
 pub spec fn observed_side(moves: [Move]) -> [Text] { moves.filter_map(move => move.observed()) }
 
@@ -36,6 +37,11 @@ pub spec fn total_price(moves: [Move], costs: Costs) -> Int {
   moves.sum(move => price_of(move, costs))
 }
 
+// Whether these moves are one of the ways to align a finished trace with a procedure.
+pub spec fn is_alignment(procedure: Part, trace: [Text], moves: [Move]) -> Bool {
+  observed_side(moves) == trace and is_run(procedure, 0, steps_taken(moves))
+}
+
 // Whether these moves align a trace with the beginning of a run, which the other steps complete.
 pub spec fn is_open_alignment(
   procedure: Part,
@@ -44,6 +50,28 @@ pub spec fn is_open_alignment(
   remaining: [Step],
 ) -> Bool {
   observed_side(moves) == trace and is_run(procedure, 0, steps_taken(moves) + remaining)
+}
+
+// Whether no alignment of a trace costs less. If it's open, that has to hold however it goes on.
+pub spec fn is_true_floor(
+  procedure: Part,
+  costs: Costs,
+  trace: [Text],
+  status: Status,
+  floor: Int,
+) -> Bool {
+  match status {
+    :finished => is_floor_if_finished(procedure, costs, trace, floor)
+    :open => is_floor_so_far(procedure, costs, trace, floor)
+      and is_floor_for_good(procedure, costs, trace, floor)
+  }
+}
+
+// Whether no alignment with a whole legal run costs less.
+pub spec fn is_floor_if_finished(procedure: Part, costs: Costs, trace: [Text], floor: Int) -> Bool {
+  every rival: List<Move> {
+    if is_alignment(procedure, trace, rival) { floor <= total_price(rival, costs) }
+  }
 }
 
 // Whether no alignment with a beginning of a legal run costs less. A whole run counts too.
@@ -55,11 +83,6 @@ pub spec fn is_floor_so_far(procedure: Part, costs: Costs, trace: [Text], floor:
       }
     }
   }
-}
-
-// Whether these moves are one of the ways to align a finished trace with a procedure.
-pub spec fn is_alignment(procedure: Part, trace: [Text], moves: [Move]) -> Bool {
-  observed_side(moves) == trace and is_run(procedure, 0, steps_taken(moves))
 }
 
 // Whether no alignment costs less once the trace is finished, whatever further events it has.

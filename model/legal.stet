@@ -1,5 +1,6 @@
 // Defines a legal run. The package's claims are in these terms, and none of this is compiled.
 import ./parts { Part, Step, size_before, size_of, total_size }
+import ./traces { Status }
 
 // Whether doing steps of these names in this order carries out the procedure.
 pub spec fn allows(procedure: Part, names: [Text]) -> Bool {
@@ -11,6 +12,14 @@ pub spec fn allows(procedure: Part, names: [Text]) -> Bool {
 // Whether some further steps, or none, would make these carry out the procedure.
 pub spec fn allows_so_far(procedure: Part, names: [Text]) -> Bool {
   any further: List<Text> { allows(procedure, names + further) }
+}
+
+// Whether a finished trace follows the procedure, or an open one is on track.
+pub spec fn is_faultless(procedure: Part, trace: [Text], status: Status) -> Bool {
+  match status {
+    :finished => allows(procedure, trace)
+    :open => allows_so_far(procedure, trace)
+  }
 }
 
 // Whether doing these very steps in this order carries out a part, from its start to its end. The

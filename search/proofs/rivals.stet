@@ -2,11 +2,11 @@
 // under the alignments.
 import ../../alignment { Move }
 import ../../definitions/right_alignment {
-  is_alignment, is_floor_for_good, is_floor_so_far, is_open_alignment, names_of, observed_side,
-  steps_taken, total_price,
+  is_alignment, is_floor_for_good, is_floor_so_far, is_open_alignment, is_true_floor, names_of,
+  observed_side, steps_taken, total_price,
 }
 import ../../model/costs { Costs }
-import ../../model/legal { allows, allows_so_far }
+import ../../model/legal { allows, allows_so_far, is_faultless }
 import ../../model/parts { Part, Step }
 import ../../model/traces { Status }
 import ../../model/tree as trees { Tree }
@@ -16,7 +16,7 @@ import ./plan { Plan, all_extra, at_start, is_floor, is_plan, longest_list, stay
 import ./runs { is_in_order, matches_in, net_of }
 
 // Whether a search's floor is one for a whole trace, with the events that the search never saw.
-pub spec fn is_floor_of_trace(
+spec fn is_floor_of_trace(
   tree: Tree,
   costs: Costs,
   trace: [Text],
@@ -32,8 +32,36 @@ pub spec fn is_floor_of_trace(
     )
 }
 
+// A search's floor is one for every alignment, so it can't be above zero for a faultless trace.
+pub proof fn floor_holds(
+  tree: Tree,
+  part: Part,
+  costs: Costs,
+  trace: [Text],
+  status: Status,
+  floor: Int,
+) {
+  require tree.has_part(trees.root, part), tree.has_costs(costs), trace.size <= longest_list
+  require is_floor_of_trace(tree, costs, trace, status, floor)
+
+  claim is_true_floor(part, costs, trace, status, floor)
+  claim if is_faultless(part, trace, status) { floor <= 0 }
+
+  if status is :open {
+    open_floor_holds(tree, part, costs, trace, floor)
+  } else {
+    prove every rival: List<Move> {
+      if is_alignment(part, trace, rival) { floor <= total_price(rival, costs) }
+    } by {
+      floor_holds_later(tree, part, costs, trace, status, floor, [], rival)
+    }
+
+    if allows(part, trace) { right_alignment.following_is_free(part, trace, costs) }
+  }
+}
+
 // A floor holds for the trace as it is and, if it's open, with any further events.
-pub proof fn floor_holds_later(
+proof fn floor_holds_later(
   tree: Tree,
   part: Part,
   costs: Costs,
@@ -56,7 +84,7 @@ pub proof fn floor_holds_later(
   floor_holds_for(tree, part, costs, trace + further, floor, rival)
 }
 
-pub proof fn open_floor_holds(tree: Tree, part: Part, costs: Costs, trace: [Text], floor: Int) {
+proof fn open_floor_holds(tree: Tree, part: Part, costs: Costs, trace: [Text], floor: Int) {
   require tree.has_part(trees.root, part), tree.has_costs(costs), trace.size <= longest_list
   require is_floor_of_trace(tree, costs, trace, :open, floor)
 
