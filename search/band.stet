@@ -18,7 +18,7 @@ import ./proofs/plan { stays_a_floor }
 pub data Turn { step: NodeId, name: NameId, skip_cost: Cost }
 
 // How the cheapest way to a place in the band ends.
-type Move = extra | skipped | matched
+type Hop = extra | skipped | matched
 
 type Band {
   first: Size,       // The fewest steps that have been passed.
@@ -85,8 +85,8 @@ pub fn search_within(
     invariant band.is_closed(turns) and band.is_true(tree.prices(), turns, events, done)
 
     slides = done >= radius and band.last() < turns.size
-    moves = band.take_event(turns, event.name, tree.name(event.name).extra_cost, slides)
-    history.push(Row { position: event.position, first: band.first, moves })
+    hops = band.take_event(turns, event.name, tree.name(event.name).extra_cost, slides)
+    history.push(Row { position: event.position, first: band.first, hops })
   }
 
   (score, passed) = band.best_ending(turns, status)
@@ -124,12 +124,12 @@ fn Band.take_event(
   name: NameId,
   extra_cost: Int,
   slides: Bool,
-) -> List<Move> {
+) -> List<Hop> {
   proved require @is_closed(turns) and if slides { @first + @costs.size <= turns.size }
-  claim @follows(old self, turns, name, extra_cost)
+  claim @comes_after(old self, turns, name, extra_cost)
 
   shift = if slides { 1 } else { 0 }
-  var costs = List.filled(@costs.size, 0), moves = List.filled(@costs.size, Move.extra)
+  var costs = List.filled(@costs.size, 0), hops = List.filled(@costs.size, Hop.extra)
   for at in 0..@costs.size {
     invariant every done in 0..at {
       @leads_to(turns, name, extra_cost, @first + shift, costs, done)
@@ -142,11 +142,11 @@ fn Band.take_event(
     if before > 0 {
       turn = turns[@first + before - 1]
       if at > 0 and costs[at - 1] + turn.skip_cost < cost {
-        (cost, moves[at]) = (costs[at - 1] + turn.skip_cost, :skipped)
+        (cost, hops[at]) = (costs[at - 1] + turn.skip_cost, :skipped)
       }
 
       if turn.name == name and @costs[before - 1] < cost {
-        (cost, moves[at]) = (@costs[before - 1], :matched)
+        (cost, hops[at]) = (@costs[before - 1], :matched)
       }
     }
 
@@ -157,7 +157,7 @@ fn Band.take_event(
   @first += shift
   @costs = costs
   if @last() < turns.size { @floor = min(@floor, @costs[@costs.size - 1]) }
-  moves
+  hops
 }
 
 // Returns the lowest score once there are no more events, and the number of steps that it passed.
@@ -180,9 +180,9 @@ fn Band.best_ending(self, turns: [Turn], status: Status) -> (Score, Int) {
 }
 
 // How each place in the band was reached, once the event at a position in the trace was taken.
-data Row { position: Size, first: Size, moves: List<Move> }
+data Row { position: Size, first: Size, hops: List<Hop> }
 
-// Follows the moves back from an ending.
+// Follows the hops back from an ending.
 fn traced_back(
   turns: [Turn],
   history: [Row],
@@ -190,17 +190,24 @@ fn traced_back(
   score: Score,
   status: Status,
 ) -> Solution {
-  var picks = List<Pick>(), passed = ending
+  var picks = List<Pick>(), passed = ending, passed_at_last_match = 0
   for row in reverse history {
-    while row.moves[passed - row.first] is :skipped { passed -= 1 }
-    if row.moves[passed - row.first] is :matched {
+    while row.hops[passed - row.first] is :skipped { passed -= 1 }
+    if row.hops[passed - row.first] is :matched {
+      if picks.is_empty() { passed_at_last_match = passed }
       passed -= 1
       picks.push(:matched(turns[passed].step, row.position))
     }
   }
 
-  // The band may have pushed an open run past its last match, but those steps only remain.
-  last_step = if picks.first() is some(:matched(step, _)) { step } else { -1 }
-  undone = turns[..ending].sum(turn => if turn.step > last_step { turn.skip_cost } else { 0 })
-  Solution { picks: picks.reversed(), score: score.plus(score_of(-undone, undone, status)) }
+  picks.reverse()
+  if status is :finished { return Solution { picks, score } }
+
+  // A band slides on even if nothing matches, which can force a run to skip steps after its last
+  // match. In an open trace those are merely still to come, so they remain and cost nothing.
+  overshoot = turns[passed_at_last_match..ending].sum(turn => Int(turn.skip_cost))
+  Solution {
+    picks,
+    score: Score { cost: score.cost - overshoot, remaining: score.remaining + overshoot },
+  }
 }

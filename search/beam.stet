@@ -334,6 +334,10 @@ fn Beam.finish(self, tree: Tree, layer: [(Progress, Candidate)], edit budget: Bu
   Outcome { best, floor: min(@floor, lowest) }
 }
 
+// Stands in for what remains if that isn't known. It ranks after any real amount and is above any
+// floor, so such an alignment never settles a tie, and loses to any other of the same cost.
+const unknown_remaining = Int.max_value()
+
 // An open trace's cost is known once its events have been taken, even with no budget left to see
 // which candidate has the least to do.
 fn Beam.finish_in_haste(self, tree: ProofOnly<Tree>, layer: [(Progress, Candidate)]) -> Outcome {
@@ -350,7 +354,7 @@ fn Beam.finish_in_haste(self, tree: ProofOnly<Tree>, layer: [(Progress, Candidat
 
   (_, cheapest) = layer.min_by(entry => entry.1.cost)
     else return Outcome { best: none, floor: @floor }
-  at_worst = Score { cost: cheapest.cost, remaining: Int.max_value() }
+  at_worst = Score { cost: cheapest.cost, remaining: unknown_remaining }
   Outcome {
     best: Solution { picks: @trails.items(cheapest.trail), score: at_worst },
     floor: min(@floor, Score { cost: cheapest.cost }),

@@ -25,6 +25,10 @@ pub type Paths {
   improved: Heap<(Int, Point)> = Heap(),  // The points whose new cost hasn't been passed on yet.
 }
 
+// The charge for starting on a lane, apart from what depends on its size. Even a lane of one step
+// needs new lists and a new heap, and a search may start on it at every event.
+const work_per_lane = 16 * work_per_operation
+
 // Returns the paths of a lane that has only just been entered.
 pub fn Paths.new(lanes: Lanes, lane: NodeId, edit budget: Budget) -> Paths fails OutOfBudget {
   claim if succeeds {
@@ -32,7 +36,7 @@ pub fn Paths.new(lanes: Lanes, lane: NodeId, edit budget: Budget) -> Paths fails
   }
 
   points = before(lanes.tree.nodes[lane].end) - before(lane)
-  budget.spend(points + 16 * work_per_operation)
+  budget.spend(points + work_per_lane)
   var paths = Paths { lane, best: List.filled(points, none) }
   paths.offer(before(lane), Path { cost: 0 })
   paths

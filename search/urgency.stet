@@ -8,10 +8,15 @@ import ./basics { Budget, Event, OutOfBudget }
 
 pub type Urgencies {
   to_come: [Event],
-  known: Map<NodeId, Int>,  // Each branch's latest urgency, so that no event is looked at twice.
+
+  // How far each branch has looked for an event of its own, so that it can go on from there. It's
+  // the number of events from that point to the end, which stays true as earlier ones are passed.
+  left_to_scan: Map<NodeId, Int>,
 }
 
-pub fn Urgencies.new(events: [Event]) -> Urgencies { Urgencies { to_come: events, known: Map() } }
+pub fn Urgencies.new(events: [Event]) -> Urgencies {
+  Urgencies { to_come: events, left_to_scan: Map() }
+}
 
 pub fn Urgencies.pass_event(edit self) { @to_come = @to_come[1..] }
 
@@ -24,7 +29,7 @@ pub fn Urgencies.of(edit self, tree: Tree, step: NodeId, edit budget: Budget) ->
   if not tree.name(name).is_contested { return 0 }
 
   branch = tree.nodes[step].lane
-  edit left = @known.get_or_insert(branch, @to_come.size)
+  edit left = @left_to_scan.get_or_insert(branch, @to_come.size)
   left = min(left, @to_come.size)
   while left > 0 {
     if own_step(tree, branch, @to_come[@to_come.size - left].name, edit budget) is some(goal) {

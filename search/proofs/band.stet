@@ -19,7 +19,7 @@ spec fn Band.is_true(self, prices: [Price], turns: [Turn], events: [Event], take
   }
 }
 
-// Whether no move reaches a place in a band that begins at `first` for less than its cost there.
+// Whether no hop reaches a place in a band that begins at `first` for less than its cost there.
 spec fn Band.leads_to(
   self,
   turns: [Turn],
@@ -39,7 +39,13 @@ spec fn Band.leads_to(
 }
 
 // Whether this is an earlier band, after one more event.
-spec fn Band.follows(self, earlier: Band, turns: [Turn], name: NameId, extra_cost: Int) -> Bool {
+spec fn Band.comes_after(
+  self,
+  earlier: Band,
+  turns: [Turn],
+  name: NameId,
+  extra_cost: Int,
+) -> Bool {
   @is_closed(turns)
     and @costs.size == earlier.costs.size
     and @floor <= earlier.floor
