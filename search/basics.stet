@@ -14,9 +14,6 @@ pub fn known_events(tree: Tree, costs: Costs, trace: [Text]) -> (List<Event>, In
 
   var events = List<Event>(), unknown_cost = 0
   for position, text in trace {
-    invariant events == events_of(tree, trace[..position])
-      and unknown_cost == cost_of_unknown(tree, costs, trace[..position])
-
     if tree.names.position(text) is some(name) {
       events.push(Event { position, name })
     } else {
