@@ -1,4 +1,5 @@
 // A trace and a legal run, side by side.
+import ./definitions/right_alignment
 import ./model/costs { Costs }
 import ./model/parts { Step }
 import ./model/traces { Status }
@@ -96,6 +97,8 @@ pub fn Move.expected(self) -> Text? {
 }
 
 pub fn Move.cost(self, costs: Costs) -> Int {
+  claim result == right_alignment.price_of(self, costs)
+
   match self {
     :matched(_) => 0
     :skipped(step) => costs.of_skipping(step.name)

@@ -5,7 +5,7 @@ pub module
 
 import ./alignment as alignments
 import ./definitions/right_alignment {
-  is_true_floor, model_side, names_of, observed_side, steps_taken, total_price,
+  is_true_floor, model_side, names_of, observed_side, price_of, steps_taken,
 }
 import ./definitions/right_report { is_report_of }
 import ./model/costs as pricing
@@ -14,7 +14,6 @@ import ./model/parts
 import ./model/traces as recording { Case }
 import ./model/tree as trees { Tree }
 import ./report as reports
-import ./search/basics
 import ./search/layout
 import ./search/moves { side_by_side, total_cost }
 import ./search/proofs/rivals
@@ -102,7 +101,9 @@ pub fn Procedure.align(
   }
 
   // Rule 3: the cost is the sum of the caller's prices.
-  claim if succeeds { result.cost == total_price(result.moves, @costs) }
+  claim if succeeds {
+    result.cost == result.moves.sum(move => price_of(move, @costs))
+  }
 
   // Rule 4: no alignment costs less than the floor, which is the cost unless the budget ran out.
   claim if succeeds {
@@ -122,13 +123,11 @@ pub fn Procedure.align(
   claim (succeeds and result.search is :cheapest) or search.widen failed _
   claim before search.widen(_, _, _, _, _, share) { share.left >= budget / 2 }
 
-  (events, unknown_cost) = basics.known_events(@tree, @costs, trace)
-  outcome = search.cheapest(@tree, events, status, budget)
+  outcome = search.outcome_of(@tree, @costs, trace, status, budget)
   best = outcome.best else panic("the searches always end with an alignment")
-  floor = outcome.floor.cost + unknown_cost
-  cost = best.score.cost + unknown_cost
+  floor = outcome.floor.cost
   proof rivals.floor_holds(@tree, @part, @costs, trace, status, floor)
-  if floor == 0 and cost > 0 { fail Undecided { budget } }
+  if floor == 0 and best.score.cost > 0 { fail Undecided { budget } }
 
   run = layout.run_of(@part, @tree, trees.root, best.picks, status)
   passed = layout.count_passed(run, status)
@@ -137,9 +136,8 @@ pub fn Procedure.align(
   prove steps_taken(moves) + remaining == layout.steps_of(run)
   proof right_alignment.model_side_has_their_names(moves)
   prove allows(@part, model_side(moves) + names_of(remaining))
-  if cost != total_cost(moves, @costs) or cost < floor {
-    panic("the search mispriced an alignment")
-  }
+  cost = total_cost(moves, @costs)
+  if cost != best.score.cost or cost < floor { panic("the search mispriced an alignment") }
 
   Alignment {
     moves,

@@ -1,9 +1,13 @@
 // Decides which searches to run, until an alignment is known to have the lowest score or the
 // budget is gone.
+import ../model/costs { Costs }
 import ../model/traces { Status }
 import ../model/tree as trees { Tree }
 import ./band
-import ./basics { Budget, Event, OutOfBudget, Outcome, Score, Solution, are_in_order, score_of }
+import ./basics {
+  Budget, Event, OutOfBudget, Outcome, Score, Solution, are_in_order, cost_of_unknown, events_of,
+  score_of,
+}
 import ./beam
 import ./branches
 import ./proofs/counting
@@ -14,6 +18,30 @@ const first_width = 16
 // What the first pass may spend on each event, outside the budget. That's enough for hundreds of
 // parallel branches, and takes about a quarter of a millisecond.
 const free_work_per_event = 25_000
+
+// Searches on a trace's known events, and then adds what the others cost as extras.
+pub fn outcome_of(
+  tree: Tree,
+  costs: Costs,
+  trace: [Text],
+  status: Status,
+  budget: Size,
+) -> Outcome {
+  claim stays_a_floor(
+    tree,
+    events_of(tree, trace),
+    status,
+    result.floor.cost - cost_of_unknown(tree, costs, trace),
+  )
+
+  claim result.best?.score == result.floor or widen failed _
+
+  (events, unknown_cost) = basics.known_events(tree, costs, trace)
+  var outcome = cheapest(tree, events, status, budget)
+  if edit outcome.best is some(best) { best.score.cost += unknown_cost }
+  outcome.floor.cost += unknown_cost
+  outcome
+}
 
 // Runs these in turn, until one settles the outcome. Settled or not, it always has an alignment.
 // 1. Bands, if the procedure is a plain sequence.
