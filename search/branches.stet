@@ -206,6 +206,7 @@ fn Sweep.take_cues(
   }
 
   for done, cue in cues {
+    // Taking a cue undoes nothing that the sweep had already found.
     invariant is_true(memo, lanes) and @is_in_order(lanes, now) and @carries_on(old self, now)
     invariant every earlier in cues[..done] { @is_done_with(lanes, earlier) }
 

@@ -126,6 +126,7 @@ proof fn whole_stretch_is_a_run(part: Part, number: Int, run: [Step]) {
 
   claim is_run(part, number, run)
 
+  // Interleaving a run with nothing leaves it as it is.
   nothing_interleaves(run, run)
 
   // Nothing is done before the first child.
@@ -165,6 +166,7 @@ proof fn free_children_can_idle(tree: Tree, id: NodeId, from: Int, to: Int) {
     prove every before: List<Step> {
       every whole: List<Step> { interleaves(before, [], whole) == (before == whole) }
     } by {
+      // An empty stretch adds nothing to the run before it.
       nothing_interleaves(before, whole)
     }
 
